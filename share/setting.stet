@@ -1,0 +1,41 @@
+// The things that an order can set, such as a gate's opening.
+import json { Json }
+
+pub type Label = Text
+  where not it.is_blank() and it.char_count() <= 60, "Enter a name of up to 60 characters."
+
+pub type Unit = Text where it.char_count() <= 12, "Keep the unit to 12 characters."
+pub type Amount = Decimal(3)
+
+pub data Range { low: Amount, high: Amount, unit: Unit }
+  where low < high, "The highest value has to be more than the lowest."
+
+pub type Positions = List<Label> where 2 <= it.size <= 12, "List from 2 to 12 positions."
+
+// The values that a setting can take.
+pub type Scale = range(Range) | positions(Positions)
+
+pub data Setting { key id: Text, equipment: Label, name: Label, scale: Scale }
+
+// Everyone in the control room may see all of it.
+pub Setting is Json
+
+pub fn Setting.title(self) -> Text { "{@equipment} · {@name}" }
+
+pub fn Scale.describe(self) -> Text {
+  match self {
+    :range(range) => "{plain(range.low)} to {range.with_unit(range.high)}"
+    :positions(positions) => positions.join(", ")
+  }
+}
+
+fn Range.with_unit(self, amount: Amount) -> Text { "{plain(amount)} {@unit.trim()}".trim() }
+
+// Writes 2.500 as 2.5, and 40.000 as 40.
+fn plain(amount: Amount) -> Text {
+  full = amount.text()
+  full.strip_suffix(".000") else full.strip_suffix("00") else full.strip_suffix("0") else full
+}
+
+expect [plain(100), plain(2.5), plain(0.25), plain(-0.125), plain(0)]
+  == ["100", "2.5", "0.25", "-0.125", "0"]
