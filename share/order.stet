@@ -1,0 +1,40 @@
+// An order, as an engineer posts it. Suspensions and cancellations are orders too, so the book only
+// ever grows, and standing.stet works out what it all comes to.
+import json { Json }
+
+// A height in meters. The limits take in any reservoir's height above the sea.
+pub type Meters = Decimal(2)
+pub type Level = Meters where -500 <= it <= 9000, "Enter a level from -500 to 9,000 meters."
+
+pub type Wording = Text
+  where not it.is_blank() and it.char_count() <= 2_000, "Say why, in up to 2,000 characters."
+
+// Who did something, by the name that they had then, and when.
+pub data Signature { user_id: Text, name: Text, at: Moment }
+
+// A value for a setting. Each value has only one spelling, which `Scale.read` gives.
+pub data Directive { setting_id: Text, equipment: Text, setting: Text, value: Text }
+
+// An order suspends others only while it's in force, but cancels them at once and for good.
+pub data Order {
+  key number: Int,
+  directive: Directive? = none,
+  suspends: List<Int> = [],
+  cancels: List<Int> = [],
+  until: Moment? = none,
+  above: Level? = none,
+  wording: Text,
+  posted: Signature,
+}
+
+// Everyone in the control room may see all of it.
+pub Order is Json
+
+pub fn Directive.title(self) -> Text { "{@equipment} · {@setting}" }
+
+pub fn Order.title(self) -> Text {
+  if @directive is some(directive) { return "{directive.title()}: {directive.value}" }
+  if @suspends.is_empty() { "Cancel {cite(@cancels)}" } else { "Suspend {cite(@suspends)}" }
+}
+
+pub fn cite(numbers: [Int]) -> Text { numbers.map(number => "#{number}").join(", ") }

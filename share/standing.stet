@@ -1,0 +1,88 @@
+// Works out which orders are in force. The server uses this for the present, and the page uses it
+// to look ahead. Every list of orders or entries has the newest first.
+import ./order { Level, Order }
+
+pub table Status | label: Str {
+  in_force       | "In force"
+  on_standby     | "On standby"  // The water isn't above its level.
+  suspended      | "Suspended"
+  expired        | "Expired"
+  canceled       | "Canceled"
+  carried_out    | "Carried out"  // All that it did was cancel others.
+}
+
+// An order is open if it's in force, or may yet be.
+pub fn Status.is_open(self) -> Bool { self is :in_force | :on_standby | :suspended }
+
+// `level` is none until one has been logged.
+pub data Conditions { at: Moment, level: Level? }
+
+// `by` has the orders that suspend or canceled this one, if that's its status.
+pub data Entry { order: Order, status: Status, by: List<Int> }
+
+// The rules, as NOTES.md words them. `later` has the orders that were posted after this one.
+pub spec fn follows_rules(entry: Entry, later: [Entry], conditions: Conditions) -> Bool {
+  (order, status) = (entry.order, entry.status)
+  is_canceled = any other in later { other.order.cancels.has(order.number) }
+  is_suspended = any other in later {
+    other.status == :in_force and other.order.suspends.has(order.number)
+  }
+
+  is_current = not is_canceled
+    and (if order.until is some(until) { conditions.at < until })
+    and (order.directive is not none or order.suspends.size > 0)
+  is_high_enough = if order.above is some(mark) { conditions.level is some(level) and mark < level }
+
+  (status == :in_force) == (is_current and not is_suspended and is_high_enough)
+    and (status == :suspended) == (is_current and is_suspended)
+    and (status == :canceled) == is_canceled
+    and status.is_open() == is_current
+}
+
+// An order can only act on earlier ones, so one pass from the newest settles them all.
+pub fn work_out(orders: [Order], conditions: Conditions) -> List<Entry> {
+  claim result.size == orders.size
+  claim every i in 0..orders.size { result[i].order == orders[i] }
+  claim every i in 0..orders.size { follows_rules(result[i], result[..i], conditions) }
+
+  var entries = List<Entry>()
+  var canceled = Map<Int, List<Int>>(), suspended = Map<Int, List<Int>>()
+  for order in orders {
+    number = order.number
+    status = status_of(
+      order,
+      conditions,
+      is_canceled: canceled.has(number),
+      is_suspended: suspended.has(number),
+    )
+    by = if status is :suspended { suspended.get(number) } else { canceled.get(number) }
+    entries.push(Entry { order, status, by: by else [] })
+    mark(edit canceled, order.cancels, by: number)
+    if status is :in_force { mark(edit suspended, order.suspends, by: number) }
+  }
+
+  entries
+}
+
+fn status_of(
+  order: Order,
+  conditions: Conditions,
+  is_canceled: Bool,
+  is_suspended: Bool,
+) -> Status {
+  if is_canceled { return :canceled }
+  if order.directive is none and order.suspends.is_empty() { return :carried_out }
+  if order.until is some(until) and until <= conditions.at { return :expired }
+  if is_suspended { return :suspended }
+  threshold = order.above else return :in_force
+  if conditions.level is some(level) and level > threshold { :in_force } else { :on_standby }
+}
+
+// Notes that the order numbered `by` acts on each of the targets.
+fn mark(edit marks: Map<Int, List<Int>>, targets: [Int], by: Int) {
+  claim every number: Int {
+    marks.has(number) == ((old marks).has(number) or targets.has(number))
+  }
+
+  for target in targets { marks.get_or_insert(target, []).push(by) }
+}
