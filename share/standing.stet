@@ -47,7 +47,19 @@ pub fn work_out(orders: [Order], conditions: Conditions) -> List<Entry> {
 
   var entries = List<Entry>()
   var canceled = Map<Int, List<Int>>(), suspended = Map<Int, List<Int>>()
-  for order in orders {
+  for done, order in orders {
+    invariant entries.size == done
+    invariant every i in 0..done { entries[i].order == orders[i] }
+    invariant every i in 0..done { follows_rules(entries[i], entries[..i], conditions) }
+    invariant every n: Int {
+      canceled.has(n) == (any entry in entries { entry.order.cancels.has(n) })
+    }
+
+    invariant every n: Int {
+      suspended.has(n)
+        == (any entry in entries { entry.status == :in_force and entry.order.suspends.has(n) })
+    }
+
     number = order.number
     status = status_of(
       order,
@@ -85,4 +97,29 @@ fn mark(edit marks: Map<Int, List<Int>>, targets: [Int], by: Int) {
   }
 
   for target in targets { marks.get_or_insert(target, []).push(by) }
+}
+
+// The spec's own promise: once each suspension of an order has run out or been canceled, the order
+// is back, unless it has been canceled or has expired.
+pub proof fn returns_after_suspension(orders: [Order], conditions: Conditions, i: Size) {
+  require i < orders.size and orders[i].directive is not none and orders[i].above is none
+  require every j in 0..i {
+    if orders[j].suspends.has(orders[i].number) { has_ended(orders, j, conditions.at) }
+  }
+
+  claim (work_out(orders, conditions)[i].status == :in_force)
+    == (not has_ended(orders, i, conditions.at))
+}
+
+// Nobody is ever told to follow an order that has ended, whatever else is in the book.
+pub proof fn ended_orders_never_apply(orders: [Order], conditions: Conditions, i: Size) {
+  require i < orders.size and has_ended(orders, i, conditions.at)
+  claim not work_out(orders, conditions)[i].status.is_open()
+}
+
+pub spec fn has_ended(orders: [Order], i: Int, at: Moment) -> Bool {
+  require 0 <= i < orders.size
+
+  (orders[i].until is some(until) and until <= at)
+    or (any j in 0..i { orders[j].cancels.has(orders[i].number) })
 }

@@ -10,6 +10,7 @@ pub view SettingDialog(listed: List<Setting>, on.close) {
   var has_positions = false
 
   <dialog.Dialog aria-label="New setting" on.close={on.close()}>
+    // allow(unchecked-edit): This only adds. The saved names are just suggestions.
     <form
       on.submit={
         _ = await Server.equipment.add(form)
