@@ -32,6 +32,10 @@ pub Order is Json
 
 pub fn Directive.title(self) -> Text { "{@equipment} · {@setting}" }
 
+pub fn Order.sets(self, setting_id: Str) -> Bool {
+  @directive is some(directive) and directive.setting_id == setting_id
+}
+
 pub fn Order.title(self) -> Text {
   if @directive is some(directive) { return "{directive.title()}: {directive.value}" }
   if @suspends.is_empty() { "Cancel {cite(@cancels)}" } else { "Suspend {cite(@suspends)}" }

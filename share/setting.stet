@@ -29,6 +29,19 @@ pub fn Scale.describe(self) -> Text {
   }
 }
 
+// Returns the one spelling of the value that was typed, so that 40 and 40.0 don't conflict. It's
+// none if the setting can't take that value.
+pub fn Scale.read(self, typed: Str) -> Text? {
+  match self {
+    :range(range) => {
+      digits = typed.trim().strip_suffix(range.unit.trim()) else typed
+      amount = try Amount.read(digits.trim())
+      if range.low <= amount <= range.high { range.with_unit(amount) } else { none }
+    }
+    :positions(positions) => if positions.any(it => it == typed) { typed } else { none }
+  }
+}
+
 fn Range.with_unit(self, amount: Amount) -> Text { "{plain(amount)} {@unit.trim()}".trim() }
 
 // Writes 2.500 as 2.5, and 40.000 as 40.
