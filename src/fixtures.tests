@@ -1,8 +1,12 @@
 // A small control room for the scenes to start from.
+import calls { Seen }
 import test_tabs { BrowserTab, css }
+import time
 import server/scenarios { TestClient }
+import ../share/proposal { Proposal }
 import ../share/setting { Range, Scale }
 import ./equipment
+import ./orders
 import ./people { invited }
 
 // Eve is an engineer, and Olu is an operator. `gate` and `pump` are the ids of two settings.
@@ -13,6 +17,20 @@ pub fn Room.new() -> Room {
   gate = eve.send(Server.equipment.add("Gate", "Opening", percent()))
   pump = eve.send(Server.equipment.add("Pump", "Mode", :positions(["Auto", "Off"])))
   Room { eve, olu, gate, pump }
+}
+
+pub fn Room.gate_at(self, value: Str) -> Proposal { Proposal { setting_id: @gate, value } }
+pub fn Room.pump_at(self, value: Str) -> Proposal { Proposal { setting_id: @pump, value } }
+
+// Eve posts the next order, from a page that's up to date.
+pub fn Room.post(self, proposal: Proposal, wording: Str = "As agreed.") {
+  last_order = Int(@eve.send(Server.orders.list()).size)
+  _ = @eve.send(Server.orders.post(Seen.of(last_order), proposal, wording))
+}
+
+// Each scene starts just after 9:00 on March 1, 2027.
+pub fn after(time_since_nine: Duration) -> Moment {
+  (time.parse("2027-03-01T09:00:00Z") else panic("that's a valid time")) + time_since_nine
 }
 
 pub fn percent() -> Scale { :range(Range { low: 0, high: 100, unit: "%" }) }

@@ -3,6 +3,7 @@
 import server/members
 import server/saved_state
 import server/store
+import ../share/order { Order, Signature }
 import ../share/setting { Setting }
 import ./roles { Role }
 
@@ -14,6 +15,7 @@ pub type State {
   // By user id. Show these to others, and not email addresses.
   pub names: store.Table<Text, UserName> = store.Table(),
   pub settings: store.Table<Text, Setting> = store.Table(),  // by id
+  pub orders: store.Table<Int, Order> = store.Table(),       // by number, from 1
 }
 
 pub State is store.Tables
@@ -38,7 +40,7 @@ pub State is saved_state.Stored {
   // This runs after every change, and if a rule is broken, nothing is saved. `proved require` shows
   // that no mutation can break it.
   fn rules(before: State, after: State, edit tx: saved_state.Tx) {
-    State { names, settings } = after
+    State { names, settings, orders } = after
     role = roles.with_rank(tx.role)
 
     only_own_name = names.all_changes(before.names, (member_id, _, _) => member_id == tx.user_id)
@@ -52,5 +54,31 @@ pub State is saved_state.Stored {
       settings.all_changes(before.settings, (_, _, _) => role.may(:give_orders)),
     )
     proved require kept_equipment
+
+    kept_orders = tx.keeps_rule(
+      "an order is never edited or removed",
+      orders.all_old_rows(before.orders, _ => false),
+    )
+    proved require kept_orders
+
+    posted_in_person = orders.all_new_values(
+      before.orders,
+      order => order.posted,
+      posted => role.may(:give_orders) and is_genuine(posted, tx),
+    )
+    kept_posting = tx.keeps_rule("an order is signed by someone who gives orders", posted_in_person)
+    proved require kept_posting
+
+    acts_on_earlier = orders.all_new_values(
+      before.orders,
+      order => order.suspends + order.cancels,
+      targets => targets.all(number => before.orders.has(number)),
+    )
+    tx.guard_rule("an order suspends or cancels only earlier orders", acts_on_earlier)
   }
+}
+
+// A signature has to be the caller's own, and can't be backdated.
+fn is_genuine(signature: Signature, tx: saved_state.Tx) -> Bool {
+  signature.user_id == tx.user_id and signature.at == tx.now
 }

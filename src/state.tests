@@ -8,9 +8,18 @@ fn gate(id: Str) -> Setting {
   Setting { id, equipment: "Gate", name: "Opening", scale: percent() }
 }
 
+fn by(role: Role, at: Moment = noon) -> Signature {
+  Signature { user_id: role.name, name: "Someone", at }
+}
+
+fn order(number: Int, posted: Signature, cancels: [Int] = []) -> Order {
+  Order { number, cancels, wording: "Because.", posted }
+}
+
 fn sample_state() -> State {
   var sample = State {}
   sample.settings.insert("gate", gate("gate"))
+  sample.orders.insert(1, order(1, by(:engineer)))
   sample
 }
 
@@ -31,4 +40,23 @@ test "only a supervisor sets someone else's name" {
 test "only those who give orders list equipment" {
   expect is_allowed(:engineer, db => db.settings.put("new", gate("new")))
   expect not is_allowed(:operator, db => db.settings.put("new", gate("new")))
+}
+
+test "an order is never edited or removed" {
+  expect not is_allowed(:supervisor, db => db.orders.remove(1))
+  expect not is_allowed(:engineer, db => {
+    _ = db.orders.update(1, it => { it.wording = "No." })
+  })
+}
+
+test "an order is signed by someone who gives orders" {
+  expect is_allowed(:engineer, db => db.orders.put(2, order(2, by(:engineer))))
+  expect not is_allowed(:operator, db => db.orders.put(2, order(2, by(:operator))))
+  expect not is_allowed(:engineer, db => db.orders.put(2, order(2, by(:supervisor))))
+  expect not is_allowed(:engineer, db => db.orders.put(2, order(2, by(:engineer, at: noon - 1h))))
+}
+
+test "an order suspends or cancels only earlier orders" {
+  expect is_allowed(:engineer, db => db.orders.put(2, order(2, by(:engineer), cancels: [1])))
+  expect not is_allowed(:engineer, db => db.orders.put(2, order(2, by(:engineer), cancels: [2])))
 }

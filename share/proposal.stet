@@ -1,0 +1,39 @@
+// What an engineer sends to post an order. The server adds its number and their signature.
+import ./order { Directive, Level, Order, Signature }
+import ./setting { Setting }
+
+pub type Targets = List<Int> where it.size <= 100, "One order can act on up to 100 others."
+
+pub data Proposal {
+  setting_id: Text? = none,
+  value: Text = "",
+  suspends: Targets = [],
+  cancels: Targets = [],
+  until: Moment? = none,
+  above: Level? = none,
+}
+
+// Returns none if the setting can't take the value that was typed.
+pub fn directive_for(setting: Setting, typed: Str) -> Directive? {
+  value = try setting.scale.read(typed)
+  Directive { setting_id: setting.id, equipment: setting.equipment, setting: setting.name, value }
+}
+
+pub fn Proposal.to_order(
+  self,
+  number: Int,
+  directive: Directive?,
+  wording: Str,
+  posted: Signature,
+) -> Order {
+  Order {
+    number,
+    directive,
+    suspends: @suspends,
+    cancels: @cancels,
+    until: @until,
+    above: @above,
+    wording,
+    posted,
+  }
+}

@@ -1,0 +1,73 @@
+// Reading the order book, and posting to it.
+import calls { Seen }
+import server/backend { Now, Tx, User }
+import ../share/order { Directive, Wording }
+import ../share/proposal { Proposal, directive_for }
+import ../share/standing { Entry }
+import ./access
+import ./book
+import ./state { State }
+
+export query list(_user: User, db: State, now: Now) -> List<Entry> { book.entries(db, now) }
+
+// Returns the new order's number. `last_order` is the newest that the engineer has seen, so that
+// two of them can't each post without knowing of the other.
+export mutation post(
+  edit db: State,
+  edit tx: Tx,
+  last_order: Seen<Int>,
+  proposal: Proposal,
+  wording: Wording,
+) -> Int {
+  posted = access.sign(db, tx, :give_orders)
+  last_order.check_unchanged(
+    db.orders.size(),
+    message: "Another order has just been posted. Check what yours will do now, and post it again.",
+  )
+
+  directive = read_directive(db, proposal)
+  check_limits(proposal, tx.now)
+  check_targets(proposal, book.entries(db, tx.now))
+
+  number = db.orders.size() + 1
+  db.orders.insert(number, proposal.to_order(number, directive, wording.trim(), posted))
+  number
+}
+
+fn read_directive(db: State, proposal: Proposal) -> Directive? {
+  setting = db.settings.get(try proposal.setting_id)
+    else fail calls.invalid("That setting is no longer on the list of equipment.")
+  directive = directive_for(setting, proposal.value)
+    else fail calls.invalid("This setting takes {setting.scale.describe()}.", field: "value")
+  directive
+}
+
+fn check_limits(proposal: Proposal, now: Moment) {
+  if proposal.until is some(until) and until <= now {
+    fail calls.invalid("That time has already passed.", field: "until")
+  }
+
+  if proposal.setting_id is not none or not proposal.suspends.is_empty() { return }
+  if proposal.cancels.is_empty() {
+    fail calls.invalid("An order has to give a setting, or suspend or cancel another.")
+  }
+
+  if proposal.until is not none or proposal.above is not none {
+    fail calls.invalid("A cancellation is for good. Suspend the order if it should come back.")
+  }
+}
+
+fn check_targets(proposal: Proposal, entries: [Entry]) {
+  var named = Set<Int>()
+  for number in proposal.suspends + proposal.cancels {
+    if not named.add(number) { fail calls.invalid("Order #{number} is named twice.") }
+    target = entries.first_where(entry => entry.order.number == number)
+      else fail calls.invalid("There's no order #{number}.")
+    match target.status {
+      :expired => fail calls.invalid("Order #{number} has already expired.")
+      :canceled => fail calls.invalid("Order #{number} has already been canceled.")
+      :carried_out => fail calls.invalid("A cancellation can't be undone. Post the order afresh.")
+      :in_force | :on_standby | :suspended => {}
+    }
+  }
+}
