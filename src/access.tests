@@ -31,7 +31,10 @@ const not_for_operators = """
   except /_calls/equipment/list /_calls/orders/list
   """
 
-const not_for_engineers = "/_calls/people/*"
+const not_for_engineers = """
+  /_calls/people/* /_calls/levels/*
+  except /_calls/levels/list /_calls/levels/recent
+  """
 
 fn set_up_users(name: Str) -> Customer {
   ((operator, _), (engineer, _)) = (invited(name), invited("engineer-{name}", :engineer))

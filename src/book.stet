@@ -1,7 +1,23 @@
-// The saved orders, as they stand at a moment.
+// The saved orders, as they stand at a moment. Nothing here is stored, so an order expires on time
+// even if the server was down.
+import server/backend { Now, User }
+import ../share/snapshot { Reading, Snapshot }
 import ../share/standing { Conditions, Entry }
 import ./state { State }
 
+export query present(_user: User, db: State, now: Now) -> Snapshot {
+  Snapshot.of(entries(db, now), latest_reading(db), now)
+}
+
 pub fn entries(db: State, now: Moment) -> List<Entry> {
-  standing.work_out(db.orders.all().reversed().values(), Conditions { at: now, level: none })
+  conditions = Conditions { at: now, level: latest_reading(db)?.level }
+  standing.work_out(db.orders.all().reversed().values(), conditions)
+}
+
+pub fn latest_reading(db: State) -> Reading? {
+  for row in db.readings.all().reversed() {
+    if row.value().struck is none { return row.value() }
+  }
+
+  none
 }

@@ -3,9 +3,13 @@ import calls { Seen }
 import test_tabs { BrowserTab, css }
 import time
 import server/scenarios { TestClient }
+import ../share/order { Level }
+import ../share/snapshot { Snapshot }
 import ../share/proposal { Proposal }
 import ../share/setting { Range, Scale }
+import ./book
 import ./equipment
+import ./levels
 import ./orders
 import ./people { invited }
 
@@ -27,6 +31,10 @@ pub fn Room.post(self, proposal: Proposal, wording: Str = "As agreed.") {
   last_order = Int(@eve.send(Server.orders.list()).size)
   _ = @eve.send(Server.orders.post(Seen.of(last_order), proposal, wording))
 }
+
+pub fn Room.log(self, level: Level) { @olu.send(Server.levels.log(level)) }
+
+pub fn Room.present(self) -> Snapshot { @olu.send(Server.book.present()) }
 
 // Each scene starts just after 9:00 on March 1, 2027.
 pub fn after(time_since_nine: Duration) -> Moment {

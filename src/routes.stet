@@ -3,7 +3,9 @@ import server/backend
 import server/http
 import ./account
 import ./account_mail
+import ./book
 import ./equipment
+import ./levels
 import ./orders
 import ./people
 import ./reset
@@ -18,7 +20,9 @@ pub fn config() -> http.Config {
 // A file's add_routes serves its queries and mutations.
 pub fn add(edit router: backend.Router) {
   account.add_routes(edit router)
+  book.add_routes(edit router)
   equipment.add_routes(edit router)
+  levels.add_routes(edit router)
   orders.add_routes(edit router)
   people.add_routes(edit router)
   reset.add_routes(edit router)

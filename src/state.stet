@@ -5,6 +5,7 @@ import server/saved_state
 import server/store
 import ../share/order { Order, Signature }
 import ../share/setting { Setting }
+import ../share/snapshot { Reading }
 import ./roles { Role }
 
 // A form shows the message that follows each `where`.
@@ -16,6 +17,7 @@ pub type State {
   pub names: store.Table<Text, UserName> = store.Table(),
   pub settings: store.Table<Text, Setting> = store.Table(),  // by id
   pub orders: store.Table<Int, Order> = store.Table(),       // by number, from 1
+  pub readings: store.Table<Int, Reading> = store.Table(),   // by number, from 1
 }
 
 pub State is store.Tables
@@ -40,7 +42,7 @@ pub State is saved_state.Stored {
   // This runs after every change, and if a rule is broken, nothing is saved. `proved require` shows
   // that no mutation can break it.
   fn rules(before: State, after: State, edit tx: saved_state.Tx) {
-    State { names, settings, orders } = after
+    State { names, settings, orders, readings } = after
     role = roles.with_rank(tx.role)
 
     only_own_name = names.all_changes(before.names, (member_id, _, _) => member_id == tx.user_id)
@@ -75,10 +77,28 @@ pub State is saved_state.Stored {
       targets => targets.all(number => before.orders.has(number)),
     )
     tx.guard_rule("an order suspends or cancels only earlier orders", acts_on_earlier)
+
+    only_struck_out = readings.all_changes(
+      before.readings,
+      (_, old_reading, new_reading) => role.may(:work_shifts)
+        and is_logged_or_struck(old_reading, new_reading, tx),
+    )
+    kept_readings = tx.keeps_rule(
+      "a reading is only logged or struck out, by someone who works shifts",
+      only_struck_out,
+    )
+    proved require kept_readings
   }
 }
 
 // A signature has to be the caller's own, and can't be backdated.
 fn is_genuine(signature: Signature, tx: saved_state.Tx) -> Bool {
   signature.user_id == tx.user_id and signature.at == tx.now
+}
+
+fn is_logged_or_struck(before: Reading?, after: Reading?, tx: saved_state.Tx) -> Bool {
+  reading = after else return false
+  original = before else return is_genuine(reading.logged, tx) and reading.struck is none
+  struck = reading.struck else return false
+  is_genuine(struck, tx) and original == Reading { ..reading, struck: none }
 }

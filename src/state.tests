@@ -16,10 +16,13 @@ fn order(number: Int, posted: Signature, cancels: [Int] = []) -> Order {
   Order { number, cancels, wording: "Because.", posted }
 }
 
+fn reading(number: Int, logged: Signature) -> Reading { Reading { number, level: 212, logged } }
+
 fn sample_state() -> State {
   var sample = State {}
   sample.settings.insert("gate", gate("gate"))
   sample.orders.insert(1, order(1, by(:engineer)))
+  sample.readings.insert(1, reading(1, by(:operator)))
   sample
 }
 
@@ -59,4 +62,16 @@ test "an order is signed by someone who gives orders" {
 test "an order suspends or cancels only earlier orders" {
   expect is_allowed(:engineer, db => db.orders.put(2, order(2, by(:engineer), cancels: [1])))
   expect not is_allowed(:engineer, db => db.orders.put(2, order(2, by(:engineer), cancels: [2])))
+}
+
+test "a reading is only logged or struck out, by someone who works shifts" {
+  expect is_allowed(:operator, db => db.readings.put(2, reading(2, by(:operator))))
+  expect not is_allowed(:engineer, db => db.readings.put(2, reading(2, by(:engineer))))
+  expect not is_allowed(:supervisor, db => db.readings.put(2, reading(2, by(:operator))))
+
+  struck = Reading { ..reading(1, by(:operator)), struck: by(:operator) }
+  expect is_allowed(:operator, db => db.readings.put(1, struck))
+  expect not is_allowed(:supervisor, db => db.readings.put(1, struck))
+  expect not is_allowed(:operator, db => db.readings.put(1, Reading { ..struck, level: 200 }))
+  expect not is_allowed(:operator, db => db.readings.remove(1))
 }

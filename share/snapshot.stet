@@ -1,0 +1,34 @@
+// How the book stands at one moment. The board shows the present one, and a briefing keeps one.
+import json { Json }
+import ./conflicts { Conflict, are_in_conflict }
+import ./order { Level, Signature }
+import ./standing { Entry }
+
+// A mistaken reading stays in the log, struck out, and no longer counts.
+pub data Reading { key number: Int, level: Level, logged: Signature, struck: Signature? = none }
+
+// Everyone in the control room may see all of it.
+pub Reading is Json
+
+// `entries` has just the open orders. `last_order` is the newest one's number, open or not.
+pub data Snapshot {
+  at: Moment,
+  reading: Reading?,
+  last_order: Int,
+  entries: List<Entry>,
+  conflicts: List<Conflict>,
+}
+
+pub fn Snapshot.of(whole_book: [Entry], reading: Reading?, at: Moment) -> Snapshot {
+  claim every entry in whole_book { result.entries.has(entry) == entry.status.is_open() }
+  claim every a in whole_book {
+    every b in whole_book {
+      if are_in_conflict(a, b) {
+        any conflict in result.conflicts { conflict.orders.has(a.order) }
+      }
+    }
+  }
+
+  entries = whole_book.filter(entry => entry.status.is_open())
+  Snapshot { at, reading, last_order: whole_book.size, entries, conflicts: conflicts.find(entries) }
+}

@@ -1,0 +1,45 @@
+// The log of water levels.
+import calls
+import extra/data_table { Query, ServerPage }
+import server/backend { Now, Tx, User }
+import ../share/order { Level }
+import ../share/snapshot { Reading }
+import ./access
+import ./state { State }
+
+pub type Days = Int where 1 <= it <= 90
+
+// A page of the log, newest first.
+export query list(_user: User, db: State, query: Query) -> ServerPage<Reading> {
+  total = db.readings.size()
+  rows = db.readings.all().through(total - query.offset()).reversed().limit(query.limit()).values()
+  ServerPage { rows, total, query }
+}
+
+// The readings that count from the last few days, oldest first.
+export query recent(_user: User, db: State, now: Now, days: Days) -> List<Reading> {
+  var readings = List<Reading>()
+  for row in db.readings.all().reversed() {
+    reading = row.value()
+    if reading.logged.at < now - 24h * days { break }
+    if reading.struck is none { readings.push(reading) }
+  }
+
+  readings.reversed()
+}
+
+export mutation log(edit db: State, edit tx: Tx, level: Level) {
+  logged = access.sign(db, tx, :work_shifts)
+  number = db.readings.size() + 1
+  db.readings.insert(number, Reading { number, level, logged })
+}
+
+export mutation strike_out(edit db: State, edit tx: Tx, number: Int) {
+  struck = access.sign(db, tx, :work_shifts)
+  reading = db.readings.get(number) else fail calls.not_found("There's no such reading.")
+  if reading.struck is some(earlier) {
+    fail calls.invalid("{earlier.name} has already struck that reading out.")
+  }
+
+  db.readings.put(number, Reading { ..reading, struck })
+}
