@@ -8,6 +8,21 @@
 .shell > header { background: var(--deep-water) }
 .account { height: auto; justify-content: start; padding: .375rem; text-align: start }
 .account small { display: block; color: var(--muted-foreground); text-transform: capitalize }
+main.flow { max-width: 84rem }
+.with-aside { display: grid; grid-template-columns: minmax(0, 1fr) var(--aside-width, 19rem); gap: 1.5rem; align-items: start }
+.card h2 { font-size: 1rem }
+
+@media (max-width: 68rem) {
+  .with-aside { grid-template-columns: minmax(0, 1fr) }
+}
+
+/* Orders */
+.order-number { font-weight: 600; font-variant-numeric: tabular-nums; color: var(--primary-text); text-decoration: none }
+.order-number:hover { text-decoration: underline }
+.wording { white-space: pre-line; overflow-wrap: anywhere }
+.conflict { display: grid; grid-template-columns: auto 1fr; gap: .25rem .75rem; align-items: center; padding: .75rem 1rem; border: 1px solid var(--destructive); border-radius: var(--radius); background: color-mix(in srgb, var(--destructive) 8%, var(--card)) }
+.conflict > svg { color: var(--destructive) }
+.conflict > ul { grid-column: 2; display: flex; flex-wrap: wrap; gap: .25rem 1.5rem; margin: 0; padding: 0; list-style: none }
 
 /* Forms */
 .short-form { max-width: 26rem }

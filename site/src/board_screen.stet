@@ -1,3 +1,23 @@
+// The first screen: what's in force now.
+import locale
+import ../../src/book
+import ../../src/equipment
+import ./board { Board }
 import ./layout { Shell }
 
-view BoardScreen() at "/" in Shell { <h1>"In force now"</h1> }
+view BoardScreen() at "/" in Shell {
+  live present = await Server.book.present()
+  live settings = await Server.equipment.list()
+  live in_force = @present.entries.count(entry => entry.status is :in_force)
+
+  <title>"In force now"</title>
+  <header>
+    <hgroup>
+      <h1>"In force now"</h1>
+      <p>"{@in_force.with_noun("order", "orders")}, as of "<time>{locale.date_time(@present.at)}</time></p>
+    </hgroup>
+  </header>
+  <div class="with-aside">
+    <div class="stack"><Board settings={@settings} snapshot={@present}/></div>
+  </div>
+}

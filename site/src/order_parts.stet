@@ -1,0 +1,51 @@
+// The small pieces that show an order in the same way on every screen.
+import icons { Icon }
+import locale
+import ../../share/conflicts { Conflict }
+import ../../share/order { Level, Order, Signature, cite }
+import ../../share/standing { Entry, Status }
+
+pub fn meters(level: Level) -> Text { "{level} m" }
+
+pub fn signed(signature: Signature) -> Text { "{signature.name}, {locale.date_time(signature.at)}" }
+
+// When an order applies.
+pub fn terms(order: Order) -> Text {
+  match (order.above, order.until) {
+    (none, none) => "Permanent"
+    (none, some(until)) => "Until {locale.date_time(until)}"
+    (some(level), none) => "Above {meters(level)}"
+    (some(level), some(until)) => "Above {meters(level)}, until {locale.date_time(until)}"
+  }
+}
+
+pub fn status_text(entry: Entry) -> Text {
+  if entry.by.is_empty() { entry.status.label } else { "{entry.status.label} by {cite(entry.by)}" }
+}
+
+table tone(status: Status) -> Literal {
+  :in_force   => "success"
+  :on_standby => "primary"
+  :suspended  => "warning"
+  else        => "ended"
+}
+
+pub view StatusBadge(entry: Entry) {
+  <span class="badge {tone(entry.status)}">{status_text(entry)}</span>
+}
+
+pub view OrderLink(number: Int) {
+  <a class="order-number" href="/orders/{number}">"#{number}"</a>
+}
+
+pub view ConflictAlert(conflict: Conflict) {
+  <div class="conflict" role="alert">
+    <Icon name={icons.triangle_alert}/>
+    <strong>"Conflicting orders for {conflict.title}"</strong>
+    <ul>
+      for order in conflict.orders {
+        <li><OrderLink number={order.number}/>" says "<b>{order.directive?.value else ""}</b></li>
+      }
+    </ul>
+  </div>
+}
