@@ -1,14 +1,15 @@
 // How the book stands at one moment. The board shows the present one, and a briefing keeps one.
+import fields
 import json { Json }
 import ./conflicts { Conflict, are_in_conflict }
-import ./order { Level, Signature }
+import ./order { Level, Order, Signature }
 import ./standing { Entry }
 
 // A mistaken reading stays in the log, struck out, and no longer counts.
 pub data Reading { key number: Int, level: Level, logged: Signature, struck: Signature? = none }
 
 // Everyone in the control room may see all of it.
-pub Reading is Json
+pub Reading is Json, fields.Fields
 
 // `entries` has just the open orders. `last_order` is the newest one's number, open or not.
 pub data Snapshot {
@@ -31,4 +32,18 @@ pub fn Snapshot.of(whole_book: [Entry], reading: Reading?, at: Moment) -> Snapsh
 
   entries = whole_book.filter(entry => entry.status.is_open())
   Snapshot { at, reading, last_order: whole_book.size, entries, conflicts: conflicts.find(entries) }
+}
+
+pub fn Snapshot.orders(self) -> List<Order> { @entries.map(entry => entry.order) }
+
+// The levels that open orders name, lowest first.
+pub fn Snapshot.marks(self) -> List<Level> { in_order_once(@entries.filter_map(entry => entry.order.above)) }
+
+fn in_order_once<T: Ordered + Equal + Copy + Owned>(values: [T]) -> List<T> {
+  var kept = List<T>()
+  for value in values.sorted() {
+    if kept.last() != value { kept.push(value) }
+  }
+
+  kept
 }

@@ -10,6 +10,7 @@
 .account small { display: block; color: var(--muted-foreground); text-transform: capitalize }
 main.flow { max-width: 84rem }
 .with-aside { display: grid; grid-template-columns: minmax(0, 1fr) var(--aside-width, 19rem); gap: 1.5rem; align-items: start }
+.scrolls { overflow-x: auto }
 .card h2 { font-size: 1rem }
 
 @media (max-width: 68rem) {

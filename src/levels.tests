@@ -1,6 +1,7 @@
+import test_tabs { css, wait }
 import server/scenarios
 import ../share/proposal { Proposal }
-import ./fixtures { Room }
+import ./fixtures { Room, column }
 import ./main { play }
 
 with scenarios
@@ -40,5 +41,61 @@ test "each page of the log starts where the last one ended" {
         .map(it => it.number)
     )
     expect pages[0] == [12, 11, 10, 9, 8, 7, 6, 5, 4, 3] and pages[1] == [2, 1] and pages[2] == []
+  })
+}
+
+// ## Through the page
+
+test "logging a level brings an order into force, and moves the gauge" with test_tabs {
+  play(() => {
+    room = Room()
+    room.post(Proposal { ..room.gate_at("80"), above: 212.5 })
+    room.post(Proposal { ..room.pump_at("Auto"), above: 213 })
+    tab = room.olu.open_tab("/")
+    expect tab.has_text(css(".gauge"), "No level has been logged")
+    tab.type("New reading", "212.6")
+    tab.click("Log")
+    expect tab.texts(css(".level")) == ["212.60 m"] and tab.value("New reading") == ""
+    expect tab.texts(css(".setting .value")) == ["80 %", "No order in force"]
+    expect tab.texts(css(".staff li")) == ["213.00 m #2 0.40 m to go", "212.50 m #1 0.10 m over"]
+    expect tab.texts(css(".submerged b")) == ["212.50 m"]
+    expect not room.eve.open_tab("/").is_visible("Log")
+  })
+}
+
+test "a big jump is questioned, and can be struck out afterward" with test_tabs {
+  play(() => {
+    room = Room()
+    room.log(212.4)
+    tab = room.olu.open_tab("/level")
+    tab.type("New reading", "221.4")
+    tab.click("Log")
+    expect tab.is_visible("That's 9.00 m from the last reading, 212.40 m.")
+    tab.click("Log it")
+    tab.click("Strike out 221.40 m")
+    tab.click("Strike it out")
+    expect column(tab, 1) == ["221.40 m struck out by olu", "212.40 m"]
+    expect tab.texts(css(".level")) == ["212.40 m"] and tab.count(css(".chart circle")) == 1
+    expect not room.eve.open_tab("/level").is_visible("Strike out 212.40 m")
+  })
+}
+
+test "the chart places each reading by its time and level, and an old one is called overdue"
+    with test_tabs {
+  play(() => {
+    room = Room()
+    room.post(Proposal { ..room.gate_at("80"), above: 214 })
+    room.log(210)
+    wait(42h)
+    room.log(211)
+    wait(42h)
+
+    // The plot runs from 70 to 690 over a week, and from 220 up to 20 over these four meters.
+    tab = room.olu.open_tab("/level")
+    expect tab.attribute(css(".chart polyline"), "points") == "380,220 535,170"
+    expect tab.attribute(css(".chart .mark"), "y1") == "20"
+    expect tab.has_text(css(".gauge"), "A new reading is overdue.")
+    tab.click("24 hours")
+    expect tab.is_visible("Nothing was logged in the last 24 hours.")
   })
 }

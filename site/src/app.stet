@@ -5,6 +5,7 @@ import ./layout { Layout, Porch }
 import ./account_screen
 import ./board_screen
 import ./equipment_screen
+import ./level_screen
 import ./people_screen
 import ./reset_screens
 import ./sign_in { SignInForm }

@@ -1,11 +1,14 @@
 // The first screen: what's in force now.
 import locale
+import ../../src/account
 import ../../src/book
 import ../../src/equipment
 import ./board { Board }
+import ./gauge { GaugeCard }
 import ./layout { Shell }
 
 view BoardScreen() at "/" in Shell {
+  live me = await Server.account.me()
   live present = await Server.book.present()
   live settings = await Server.equipment.list()
   live in_force = @present.entries.count(entry => entry.status is :in_force)
@@ -19,5 +22,8 @@ view BoardScreen() at "/" in Shell {
   </header>
   <div class="with-aside">
     <div class="stack"><Board settings={@settings} snapshot={@present}/></div>
+    <div class="stack">
+      <GaugeCard snapshot={@present} may_log={@me.duties.has(:work_shifts)}/>
+    </div>
   </div>
 }

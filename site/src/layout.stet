@@ -44,6 +44,8 @@ pub view Shell(children: view()) in Layout {
     <header class="dark">
       <a class="brand" href="/"><Icon name={icons.dam}/>"Standing Orders"</a>
       <nav>
+        <NavLink section=""><Icon name={icons.layout_dashboard}/>"In force"</NavLink>
+        <NavLink section="level"><Icon name={icons.droplets}/>"Level"</NavLink>
         <NavLink section="equipment"><Icon name={icons.wrench}/>"Equipment"</NavLink>
       </nav>
       <AccountMenu me={@me}/>
