@@ -36,9 +36,11 @@ pub fn Order.sets(self, setting_id: Str) -> Bool {
   @directive is some(directive) and directive.setting_id == setting_id
 }
 
+pub fn Order.only_cancels(self) -> Bool { @directive is none and @suspends.is_empty() }
+
 pub fn Order.title(self) -> Text {
   if @directive is some(directive) { return "{directive.title()}: {directive.value}" }
-  if @suspends.is_empty() { "Cancel {cite(@cancels)}" } else { "Suspend {cite(@suspends)}" }
+  if @only_cancels() { "Cancel {cite(@cancels)}" } else { "Suspend {cite(@suspends)}" }
 }
 
 pub fn cite(numbers: [Int]) -> Text { numbers.map(number => "#{number}").join(", ") }

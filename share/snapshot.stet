@@ -37,7 +37,9 @@ pub fn Snapshot.of(whole_book: [Entry], reading: Reading?, at: Moment) -> Snapsh
 pub fn Snapshot.orders(self) -> List<Order> { @entries.map(entry => entry.order) }
 
 // The levels that open orders name, lowest first.
-pub fn Snapshot.marks(self) -> List<Level> { in_order_once(@entries.filter_map(entry => entry.order.above)) }
+pub fn Snapshot.marks(self) -> List<Level> {
+  in_order_once(@entries.filter_map(entry => entry.order.above))
+}
 
 fn in_order_once<T: Ordered + Equal + Copy + Owned>(values: [T]) -> List<T> {
   var kept = List<T>()

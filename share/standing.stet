@@ -83,7 +83,7 @@ fn status_of(
   is_suspended: Bool,
 ) -> Status {
   if is_canceled { return :canceled }
-  if order.directive is none and order.suspends.is_empty() { return :carried_out }
+  if order.only_cancels() { return :carried_out }
   if order.until is some(until) and until <= conditions.at { return :expired }
   if is_suspended { return :suspended }
   threshold = order.above else return :in_force

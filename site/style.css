@@ -21,6 +21,11 @@ main.flow { max-width: 84rem }
 .order-number { font-weight: 600; font-variant-numeric: tabular-nums; color: var(--primary-text); text-decoration: none }
 .order-number:hover { text-decoration: underline }
 .wording { white-space: pre-line; overflow-wrap: anywhere }
+.order-sheet { border-inline-start: 4px solid var(--primary); --gap: .75rem }
+.order-sheet h2 { font-size: 1.5rem }
+.order-sheet .wording { max-width: 70ch }
+.order-summary { flex: 1 1 16rem; min-width: 0; overflow-wrap: anywhere }
+.second-line { display: -webkit-box; -webkit-box-orient: vertical; -webkit-line-clamp: 1; overflow: hidden; color: var(--muted-foreground) }
 .conflict { display: grid; grid-template-columns: auto 1fr; gap: .25rem .75rem; align-items: center; padding: .75rem 1rem; border: 1px solid var(--destructive); border-radius: var(--radius); background: color-mix(in srgb, var(--destructive) 8%, var(--card)) }
 .conflict > svg { color: var(--destructive) }
 .conflict > ul { grid-column: 2; display: flex; flex-wrap: wrap; gap: .25rem 1.5rem; margin: 0; padding: 0; list-style: none }

@@ -28,7 +28,7 @@ test "only a supervisor can tell what someone's email address is" with scenarios
 // What a role may use comes after `except`, so that a route that's added later is refused too.
 const not_for_operators = """
   /_calls/people/* /_calls/equipment/* /_calls/orders/*
-  except /_calls/equipment/list /_calls/orders/list
+  except /_calls/equipment/list /_calls/orders/list /_calls/orders/file
   """
 
 const not_for_engineers = """

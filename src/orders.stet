@@ -10,6 +10,21 @@ import ./state { State }
 
 export query list(_user: User, db: State, now: Now) -> List<Entry> { book.entries(db, now) }
 
+// An order, with those that it acts on, and the `later` ones that act on it.
+pub data OrderFile { entry: Entry, suspends: List<Entry>, cancels: List<Entry>, later: List<Entry> }
+
+export query file(_user: User, db: State, now: Now, number: Int) -> OrderFile {
+  entries = book.entries(db, now)
+  entry = entries.first_where(it => it.order.number == number)
+    else fail calls.not_found("There's no order #{number}.")
+  OrderFile {
+    entry,
+    suspends: entries.filter(it => entry.order.suspends.has(it.order.number)),
+    cancels: entries.filter(it => entry.order.cancels.has(it.order.number)),
+    later: entries.filter(it => it.order.suspends.has(number) or it.order.cancels.has(number)),
+  }
+}
+
 // Returns the new order's number. `last_order` is the newest that the engineer has seen, so that
 // two of them can't each post without knowing of the other.
 export mutation post(

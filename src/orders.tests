@@ -1,7 +1,8 @@
 import tasks
+import test_tabs { css }
 import server/scenarios { kill, start, wait }
 import ../share/standing { Status }
-import ./fixtures { Room, after }
+import ./fixtures { Room, after, column }
 import ./main { play }
 import ./people { invited }
 
@@ -84,5 +85,30 @@ test "an order is posted once, even if the server crashes or its disk fails" {
     )
     _ = simulate(() => eve.post_call(posting))
     expect eve.send(posting) == 1 and statuses(room) == [:in_force]
+  })
+}
+
+// ## Through the page
+
+test "the book lists every order, and each links to those that act on it" with test_tabs {
+  play(() => {
+    room = Room()
+    room.post(room.gate_at("20"))
+    room.post(Proposal { ..room.gate_at("40"), suspends: [1], until: after(5h) }, "Divers at work.")
+    room.post(Proposal { cancels: [2] })
+    tab = room.olu.open_tab("/orders")
+    expect tab.texts(css(".row-link"))
+      == ["Cancel #2", "Gate · Opening: 40 %", "Gate · Opening: 20 %"]
+    expect column(tab, 3) == ["Carried out", "Canceled by #3", "In force"]
+    expect column(tab, 4) == ["Permanent", "Until Mar 1, 2027, 2:00 PM", "Permanent"]
+
+    tab.visit("/orders?search=divers")
+    expect column(tab, 1) == ["#2"]
+    tab.click("Gate · Opening: 40 %")
+    expect tab.texts(css("section h2"))
+      == ["While it's in force, it suspends", "Later orders that suspend or cancel it"]
+    expect tab.texts(css(".order-title")) == ["#1 Gate · Opening: 20 %", "#3 Cancel #2"]
+    tab.visit("/orders/4")
+    expect tab.is_visible("There's no order #4.")
   })
 }

@@ -6,6 +6,8 @@ import ./account_screen
 import ./board_screen
 import ./equipment_screen
 import ./level_screen
+import ./order_screen
+import ./orders_screen
 import ./people_screen
 import ./reset_screens
 import ./sign_in { SignInForm }

@@ -8,14 +8,19 @@ pub view Board(settings: List<Setting>, snapshot: Snapshot) {
   for conflict in snapshot.conflicts { <ConflictAlert conflict={conflict}/> }
   if settings.is_empty() {
     <div class="empty">
-      <p>"The book is empty. An engineer begins by listing the equipment, and then posts its orders."</p>
+      <p>
+        "The book is empty. An engineer begins by listing the equipment, and then posts its orders."
+      </p>
       <a class="button" href="/equipment">"Go to the equipment"</a>
     </div>
   }
   <div class="board">
     for setting in settings {
-      <SettingCard setting={setting} entries={snapshot.entries.filter(entry => entry.order.sets(setting.id))}
-        is_in_conflict={snapshot.conflicts.any(conflict => conflict.setting_id == setting.id)}/>
+      <SettingCard
+        setting={setting}
+        entries={snapshot.entries.filter(entry => entry.order.sets(setting.id))}
+        is_in_conflict={snapshot.conflicts.any(conflict => conflict.setting_id == setting.id)}
+      />
     }
   </div>
 }
@@ -24,7 +29,11 @@ view SettingCard(setting: Setting, entries: List<Entry>, is_in_conflict: Bool) {
   live in_force = entries.filter(entry => entry.status is :in_force).map(entry => entry.order)
   live waiting = entries.filter(entry => entry.status is not :in_force)
 
-  <article class="card setting" class.in-conflict={is_in_conflict} class.idle={@in_force.is_empty()}>
+  <article
+    class="card setting"
+    class.in-conflict={is_in_conflict}
+    class.idle={@in_force.is_empty()}
+  >
     <h2>"{setting.equipment} "<small>{setting.name}</small></h2>
     if @in_force.is_empty() { <p class="value">"No order in force"</p> }
     for order in @in_force {

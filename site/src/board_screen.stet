@@ -17,7 +17,10 @@ view BoardScreen() at "/" in Shell {
   <header>
     <hgroup>
       <h1>"In force now"</h1>
-      <p>"{@in_force.with_noun("order", "orders")}, as of "<time>{locale.date_time(@present.at)}</time></p>
+      <p>
+        "{@in_force.with_noun("order", "orders")}, as of "
+        <time>{locale.date_time(@present.at)}</time>
+      </p>
     </hgroup>
   </header>
   <div class="with-aside">

@@ -19,10 +19,14 @@ pub view GaugeCard(snapshot: Snapshot, may_log: Bool) {
     if snapshot.reading is some(reading) {
       <div>
         <p class="level">{meters(reading.level)}</p>
-        <small class="muted">"{reading.logged.name}, "<RelativeTime at={reading.logged.at} is_past={true}/></small>
+        <small class="muted">
+          "{reading.logged.name}, "<RelativeTime at={reading.logged.at} is_past={true}/>
+        </small>
       </div>
       if snapshot.at - reading.logged.at > overdue_after {
-        <p class="alert warning">"A new reading is overdue. Conditional orders still go by this one."</p>
+        <p class="alert warning">
+          "A new reading is overdue. Conditional orders still go by this one."
+        </p>
       }
       <Staff snapshot={snapshot} level={reading.level}/>
     } else {
@@ -38,10 +42,18 @@ view Staff(snapshot: Snapshot, level: Level) {
     for mark in snapshot.marks().reversed() key mark.units {
       <li class.submerged={level > mark}>
         <b>{meters(mark)}</b>
-        for order in snapshot.orders() if order.above == mark { " "<OrderLink number={order.number}/> }
+        for order in snapshot.orders() if order.above == mark {
+          " "<OrderLink number={order.number}/>
+        }
         " "
         <small>
-          if level > mark { "{level - mark} m over" } else if level == mark { "at this level" } else { "{mark - level} m to go" }
+          if level > mark {
+            "{level - mark} m over"
+          } else if level == mark {
+            "at this level"
+          } else {
+            "{mark - level} m to go"
+          }
         </small>
       </li>
     }
@@ -53,7 +65,9 @@ view LevelForm(latest: Reading?) {
   fn log(level: Level) -> Bool {
     if latest is some(last) and (level - last.level).abs() > suspicious_jump {
       detail = "That's {(level - last.level).abs()} m from the last reading, {meters(last.level)}."
-      if not await dialog.confirm("Log {meters(level)}?", detail: detail, accept: "Log it") { return false }
+      if not await dialog.confirm("Log {meters(level)}?", detail: detail, accept: "Log it") {
+        return false
+      }
     }
 
     await Server.levels.log(level)
@@ -64,7 +78,17 @@ view LevelForm(latest: Reading?) {
   <form key={1} on.submit={if await log(form) { form.reset() }}>
     <fieldset name="level">
       <div class="entry">
-        <div class="input"><input name="level" aria-label="New reading" placeholder="New reading" inputmode="decimal" autocomplete="off" required/>"m"</div>
+        <div class="input">
+          <input
+            name="level"
+            aria-label="New reading"
+            placeholder="New reading"
+            inputmode="decimal"
+            autocomplete="off"
+            required
+          />
+          "m"
+        </div>
         <button>"Log"</button>
       </div>
     </fieldset>

@@ -45,6 +45,7 @@ pub view Shell(children: view()) in Layout {
       <a class="brand" href="/"><Icon name={icons.dam}/>"Standing Orders"</a>
       <nav>
         <NavLink section=""><Icon name={icons.layout_dashboard}/>"In force"</NavLink>
+        <NavLink section="orders"><Icon name={icons.book_open}/>"Orders"</NavLink>
         <NavLink section="level"><Icon name={icons.droplets}/>"Level"</NavLink>
         <NavLink section="equipment"><Icon name={icons.wrench}/>"Equipment"</NavLink>
       </nav>

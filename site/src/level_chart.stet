@@ -36,10 +36,23 @@ pub view LevelChart(readings: List<Reading>, marks: List<Level>, from: Moment, t
   live levels = readings.map(reading => reading.level) + marks
 
   (some(first), some(last)) = (readings.first(), readings.last()) else return
-  axes = Axes { from, to, low: @levels.min() else first.level, high: @levels.max() else first.level }
-  line = readings.map(it => "{axes.x(it.logged.at).to_fixed(0)},{axes.y(it.level).to_fixed(0)}").join(" ")
+  axes = Axes {
+    from,
+    to,
+    low: @levels.min() else first.level,
+    high: @levels.max() else first.level,
+  }
 
-  <svg class="chart" viewBox="0 0 700 264" role="img" aria-label="The level went from {meters(first.level)} to {meters(last.level)}">
+  line = readings
+    .map(it => "{axes.x(it.logged.at).to_fixed(0)},{axes.y(it.level).to_fixed(0)}")
+    .join(" ")
+
+  <svg
+    class="chart"
+    viewBox="0 0 700 264"
+    role="img"
+    aria-label="The level went from {meters(first.level)} to {meters(last.level)}"
+  >
     <polygon points="{axes.x(first.logged.at)},{floor} {line} {axes.x(last.logged.at)},{floor}"/>
     for mark in marks key mark.units {
       <line class="mark" x1={left} x2={right} y1={axes.y(mark)} y2={axes.y(mark)}/>
@@ -49,7 +62,12 @@ pub view LevelChart(readings: List<Reading>, marks: List<Level>, from: Moment, t
     }
     <polyline points={line}/>
     for reading in readings {
-      <circle cx={axes.x(reading.logged.at)} cy={axes.y(reading.level)} r="3" data-tip="{meters(reading.level)} · {signed(reading.logged)}"/>
+      <circle
+        cx={axes.x(reading.logged.at)}
+        cy={axes.y(reading.level)}
+        r="3"
+        data-tip="{meters(reading.level)} · {signed(reading.logged)}"
+      />
     }
     <line class="axis" x1={left} x2={right} y1={floor} y2={floor}/>
     <text x={left} y="258">{locale.date_time(from)}</text>

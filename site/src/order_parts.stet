@@ -38,6 +38,28 @@ pub view OrderLink(number: Int) {
   <a class="order-number" href="/orders/{number}">"#{number}"</a>
 }
 
+pub view OrderSummary(order: Order) {
+  <div class="order-summary">
+    <p class="order-title"><OrderLink number={order.number}/>" "<b>{order.title()}</b></p>
+    <p class="wording">{order.wording}</p>
+    <small>"{terms(order)}{side_effects(order)} · Posted by {signed(order.posted)}"</small>
+  </div>
+}
+
+// What an order does to others, where its title doesn't say.
+fn side_effects(order: Order) -> Text {
+  var text = ""
+  if order.directive is not none and not order.suspends.is_empty() {
+    text.add(" · Suspends {cite(order.suspends)}")
+  }
+
+  if not order.only_cancels() and not order.cancels.is_empty() {
+    text.add(" · Cancels {cite(order.cancels)}")
+  }
+
+  text
+}
+
 pub view ConflictAlert(conflict: Conflict) {
   <div class="conflict" role="alert">
     <Icon name={icons.triangle_alert}/>
