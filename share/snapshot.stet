@@ -31,9 +31,11 @@ pub fn Snapshot.of(whole_book: [Entry], reading: Reading?, at: Moment) -> Snapsh
   }
 
   entries = whole_book.filter(entry => entry.status.is_open())
-  Snapshot { at, reading, last_order: whole_book.size, entries, conflicts: conflicts.find(entries) }
+  last_order = whole_book.first()?.order.number else 0
+  Snapshot { at, reading, last_order, entries, conflicts: conflicts.find(entries) }
 }
 
+pub fn Snapshot.level(self) -> Level? { @reading?.level }
 pub fn Snapshot.orders(self) -> List<Order> { @entries.map(entry => entry.order) }
 
 // The levels that open orders name, lowest first.

@@ -1,10 +1,13 @@
 // Who may see and do what. Queries and mutations ask here, and don't test the user themselves.
+// Everyone who is signed in may read the orders, the equipment and the water levels.
 import calls
-import server/backend { Tx }
+import server/backend { Tx, User }
+import server/private_rows { Private }
+import ../share/briefing { Briefing }
 import ../share/order { Signature }
 import ./account
 import ./roles { Duty }
-import ./state { State }
+import ./state { Acknowledgment, State }
 
 pub fn permit(rank: Int, duty: Duty) {
   claim succeeds == roles.with_rank(rank).may(duty)
@@ -22,4 +25,45 @@ table refusal(duty: Duty) -> Str {
 pub fn sign(db: State, tx: Tx, duty: Duty) -> Signature {
   permit(tx.role, duty)
   Signature { user_id: tx.user_id, name: account.name_of(db, tx.user_id), at: tx.now }
+}
+
+// ## Briefings and acknowledgments
+
+// Whoever is asking. Only this module can make one, so a query can't ask as someone else.
+pub type Viewer { id: Text, may_review: Bool }
+
+pub fn viewer(user: User) -> Viewer { viewer_with(user.id, user.role) }
+pub fn caller(tx: Tx) -> Viewer { viewer_with(tx.user_id, tx.role) }
+
+fn viewer_with(id: Str, rank: Int) -> Viewer {
+  Viewer { id, may_review: roles.with_rank(rank).may(:review_shifts) }
+}
+
+pub fn look_inside<T>(asker: Viewer, stored: Private<T>) -> read T? {
+  from stored
+
+  claim (result is not none) == (stored.owner == asker.id or asker.may_review)
+
+  stored.read(private_rows.read_as(if asker.may_review { stored.owner } else { asker.id }))
+}
+
+pub fn open_briefing(db: State, asker: Viewer, id: Str) -> Briefing {
+  if db.open_briefings.get(asker.id) is some(stored)
+      and look_inside(asker, stored) is some(briefing)
+      and briefing.id == id {
+    return briefing
+  }
+
+  fail calls.not_found("That briefing isn't yours, or you've since started a newer one.")
+}
+
+pub fn acknowledgment(db: State, asker: Viewer, id: Str) -> Acknowledgment? {
+  stored = try db.acknowledgments.get(id)
+  copy try look_inside(asker, stored)
+}
+
+pub fn last_acknowledgment(db: State, asker: Viewer, operator_id: Str) -> Acknowledgment? {
+  newest =
+    db.acknowledgments.all_with_key(it => it.operator, operator_id).reversed().limit(1).keys()
+  acknowledgment(db, asker, try newest.first())
 }

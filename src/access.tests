@@ -32,8 +32,8 @@ const not_for_operators = """
   """
 
 const not_for_engineers = """
-  /_calls/people/* /_calls/levels/*
-  except /_calls/levels/list /_calls/levels/recent
+  /_calls/people/* /_calls/levels/* /_calls/briefings/*
+  except /_calls/levels/list /_calls/levels/recent /_calls/briefings/backlog /_calls/briefings/file
   """
 
 fn set_up_users(name: Str) -> Customer {

@@ -8,6 +8,7 @@ import ../share/snapshot { Snapshot }
 import ../share/proposal { Proposal }
 import ../share/setting { Range, Scale }
 import ./book
+import ./briefings
 import ./equipment
 import ./levels
 import ./orders
@@ -33,6 +34,13 @@ pub fn Room.post(self, proposal: Proposal, wording: Str = "As agreed.") {
 }
 
 pub fn Room.log(self, level: Level) { @olu.send(Server.levels.log(level)) }
+
+// Olu starts a shift and acknowledges its briefing. Returns that briefing's id.
+pub fn Room.acknowledge(self) -> Text {
+  id = @olu.send(Server.briefings.start())
+  @olu.send(Server.briefings.acknowledge(id))
+  id
+}
 
 pub fn Room.present(self) -> Snapshot { @olu.send(Server.book.present()) }
 

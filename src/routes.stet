@@ -4,6 +4,7 @@ import server/http
 import ./account
 import ./account_mail
 import ./book
+import ./briefings
 import ./equipment
 import ./levels
 import ./orders
@@ -21,6 +22,7 @@ pub fn config() -> http.Config {
 pub fn add(edit router: backend.Router) {
   account.add_routes(edit router)
   book.add_routes(edit router)
+  briefings.add_routes(edit router)
   equipment.add_routes(edit router)
   levels.add_routes(edit router)
   orders.add_routes(edit router)

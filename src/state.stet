@@ -1,8 +1,10 @@
 // What the server saves, and the rules that it follows. Rows are held in memory, and each change is
 // synced to a log on disk before the reply is sent.
 import server/members
+import server/private_rows { Private }
 import server/saved_state
 import server/store
+import ../share/briefing { Briefing }
 import ../share/order { Order, Signature }
 import ../share/setting { Setting }
 import ../share/snapshot { Reading }
@@ -12,12 +14,27 @@ import ./roles { Role }
 pub type UserName = Text
   where not it.is_blank() and it.char_count() <= 100, "Enter a name of up to 100 characters."
 
+pub data Acknowledgment { briefing: Briefing, signed: Signature }
+
+pub data AcknowledgmentIndexes { operator: store.Index<Text> }
+
+pub AcknowledgmentIndexes is store.Indexes<Text, Private<Acknowledgment>> {
+  fn add_keys(edit self, _id: Text, row: Private<Acknowledgment>) { @operator.add(row.owner) }
+}
+
 pub type State {
   // By user id. Show these to others, and not email addresses.
   pub names: store.Table<Text, UserName> = store.Table(),
   pub settings: store.Table<Text, Setting> = store.Table(),  // by id
   pub orders: store.Table<Int, Order> = store.Table(),       // by number, from 1
   pub readings: store.Table<Int, Reading> = store.Table(),   // by number, from 1
+
+  // The briefing that each operator has yet to acknowledge, by their id.
+  pub open_briefings: store.Table<Text, Private<Briefing>> = store.Table(),
+
+  // By the briefing's id, which sorts after earlier ones.
+  pub acknowledgments: store.Table<Text, Private<Acknowledgment>, store.InMemory, AcknowledgmentIndexes> =
+    store.Table(),
 }
 
 pub State is store.Tables
@@ -42,7 +59,7 @@ pub State is saved_state.Stored {
   // This runs after every change, and if a rule is broken, nothing is saved. `proved require` shows
   // that no mutation can break it.
   fn rules(before: State, after: State, edit tx: saved_state.Tx) {
-    State { names, settings, orders, readings } = after
+    State { names, settings, orders, readings, open_briefings, acknowledgments } = after
     role = roles.with_rank(tx.role)
 
     only_own_name = names.all_changes(before.names, (member_id, _, _) => member_id == tx.user_id)
@@ -88,6 +105,35 @@ pub State is saved_state.Stored {
       only_struck_out,
     )
     proved require kept_readings
+
+    own = private_rows.read_as(tx.user_id)
+    only_replaced = open_briefings.all_changes(
+      before.open_briefings,
+      (operator_id, old_row, new_row) => {
+        operator_id == tx.user_id and old_row?.read(own)?.id != new_row?.read(own)?.id
+      },
+    )
+    tx.guard_rule("a briefing is never edited, and only its reader replaces it", only_replaced)
+
+    kept_acknowledgments = tx.keeps_rule(
+      "an acknowledgment is never changed or removed",
+      acknowledgments.all_old_rows(before.acknowledgments, _ => false),
+    )
+    proved require kept_acknowledgments
+
+    signs_what_was_open = acknowledgments.all_changes(before.acknowledgments, (_, _, new_row) => {
+      shown = before.open_briefings.get(tx.user_id) else return false
+      record = new_row?.read(own) else return false
+      role.may(:work_shifts)
+        and is_genuine(record.signed, tx)
+        and shown.read(own) == record.briefing
+    })
+
+    kept_signing = tx.keeps_rule(
+      "an operator signs exactly the briefing that they had open",
+      signs_what_was_open,
+    )
+    proved require kept_signing
   }
 }
 

@@ -1,5 +1,6 @@
 // These tests break each rule in `State.rules` on purpose. The mutations never do, so nothing else
 // would notice if a rule were weakened or removed.
+import ../share/briefing { draw_up }
 import ./fixtures { percent }
 
 const noon = Moment.epoch() + 12h
@@ -18,11 +19,19 @@ fn order(number: Int, posted: Signature, cancels: [Int] = []) -> Order {
 
 fn reading(number: Int, logged: Signature) -> Reading { Reading { number, level: 212, logged } }
 
+fn empty_briefing(id: Str, at: Moment = noon) -> Briefing { draw_up(id, none, [], none, at) }
+
+fn signed_by(role: Role, briefing: Briefing) -> Private<Acknowledgment> {
+  Private(role.name, Acknowledgment { briefing, signed: by(role) })
+}
+
 fn sample_state() -> State {
   var sample = State {}
   sample.settings.insert("gate", gate("gate"))
   sample.orders.insert(1, order(1, by(:engineer)))
   sample.readings.insert(1, reading(1, by(:operator)))
+  sample.acknowledgments.insert("old", signed_by(:operator, empty_briefing("old")))
+  sample.open_briefings.insert("operator", Private("operator", empty_briefing("open")))
   sample
 }
 
@@ -74,4 +83,28 @@ test "a reading is only logged or struck out, by someone who works shifts" {
   expect not is_allowed(:supervisor, db => db.readings.put(1, struck))
   expect not is_allowed(:operator, db => db.readings.put(1, Reading { ..struck, level: 200 }))
   expect not is_allowed(:operator, db => db.readings.remove(1))
+}
+
+test "a briefing is never edited, and only its reader replaces it" {
+  newer = Private("operator", empty_briefing("newer"))
+  expect is_allowed(:operator, db => db.open_briefings.put("operator", newer))
+  expect not is_allowed(:supervisor, db => db.open_briefings.put("operator", newer))
+
+  edited = Private("operator", empty_briefing("open", at: noon + 1m))
+  expect not is_allowed(:operator, db => db.open_briefings.put("operator", edited))
+}
+
+test "an acknowledgment is never changed or removed" {
+  expect not is_allowed(each(Role.all), db => db.acknowledgments.remove("old"))
+  other = signed_by(:operator, empty_briefing("open"))
+  expect not is_allowed(:operator, db => db.acknowledgments.put("old", other))
+}
+
+test "an operator signs exactly the briefing that they had open" {
+  as_read = signed_by(:operator, empty_briefing("open"))
+  expect is_allowed(:operator, db => db.acknowledgments.put("open", as_read))
+  expect not is_allowed(:supervisor, db => db.acknowledgments.put("open", as_read))
+
+  redrawn = signed_by(:operator, empty_briefing("open", at: noon + 1m))
+  expect not is_allowed(:operator, db => db.acknowledgments.put("open", redrawn))
 }

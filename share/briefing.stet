@@ -1,0 +1,35 @@
+// What an operator reads at the start of a shift. The server saves it before showing it, with its
+// own copy of every order, so nothing that happens afterward can alter it.
+import json { Json }
+import ./changes { Change }
+import ./order { Level }
+import ./snapshot { Reading, Snapshot }
+import ./standing { Entry }
+
+// `since` and `earlier_level` come from the last briefing that they acknowledged, if there's one.
+pub data Briefing {
+  id: Text,
+  since: Moment?,
+  earlier_level: Level?,
+  snapshot: Snapshot,
+  changes: List<Change>,
+}
+
+// Whoever may read one may see all of it.
+pub Briefing is Json
+
+pub fn draw_up(
+  id: Str,
+  seen: Snapshot?,
+  whole_book: [Entry],
+  reading: Reading?,
+  now: Moment,
+) -> Briefing {
+  Briefing {
+    id,
+    since: seen?.at,
+    earlier_level: seen?.level(),
+    snapshot: Snapshot.of(whole_book, reading, now),
+    changes: changes.since(seen, whole_book),
+  }
+}
