@@ -24,11 +24,24 @@ main.flow { max-width: 84rem }
 .order-sheet { border-inline-start: 4px solid var(--primary); --gap: .75rem }
 .order-sheet h2 { font-size: 1.5rem }
 .order-sheet .wording { max-width: 70ch }
+.order-list > h2 { margin-bottom: .5rem }
+.order-list li { flex-wrap: wrap; align-items: start }
+.status-change { font-size: .8125rem; white-space: nowrap }
 .order-summary { flex: 1 1 16rem; min-width: 0; overflow-wrap: anywhere }
 .second-line { display: -webkit-box; -webkit-box-orient: vertical; -webkit-line-clamp: 1; overflow: hidden; color: var(--muted-foreground) }
 .conflict { display: grid; grid-template-columns: auto 1fr; gap: .25rem .75rem; align-items: center; padding: .75rem 1rem; border: 1px solid var(--destructive); border-radius: var(--radius); background: color-mix(in srgb, var(--destructive) 8%, var(--card)) }
 .conflict > svg { color: var(--destructive) }
 .conflict > ul { grid-column: 2; display: flex; flex-wrap: wrap; gap: .25rem 1.5rem; margin: 0; padding: 0; list-style: none }
+
+/* Briefings */
+.briefing { max-width: 58rem; --gap: 1.5rem }
+.contents { --gap: 1.5rem }
+.sign-off { border-color: var(--primary); --gap: 1rem }
+.shift-banner { --tone: var(--success); display: flex; flex-wrap: wrap; align-items: center; gap: .75rem 1rem; padding: .75rem 1rem; border-inline-start: 4px solid var(--tone) }
+.shift-banner.behind { --tone: var(--warning); background: color-mix(in srgb, var(--tone) 8%, var(--card)) }
+.shift-banner > svg { width: 1.5rem; height: 1.5rem; color: var(--tone) }
+.shift-banner > p { display: grid; flex: 1 1 12rem }
+.shift-banner small { color: var(--muted-foreground) }
 
 /* Forms */
 .short-form { max-width: 26rem }

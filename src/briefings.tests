@@ -1,4 +1,5 @@
 import tasks
+import test_tabs { becomes_true, css }
 import server/scenarios { TestClient, kill, wait }
 import ../share/proposal { Proposal }
 import ./account { signed_in }
@@ -93,5 +94,67 @@ test "an engineer can read an operator's acknowledgment, but another operator ca
     expect room.eve.send(Server.briefings.file(id)).stage is :acknowledged(signed)
       and signed.name == "olu"
     expect pat.send(Server.briefings.file(id)) fails e and e.kind is :not_found
+  })
+}
+
+// ## Through the page
+
+test "a briefing sorts out what has changed since the last one" with test_tabs {
+  play(() => {
+    room = Room()
+    room.log(212)
+    room.post(room.gate_at("20"))
+    room.post(Proposal { ..room.gate_at("40"), suspends: [1], until: after(20m) })
+    room.post(room.pump_at("Off"))
+    room.post(Proposal { ..room.pump_at("Auto"), above: 212.5 })
+    _ = room.acknowledge()
+    room.post(Proposal { suspends: [3], until: after(10m) })
+    room.log(212.8)
+    wait(30m)
+
+    tab = room.olu.open_tab("/")
+    expect tab.is_visible("4 changes to acknowledge")
+    tab.click("Read my briefing")
+    expect tab.texts(css(".stats dd"))
+      == ["4", "Since Mar 1, 2027, 9:00 AM", "3", "212.80 m", "Was 212.00 m"]
+    expect tab.texts(css(".conflict li")) == ["#4 says Auto", "#3 says Off"]
+    expect tab.texts(css("section h2, section .order-number")) == [
+      "Came into force",
+      "#4",
+      "#1",
+      "No longer in force",
+      "#2",
+      "Came and went in between",
+      "#5",
+      "Still in force",
+      "#3",
+    ]
+    expect tab.texts(css(".status-change"))
+      == ["On standby → In force", "Suspended → In force", "In force → Expired", "New → Expired"]
+    tab.click("Acknowledge")
+    expect tab.is_visible("You're up to date")
+  })
+}
+
+test "a briefing holds still while an engineer posts, and reads the same afterward" with test_tabs {
+  play(() => {
+    room = Room()
+    room.post(room.gate_at("20"))
+    tab = room.olu.open_tab("/")
+    tab.click("Read my briefing")
+    (address, as_read) = (tab.address(), tab.texts(css(".contents")))
+
+    room.post(Proposal { ..room.gate_at("40"), cancels: [1] })
+    expect becomes_true(5s, () => tab.has_text(css(".sign-off"), "2 orders have changed"))
+    expect tab.texts(css(".contents")) == as_read and as_read[0].contains("20 %")
+    wait(1s)
+    tab.set_network(each(:ok, :lost_reply(1)))
+    tab.click("Acknowledge")
+    expect becomes_true(10s, () => tab.is_visible("2 changes to acknowledge"))
+
+    record = room.eve.open_tab(address)
+    expect record.texts(css(".contents")) == as_read
+    expect record.has_text(css("main"), "Acknowledged by olu")
+      and not record.is_visible("Acknowledge")
   })
 }

@@ -4,6 +4,7 @@ import site
 import ./layout { Layout, Porch }
 import ./account_screen
 import ./board_screen
+import ./briefing_screen
 import ./equipment_screen
 import ./level_screen
 import ./order_screen

@@ -2,15 +2,18 @@
 import locale
 import ../../src/account
 import ../../src/book
+import ../../src/briefings
 import ../../src/equipment
 import ./board { Board }
 import ./gauge { GaugeCard }
 import ./layout { Shell }
+import ./shift_banner { ShiftBanner }
 
 view BoardScreen() at "/" in Shell {
   live me = await Server.account.me()
   live present = await Server.book.present()
   live settings = await Server.equipment.list()
+  live backlog = await Server.briefings.backlog()
   live in_force = @present.entries.count(entry => entry.status is :in_force)
 
   <title>"In force now"</title>
@@ -23,6 +26,7 @@ view BoardScreen() at "/" in Shell {
       </p>
     </hgroup>
   </header>
+  if @me.duties.has(:work_shifts) { <ShiftBanner backlog={@backlog}/> }
   <div class="with-aside">
     <div class="stack"><Board settings={@settings} snapshot={@present}/></div>
     <div class="stack">

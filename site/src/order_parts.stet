@@ -1,6 +1,7 @@
 // The small pieces that show an order in the same way on every screen.
 import icons { Icon }
 import locale
+import ../../share/changes { Change }
 import ../../share/conflicts { Conflict }
 import ../../share/order { Level, Order, Signature, cite }
 import ../../share/standing { Entry, Status }
@@ -34,6 +35,13 @@ pub view StatusBadge(entry: Entry) {
   <span class="badge {tone(entry.status)}">{status_text(entry)}</span>
 }
 
+pub view StatusChange(change: Change) {
+  <span class="status-change">
+    <span class="muted">"{change.was?.label else "New"} → "</span>
+    <StatusBadge entry={change.entry}/>
+  </span>
+}
+
 pub view OrderLink(number: Int) {
   <a class="order-number" href="/orders/{number}">"#{number}"</a>
 }
@@ -58,6 +66,18 @@ fn side_effects(order: Order) -> Text {
   }
 
   text
+}
+
+pub view OrderList(heading: Str, entries: List<Entry>) {
+  if entries.is_empty() { return }
+  <section class="order-list">
+    <h2>{heading}</h2>
+    <ul class="list" aria-label={heading}>
+      for entry in entries key entry.order.number {
+        <li><OrderSummary order={entry.order}/><StatusBadge entry={entry}/></li>
+      }
+    </ul>
+  </section>
 }
 
 pub view ConflictAlert(conflict: Conflict) {

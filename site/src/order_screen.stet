@@ -3,7 +3,7 @@ import ../../share/standing { Entry }
 import ../../src/book
 import ../../src/orders
 import ./layout { Shell }
-import ./order_parts { ConflictAlert, OrderSummary, StatusBadge, signed, terms }
+import ./order_parts { ConflictAlert, OrderList, StatusBadge, signed, terms }
 
 view OrderScreen(number: Int) at "/orders/{number}" in Shell {
   live present = await Server.book.present()
@@ -24,19 +24,7 @@ view OrderScreen(number: Int) at "/orders/{number}" in Shell {
     <h2>{@order.title()}</h2>
     <p class="wording">{@order.wording}</p>
   </article>
-  <Related heading="While it's in force, it suspends" entries={@file.suspends}/>
-  <Related heading="It canceled" entries={@file.cancels}/>
-  <Related heading="Later orders that suspend or cancel it" entries={@file.later}/>
-}
-
-view Related(heading: Str, entries: List<Entry>) {
-  if entries.is_empty() { return }
-  <section>
-    <h2>{heading}</h2>
-    <ul class="list" aria-label={heading}>
-      for entry in entries key entry.order.number {
-        <li><OrderSummary order={entry.order}/><StatusBadge entry={entry}/></li>
-      }
-    </ul>
-  </section>
+  <OrderList heading="While it's in force, it suspends" entries={@file.suspends}/>
+  <OrderList heading="It canceled" entries={@file.cancels}/>
+  <OrderList heading="Later orders that suspend or cancel it" entries={@file.later}/>
 }

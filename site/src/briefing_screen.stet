@@ -1,0 +1,110 @@
+// A briefing, to read and acknowledge, or to look back on. The same view draws it in both cases.
+import icons { Icon }
+import locale
+import router
+import widgets/toasts
+import ../../share/briefing { Briefing }
+import ../../share/changes { Change, ChangeKind }
+import ../../src/briefings
+import ./layout { Shell }
+import ./order_parts { ConflictAlert, OrderList, OrderSummary, StatusChange, meters, signed }
+
+view BriefingScreen(id: Text) at "/shifts/{id}" in Shell {
+  live file = await Server.briefings.file(id)
+
+  <title>"Shift briefing"</title>
+  <div class="stack briefing">
+    <hgroup>
+      <h1>"Shift briefing"</h1>
+      <p>"The book as it stood on {locale.date_time(@file.briefing.snapshot.at)}"</p>
+    </hgroup>
+    if @file.stage is :acknowledged(signature) {
+      <p class="alert success">
+        "Acknowledged by {signed(signature)}. This is what they saw, and later orders don't alter it."
+      </p>
+    }
+    <Contents briefing={@file.briefing}/>
+    if @file.stage is :open(later_changes) { <SignOff id={id} later_changes={later_changes}/> }
+  </div>
+}
+
+view Contents(briefing: Briefing) {
+  live unchanged = briefing.snapshot.entries.filter(
+    entry => not briefing.changes.any(change => change.entry == entry)
+  )
+
+  <div class="stack contents">
+    <Figures briefing={briefing}/>
+    for conflict in briefing.snapshot.conflicts { <ConflictAlert conflict={conflict}/> }
+    for kind in ChangeKind.all {
+      <ChangeList
+        heading={kind.heading}
+        changes={briefing.changes.filter(it => it.kind() == kind)}
+      />
+    }
+    <OrderList heading="Still in force" entries={@unchanged.filter(it => it.status is :in_force)}/>
+    <OrderList
+      heading="Still waiting"
+      entries={@unchanged.filter(it => it.status is not :in_force)}
+    />
+  </div>
+}
+
+view Figures(briefing: Briefing) {
+  <dl class="stats">
+    <div>
+      <dt>"Changes"</dt>
+      <dd>"{briefing.changes.size}"</dd>
+      <dd>
+        if briefing.since is some(since) {
+          "Since {locale.date_time(since)}"
+        } else {
+          "First briefing"
+        }
+      </dd>
+    </div>
+    <div>
+      <dt>"Orders in force"</dt>
+      <dd>"{briefing.snapshot.entries.count(entry => entry.status is :in_force)}"</dd>
+    </div>
+    <div>
+      <dt>"Water level"</dt>
+      <dd>{briefing.snapshot.level().map(meters) else "Not logged"}</dd>
+      if briefing.earlier_level is some(level) { <dd>"Was {meters(level)}"</dd> }
+    </div>
+  </dl>
+}
+
+view ChangeList(heading: Str, changes: List<Change>) {
+  if changes.is_empty() { return }
+  <section class="order-list">
+    <h2>{heading}</h2>
+    <ul class="list" aria-label={heading}>
+      for change in changes key change.entry.order.number {
+        <li><OrderSummary order={change.entry.order}/><StatusChange change={change}/></li>
+      }
+    </ul>
+  </section>
+}
+
+view SignOff(id: Text, later_changes: Int) {
+  fn acknowledge() {
+    await Server.briefings.acknowledge(id)
+    toasts.show("Your acknowledgment is on record.", kind: :success)
+    router.push("/")
+  }
+
+  <div class="card stack sign-off">
+    if later_changes > 0 {
+      <p class="alert warning" role="status">
+        "{later_changes.with_noun("order has", "orders have")} changed since this was drawn up. You'll acknowledge only what's above, and be offered the rest next."
+      </p>
+    }
+    <div class="row">
+      <p>"I have read these orders. A copy of this briefing will be kept under my name."</p>
+      <button class="primary end" on.click={await acknowledge()}>
+        <Icon name={icons.signature}/>"Acknowledge"
+      </button>
+    </div>
+  </div>
+}
