@@ -43,6 +43,11 @@ pub fn Snapshot.marks(self) -> List<Level> {
   in_order_once(@entries.filter_map(entry => entry.order.above))
 }
 
+// The times at which open orders expire, soonest first.
+pub fn Snapshot.deadlines(self) -> List<Moment> {
+  in_order_once(@entries.filter_map(entry => entry.order.until))
+}
+
 fn in_order_once<T: Ordered + Equal + Copy + Owned>(values: [T]) -> List<T> {
   var kept = List<T>()
   for value in values.sorted() {

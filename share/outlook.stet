@@ -1,0 +1,69 @@
+// What the open orders will come to if nobody posts another. An order that has ended can't affect
+// any other, so a snapshot is enough to look ahead from.
+import ./changes { Change }
+import ./conflicts { Conflict }
+import ./order { Level }
+import ./snapshot { Snapshot }
+import ./standing { Conditions, Entry }
+
+pub fn entries_at(present: Snapshot, at: Moment, level: Level?) -> List<Entry> {
+  standing.work_out(present.orders(), Conditions { at, level })
+}
+
+// A time at which orders expire, and all that changes then.
+pub data Milestone { at: Moment, changes: List<Change> }
+
+// The next few milestones, if the water stays where it is.
+pub fn milestones(present: Snapshot, limit: Size) -> List<Milestone> {
+  var found = List<Milestone>(), previous = copy present
+  for at in present.deadlines() {
+    if found.size == limit { break }
+    entries = entries_at(previous, at, present.level())
+    found.push(Milestone { at, changes: changes.since(previous, entries) })
+    previous = Snapshot.of(entries, present.reading, at)
+  }
+
+  found
+}
+
+pub type Water = stays | rises_above(Level) | falls_to(Level)
+
+// A conflict that isn't there yet. `from` is none if it only takes the water to move.
+pub data Risk { conflict: Conflict, from: Moment?, water: Water }
+
+// Statuses only change at a deadline or at a mark, so trying each pair of those finds every risk.
+pub fn risks(present: Snapshot) -> List<Risk> {
+  var found = List<Risk>(), known = copy present.conflicts
+  var times: List<Moment?> = [none]
+  times.append(present.deadlines().map(at => some(at)))
+  for water in water_moves(present) {
+    for from in times {
+      entries = entries_at(present, from else present.at, water.level_from(present))
+      for conflict in conflicts.find(entries) {
+        if known.any(other => conflict.orders.all(order => other.orders.has(order))) { continue }
+        known.push(conflict)
+        found.push(Risk { conflict, from, water })
+      }
+    }
+  }
+
+  found
+}
+
+// Each way lists the nearest mark first, so that a risk is described by the least that it takes.
+fn water_moves(present: Snapshot) -> List<Water> {
+  marks = present.marks()
+  passed = marks.count(mark => present.level() is some(level) and level > mark)
+  var moves: List<Water> = [:stays]
+  for mark in marks[passed..] { moves.push(:rises_above(mark)) }
+  for mark in reverse marks[..passed] { moves.push(:falls_to(mark)) }
+  moves
+}
+
+fn Water.level_from(self, present: Snapshot) -> Level? {
+  match self {
+    :stays => present.level()
+    :rises_above(mark) => Level.of(mark + 0.01) else mark
+    :falls_to(mark) => mark
+  }
+}

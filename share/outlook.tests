@@ -1,0 +1,74 @@
+import ./order { Meters, Order }
+import ./snapshot { Reading }
+import ./standing { book, gate, hour }
+
+fn snapshot_of(orders: [Order], level: Level = 200) -> Snapshot {
+  reading = Reading { number: 1, level, logged: gate(1).posted }
+  Snapshot.of(book(orders, level: level), reading, hour(0))
+}
+
+test "each milestone has only what changes at that time" {
+  present = snapshot_of([
+    gate(1, "20", until: 9),
+    gate(2, suspends: [1], until: 5),
+    gate(3, "20", until: 5),
+  ])
+  [first, second] = milestones(present, 5) else panic("there are two deadlines")
+  expect first.at == hour(5)
+    and first.changes.map(it => it.entry.status) == [:expired, :expired, :in_force]
+  expect second.at == hour(9) and second.changes.map(it => it.entry.order.number) == [1]
+  expect milestones(present, 1).size == 1
+}
+
+test "a risk says what it would take, and a present conflict isn't one" {
+  expect risks(snapshot_of([gate(1, "20"), gate(2, "40", until: 5)])) == []
+
+  rising = snapshot_of([gate(1, "20"), gate(2, suspends: [1], until: 5), gate(3, "80", above: 212)])
+  expect risks(rising).map(it => (it.from, it.water)) == [(some(hour(5)), :rises_above(212))]
+
+  falling = snapshot_of([gate(1, "20"), gate(2, suspends: [1], above: 199), gate(3, "80")])
+  expect risks(falling).map(it => (it.from, it.water)) == [(none, :falls_to(199))]
+}
+
+type Small = Int where 0 <= it <= 5
+
+// The makings of a generated order. Its targets are counted back from it.
+data Sketch { value: Small?, suspends: Small?, cancels: Small?, until: Small?, above: Small? }
+
+fn drawn(sketches: [Sketch]) -> List<Order> {
+  List.filled_by(min(sketches.size, 8), i => {
+    sketch = sketches[i]
+    value = sketch.value.map(it => "{it}") else ""
+    gate(
+      i + 1,
+      value,
+      target(i, sketch.suspends),
+      target(i, sketch.cancels),
+      sketch.until.map(it => Int(it)),
+      sketch.above.map(it => height(it)),
+    )
+  })
+}
+
+fn target(last: Int, back: Small?) -> List<Int> {
+  if back is some(steps) and steps < last { [last - steps] } else { [] }
+}
+
+fn height(meters: Small) -> Level { Meters(meters) }
+
+test "looking ahead agrees with the whole book, and no conflict comes unforeseen" (
+  sketches: List<Sketch>,
+  level: Small,
+  later: Small,
+  later_level: Small,
+) {
+  present = snapshot_of(drawn(sketches), height(level))
+  actual = book(drawn(sketches), later, height(later_level))
+  foreseen = entries_at(present, hour(later), height(later_level))
+  expect foreseen.filter(it => it.status.is_open()) == actual.filter(it => it.status.is_open())
+
+  warned = present.conflicts + risks(present).map(risk => risk.conflict)
+  for conflict in conflicts.find(actual) {
+    expect warned.any(it => conflict.orders.all(order => it.orders.has(order)))
+  }
+}
