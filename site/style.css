@@ -32,6 +32,7 @@ main.flow { max-width: 84rem }
 .conflict { display: grid; grid-template-columns: auto 1fr; gap: .25rem .75rem; align-items: center; padding: .75rem 1rem; border: 1px solid var(--destructive); border-radius: var(--radius); background: color-mix(in srgb, var(--destructive) 8%, var(--card)) }
 .conflict > svg { color: var(--destructive) }
 .conflict > ul { grid-column: 2; display: flex; flex-wrap: wrap; gap: .25rem 1.5rem; margin: 0; padding: 0; list-style: none }
+.forecast { padding: 1rem; border: 2px dashed var(--water); border-radius: var(--radius); background: color-mix(in srgb, var(--water) 7%, transparent) }
 
 /* Briefings */
 .briefing { max-width: 58rem; --gap: 1.5rem }

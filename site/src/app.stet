@@ -3,6 +3,7 @@ import calls { CallError }
 import site
 import ./layout { Layout, Porch }
 import ./account_screen
+import ./ahead_screen
 import ./board_screen
 import ./briefing_screen
 import ./equipment_screen

@@ -7,6 +7,7 @@ import ../../src/equipment
 import ./board { Board }
 import ./gauge { GaugeCard }
 import ./layout { Shell }
+import ./outlook_parts { ComingUp }
 import ./shift_banner { ShiftBanner }
 
 view BoardScreen() at "/" in Shell {
@@ -31,6 +32,7 @@ view BoardScreen() at "/" in Shell {
     <div class="stack"><Board settings={@settings} snapshot={@present}/></div>
     <div class="stack">
       <GaugeCard snapshot={@present} may_log={@me.duties.has(:work_shifts)}/>
+      <ComingUp present={@present} limit={3}/>
     </div>
   </div>
 }

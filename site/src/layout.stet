@@ -47,6 +47,7 @@ pub view Shell(children: view()) in Layout {
         <NavLink section=""><Icon name={icons.layout_dashboard}/>"In force"</NavLink>
         <NavLink section="orders"><Icon name={icons.book_open}/>"Orders"</NavLink>
         <NavLink section="level"><Icon name={icons.droplets}/>"Level"</NavLink>
+        <NavLink section="ahead"><Icon name={icons.telescope}/>"Ahead"</NavLink>
         <NavLink section="equipment"><Icon name={icons.wrench}/>"Equipment"</NavLink>
       </nav>
       <AccountMenu me={@me}/>

@@ -1,0 +1,69 @@
+// What's coming: expiries, and conflicts that are waiting to happen.
+import locale
+import ../../share/changes { Change }
+import ../../share/outlook { Risk }
+import ../../share/snapshot { Snapshot }
+import ./order_parts { OrderLink, meters }
+
+pub view ComingUp(present: Snapshot, limit: Size) {
+  live milestones = outlook.milestones(present, limit)
+  live risks = outlook.risks(present)
+
+  <article class="card stack coming-up">
+    <h2>"Coming up"</h2>
+    <Risks risks={@risks}/>
+    if @milestones.is_empty() { <p class="muted">"No order is due to expire."</p> }
+    for i, milestone in @milestones key i {
+      <div class="milestone">
+        <h3>{locale.date_time(milestone.at)}</h3>
+        <Effects changes={milestone.changes}/>
+      </div>
+    }
+    if present.deadlines().size > limit { <a href="/ahead">"See what comes later"</a> }
+  </article>
+}
+
+pub view Effects(changes: List<Change>) {
+  <ul class="effects">
+    for change in changes key change.entry.order.number {
+      <li>
+        <OrderLink number={change.entry.order.number}/>" {what_happens(change)} "
+        <small>{change.entry.order.title()}</small>
+      </li>
+    }
+  </ul>
+}
+
+fn what_happens(change: Change) -> Literal {
+  match change.entry.status {
+    :in_force => if change.was is some(:suspended) { "returns" } else { "comes into force" }
+    :on_standby => "goes on standby"
+    :suspended => "is suspended"
+    :expired => "expires"
+    :canceled => "is canceled for good"
+    :carried_out => "is carried out"
+  }
+}
+
+pub view Risks(risks: List<Risk>) {
+  for i, risk in risks key i {
+    <p class="risk">
+      <b>"{trigger(risk)}, "</b>
+      for place, order in risk.conflict.orders {
+        if place > 0 { " and " }
+        <OrderLink number={order.number}/>
+      }
+      " will conflict over {risk.conflict.title}."
+    </p>
+  }
+}
+
+fn trigger(risk: Risk) -> Text {
+  water: Text = match risk.water {
+    :stays => "the water stays at this level"
+    :rises_above(mark) => "the water is above {meters(mark)}"
+    :falls_to(mark) => "the water falls to {meters(mark)}"
+  }
+
+  if risk.from is some(from) { "From {locale.date_time(from)}, if {water}" } else { "If {water}" }
+}
