@@ -2,12 +2,19 @@
 // any other, so a snapshot is enough to look ahead from.
 import ./changes { Change }
 import ./conflicts { Conflict }
-import ./order { Level }
+import ./order { Level, Order }
 import ./snapshot { Snapshot }
 import ./standing { Conditions, Entry }
 
 pub fn entries_at(present: Snapshot, at: Moment, level: Level?) -> List<Entry> {
   standing.work_out(present.orders(), Conditions { at, level })
+}
+
+// How the open orders would stand if this one were posted now.
+pub fn entries_with(present: Snapshot, order: Order) -> List<Entry> {
+  var orders: List<Order> = [order]
+  orders.append(present.orders())
+  standing.work_out(orders, Conditions { at: present.at, level: present.level() })
 }
 
 // A time at which orders expire, and all that changes then.

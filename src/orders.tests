@@ -112,3 +112,59 @@ test "the book lists every order, and each links to those that act on it" with t
     expect tab.is_visible("There's no order #4.")
   })
 }
+
+test "an engineer sees a conflict before posting, and avoids it by suspending" with test_tabs {
+  play(() => {
+    room = Room()
+    room.post(room.gate_at("20"))
+    tab = room.eve.open_tab("/")
+    tab.click("Post an order")
+    tab.type("Setting", "Gate · Opening")
+    tab.type("Value", "40.0")
+    tab.type("Until", "2027-03-02T08:00")
+    tab.type("Reason", "Divers at work.")
+    expect tab.texts(css(".conflict li")) == ["#2 says 40 %", "#1 says 20 %"]
+
+    tab.click("Suspend #1")
+    expect tab.count(css(".conflict")) == 0
+    expect tab.texts(css(".effects li"))
+      == ["#2 comes into force Gate · Opening: 40 %", "#1 is suspended Gate · Opening: 20 %"]
+    tab.click("Post the order")
+    expect tab.address() == "/orders/2" and tab.is_visible("Until Mar 2, 2027, 8:00 AM")
+    expect statuses(room) == [:suspended, :in_force]
+  })
+}
+
+test "a mistake in the form posts nothing, and a mistyped level isn't taken for a blank"
+    with test_tabs {
+  play(() => {
+    room = Room()
+    tab = room.eve.open_tab("/orders/new")
+    tab.type("Setting", "Gate · Opening")
+    tab.type("Value", "400")
+    tab.type("Reason", "Flood rule.")
+    tab.click("Post the order")
+    expect tab.texts(css(".field-error")) == ["This setting takes 0 to 100 %."]
+    tab.type("Value", "40")
+    tab.type("Only above (m)", "21x")
+    tab.click("Post the order")
+    expect tab.count(css(".field-error")) == 1 and statuses(room) == []
+  })
+}
+
+test "a form is stopped once if another order was posted while it was open" with test_tabs {
+  play(() => {
+    room = Room()
+    tab = room.eve.open_tab("/orders/new")
+    tab.type("Setting", "Pump · Mode")
+    tab.type("Value", "Off")
+    tab.type("Reason", "Servicing.")
+    room.post(room.pump_at("Auto"))
+    wait(3s)
+    tab.click("Post the order")
+    expect statuses(room) == [:in_force] and tab.count(css(".conflict")) == 1
+    tab.click("Cancel #1")
+    tab.click("Post the order")
+    expect statuses(room) == [:canceled, :in_force]
+  })
+}

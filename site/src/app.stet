@@ -8,6 +8,7 @@ import ./board_screen
 import ./briefing_screen
 import ./equipment_screen
 import ./level_screen
+import ./new_order_screen
 import ./order_screen
 import ./orders_screen
 import ./people_screen

@@ -7,6 +7,7 @@ import ../../src/equipment
 import ./board { Board }
 import ./gauge { GaugeCard }
 import ./layout { Shell }
+import ./order_parts { PostOrderLink }
 import ./outlook_parts { ComingUp }
 import ./shift_banner { ShiftBanner }
 
@@ -26,6 +27,7 @@ view BoardScreen() at "/" in Shell {
         <time>{locale.date_time(@present.at)}</time>
       </p>
     </hgroup>
+    if @me.duties.has(:give_orders) { <PostOrderLink/> }
   </header>
   if @me.duties.has(:work_shifts) { <ShiftBanner backlog={@backlog}/> }
   <div class="with-aside">

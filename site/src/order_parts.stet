@@ -91,3 +91,7 @@ pub view ConflictAlert(conflict: Conflict) {
     </ul>
   </div>
 }
+
+pub view PostOrderLink() {
+  <a class="button primary" href="/orders/new"><Icon name={icons.plus}/>"Post an order"</a>
+}

@@ -4,9 +4,10 @@ import locale
 import extra/data_table { DataTable, Query }
 import ../../share/order { Order }
 import ../../share/standing { Entry }
+import ../../src/account
 import ../../src/orders
 import ./layout { Shell }
-import ./order_parts { StatusBadge, terms }
+import ./order_parts { PostOrderLink, StatusBadge, terms }
 
 data OrderRow {
   number: Int,
@@ -47,6 +48,7 @@ view OrdersScreen(
   edit page: Int = 1,
   edit page_size: Int = 25,
 ) at "/orders" in Shell {
+  live me = await Server.account.me()
   live entries = await Server.orders.list()
   live rows = @entries.map(entry => OrderRow(entry))
   live columns = [
@@ -79,6 +81,7 @@ view OrdersScreen(
       <h1>"Order book"</h1>
       <p>"Every order that has been posted. None is ever edited or removed."</p>
     </hgroup>
+    if @me.duties.has(:give_orders) { <PostOrderLink/> }
   </header>
   <DataTable table={@table} label="Orders" empty="No orders have been posted yet.">
     view cell(row, field) {

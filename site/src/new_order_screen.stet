@@ -1,0 +1,175 @@
+// Posting an order that gives a setting, with a preview of what it will do.
+import calls
+import editing { Draft }
+import router
+import ../../share/proposal { Proposal, directive_for }
+import ../../share/setting { Scale, Setting }
+import ../../share/snapshot { Snapshot }
+import ../../share/standing { Entry }
+import ../../src/account
+import ../../src/book
+import ../../src/equipment
+import ../../src/orders
+import ./layout { Shell }
+import ./order_form { LimitFields, Preview, ReasonField }
+import ./order_parts { status_text, terms }
+
+view NewOrderScreen(replaces: Int? = none) at "/orders/new" in Shell {
+  live me = await Server.account.me()
+  live present = await Server.book.present()
+  live settings = await Server.equipment.list()
+
+  <title>"Post an order"</title>
+  <h1>"Post an order"</h1>
+  if not @me.duties.has(:give_orders) {
+    <p class="empty">"Only an engineer or a supervisor can post orders."</p>
+  } else if @settings.is_empty() {
+    <p class="empty"><a href="/equipment">"List some equipment first."</a></p>
+  } else {
+    <OrderForm present={@present} settings={@settings} start={starting_point(@present, replaces)}/>
+  }
+}
+
+// A replacement starts as a copy of the order that it cancels.
+fn starting_point(present: Snapshot, replaces: Int?) -> Proposal {
+  order = present.orders().first_where(it => it.number == replaces) else return Proposal {}
+  Proposal {
+    setting_id: order.directive?.setting_id,
+    value: order.directive?.value else "",
+    suspends: order.suspends,
+    cancels: [order.number],
+    until: order.until,
+    above: order.above,
+  }
+}
+
+view OrderForm(present: Snapshot, settings: List<Setting>, start: Proposal) {
+  var draft = Draft.of(Proposal {}).preset((edit new) => new.set(start))
+  live decision = calls.deciding_on(present.last_order)
+  live setting = settings.first_where(it => it.id == @draft.setting_id.text())
+  live targets = (@draft.suspends.value() else []) + (@draft.cancels.value() else [])
+  live open_numbers = present.entries.map(entry => entry.order.number)
+  live related = present.entries.filter(
+    it => it.order.sets(@draft.setting_id.text()) or @targets.has(it.order.number)
+  )
+
+  // An order that ends while the form is open leaves the list, so it mustn't stay chosen.
+  task forget_ended {
+    restart on @open_numbers
+
+    keep_targets(edit @draft, number => @open_numbers.has(number))
+  }
+
+  fn start_on_another_setting() {
+    @draft.value.set("")
+    keep_targets(edit @draft, _ => false)
+  }
+
+  <form
+    class="with-aside"
+    edits={edit @draft}
+    key={1}
+    on.submit={
+      number = await Server.orders.post(@decision.seen, form)
+      router.push("/orders/{number}")
+    }
+  >
+    <div class="card stack">
+      <div>
+        <label>
+          "Setting"
+          <select value={edit @draft.setting_id} required on.change={start_on_another_setting()}>
+            <option value="">"Choose…"</option>
+            for choice in settings { <option value={choice.id}>{choice.title()}</option> }
+          </select>
+        </label>
+      </div>
+      if @setting is some(setting) { <ValueField scale={setting.scale} draft={edit @draft}/> }
+      <LimitFields draft={edit @draft}/>
+      if not @related.is_empty() { <EarlierOrders entries={@related} draft={edit @draft}/> }
+      <ReasonField/>
+    </div>
+    <div class="card stack">
+      <h2>"What this will do"</h2>
+      if @draft.value() is some(proposal)
+          and @setting is some(setting)
+          and directive_for(setting, proposal.value) is some(directive) {
+        <Preview present={present} proposal={proposal} directive={directive}/>
+      } else {
+        <p class="muted">"Choose a setting and a value to see the effect before you post."</p>
+      }
+      <button class="primary">"Post the order"</button>
+    </div>
+  </form>
+}
+
+fn keep_targets(edit draft: Draft<Proposal>, is_kept: fn(Int) -> Bool) {
+  draft.suspends.retain(target => target.value() is some(number) and is_kept(number))
+  draft.cancels.retain(target => target.value() is some(number) and is_kept(number))
+}
+
+view ValueField(scale: Scale, edit draft: Draft<Proposal>) {
+  <div>
+    <label>
+      "Value"
+      if scale is :positions(positions) {
+        <select aria-label="Value" value={edit @draft.value} required>
+          <option value="">"Choose…"</option>
+          for position in positions { <option value={position}>{position}</option> }
+        </select>
+      } else {
+        <input aria-label="Value" inputmode="decimal" value={edit @draft.value} required/>
+        <small>"From {scale.describe()}"</small>
+      }
+    </label>
+  </div>
+}
+
+table Treatment | label: Str {
+  leave         | "Leave"
+  suspend       | "Suspend"
+  cancel        | "Cancel"
+}
+
+view EarlierOrders(entries: List<Entry>, edit draft: Draft<Proposal>) {
+  fn treatment_of(number: Int) -> Treatment {
+    if @draft.cancels.any(it => it.value() == number) { return :cancel }
+    if @draft.suspends.any(it => it.value() == number) { :suspend } else { :leave }
+  }
+
+  fn choose(number: Int, treatment: Treatment) {
+    keep_targets(edit @draft, other => other != number)
+    if treatment is :suspend { @draft.suspends.add().set(number) }
+    if treatment is :cancel { @draft.cancels.add().set(number) }
+  }
+
+  <fieldset>
+    <legend>"Earlier orders"</legend>
+    <ul class="list order-list">
+      for entry in entries key entry.order.number {
+        number = entry.order.number
+        <li>
+          <div class="order-summary">
+            "#{number} {entry.order.title()}"
+            <small>"{status_text(entry)} · {terms(entry.order)}"</small>
+          </div>
+          <span class="segmented">
+            for treatment in Treatment.all {
+              <button
+                type="button"
+                aria-label="{treatment.label} #{number}"
+                aria-pressed={treatment == treatment_of(number)}
+                on.click={choose(number, treatment)}
+              >
+                {treatment.label}
+              </button>
+            }
+          </span>
+        </li>
+      }
+    </ul>
+    <small class="muted">
+      "Suspending sets one aside only while this order is in force. Canceling ends it now, for good."
+    </small>
+  </fieldset>
+}

@@ -1,0 +1,59 @@
+// What the forms that post an order have in common.
+import editing { Draft }
+import ../../share/changes
+import ../../share/order { Directive, Signature }
+import ../../share/outlook
+import ../../share/proposal { Proposal }
+import ../../share/snapshot { Snapshot }
+import ./order_parts { ConflictAlert }
+import ./outlook_parts { Effects, Risks }
+
+pub view LimitFields(edit draft: Draft<Proposal>) {
+  <div class="side-by-side roomy">
+    <div>
+      <label>
+        "Until"
+        <input type="datetime-local" aria-label="Until" value={edit @draft.until}/>
+        <small>"In your own time zone. Leave it blank for no end."</small>
+      </label>
+    </div>
+    <div>
+      <label>
+        "Only above (m)"
+        <input inputmode="decimal" aria-label="Only above (m)" value={edit @draft.above}/>
+        <small>"Leave it blank for any water level."</small>
+      </label>
+    </div>
+  </div>
+}
+
+pub view ReasonField() {
+  <div>
+    <label>
+      "Reason"
+      <textarea
+        name="wording"
+        rows="3"
+        placeholder="What the operators need to know"
+        required
+      ></textarea>
+    </label>
+  </div>
+}
+
+// Works the book out with the order in it, by the same code that the server will use.
+pub view Preview(present: Snapshot, proposal: Proposal, directive: Directive? = none) {
+  live unsigned = Signature { user_id: "", name: "", at: present.at }
+  live order = proposal.to_order(present.last_order + 1, directive, "", @unsigned)
+  live entries = outlook.entries_with(present, @order)
+  live afterward = Snapshot.of(@entries, present.reading, present.at)
+  live known_risks = outlook.risks(present)
+
+  <div class="stack preview">
+    <Effects changes={changes.since(present, @entries)}/>
+    for conflict in @afterward.conflicts if not present.conflicts.has(conflict) {
+      <ConflictAlert conflict={conflict}/>
+    }
+    <Risks risks={outlook.risks(@afterward).filter(risk => not @known_risks.has(risk))}/>
+  </div>
+}
