@@ -168,3 +168,53 @@ test "a form is stopped once if another order was posted while it was open" with
     expect statuses(room) == [:canceled, :in_force]
   })
 }
+
+test "an engineer suspends an order, and brings it back by canceling the suspension"
+    with test_tabs {
+  play(() => {
+    room = Room()
+    room.post(room.gate_at("20"))
+    tab = room.eve.open_tab("/orders/1")
+    tab.click("Suspend…")
+    tab.type("Reason", "The hoist is being inspected.")
+    tab.click("Post the suspension")
+    expect tab.texts(css(".order-sheet .badge")) == ["Suspended by #2"]
+
+    tab.click("#2")
+    tab.click("Cancel…")
+    expect tab.has_text(css(".preview"), "#1 returns")
+    tab.type("Reason", "It passed.")
+    tab.click("Post the cancellation")
+    expect statuses(room) == [:in_force, :canceled, :carried_out]
+    expect tab.is_visible("The cancellation is posted as #3.") and not tab.is_visible("Cancel…")
+  })
+}
+
+test "a replacement starts from the original, less any order that has since ended" with test_tabs {
+  play(() => {
+    room = Room()
+    room.post(room.gate_at("20"))
+    room.post(Proposal { ..room.gate_at("20"), until: after(1m) })
+    room.post(Proposal { ..room.gate_at("80"), suspends: [1, 2], above: 212.5 })
+    tab = room.eve.open_tab("/orders/3")
+    tab.click("Replace…")
+    tab.type("Only above (m)", "213")
+    tab.type("Reason", "The crest has been raised.")
+    wait(70s)
+    tab.click("Post the order")
+    order = copy room.present().entries[0].order
+    expect order.title() == "Gate · Opening: 80 %" and order.above == 213
+    expect order.suspends == [1] and order.cancels == [3]
+  })
+}
+
+test "an operator is offered no way to post, and the server refuses them too" with test_tabs {
+  play(() => {
+    room = Room()
+    room.post(room.gate_at("20"))
+    tab = room.olu.open_tab(each("/", "/orders/1", "/orders/new"))
+    expect not ["Post an order", "Cancel…", "Post the order"].any(label => tab.is_visible(label))
+    canceling = Server.orders.post(Seen.of(1), Proposal { cancels: [1] }, "I'd rather not.")
+    expect room.olu.send(canceling) fails e and e.kind is :forbidden
+  })
+}

@@ -19,8 +19,8 @@ view NewOrderScreen(replaces: Int? = none) at "/orders/new" in Shell {
   live present = await Server.book.present()
   live settings = await Server.equipment.list()
 
-  <title>"Post an order"</title>
-  <h1>"Post an order"</h1>
+  <title>"New order"</title>
+  <h1>"New order"</h1>
   if not @me.duties.has(:give_orders) {
     <p class="empty">"Only an engineer or a supervisor can post orders."</p>
   } else if @settings.is_empty() {

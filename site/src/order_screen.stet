@@ -1,11 +1,14 @@
 // One order, with those that it acts on and those that act on it.
 import ../../share/standing { Entry }
+import ../../src/account
 import ../../src/book
 import ../../src/orders
 import ./layout { Shell }
+import ./order_actions { OrderActions }
 import ./order_parts { ConflictAlert, OrderList, StatusBadge, signed, terms }
 
 view OrderScreen(number: Int) at "/orders/{number}" in Shell {
+  live me = await Server.account.me()
   live present = await Server.book.present()
   live file = await Server.orders.file(number)
   live order = @file.entry.order
@@ -13,6 +16,9 @@ view OrderScreen(number: Int) at "/orders/{number}" in Shell {
   <title>"Order #{number}"</title>
   <header>
     <hgroup><h1>"Order #{number}"</h1><p>"Posted by {signed(@order.posted)}"</p></hgroup>
+    if @me.duties.has(:give_orders) and @file.entry.status.is_open() {
+      <OrderActions order={@order} present={@present}/>
+    }
   </header>
   for conflict in @present.conflicts if conflict.orders.has(@order) {
     <ConflictAlert conflict={conflict}/>
