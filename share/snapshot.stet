@@ -38,6 +38,8 @@ pub fn Snapshot.of(whole_book: [Entry], reading: Reading?, at: Moment) -> Snapsh
 pub fn Snapshot.level(self) -> Level? { @reading?.level }
 pub fn Snapshot.orders(self) -> List<Order> { @entries.map(entry => entry.order) }
 
+pub fn Snapshot.count_in_force(self) -> Int { @entries.count(entry => entry.status is :in_force) }
+
 // The levels that open orders name, lowest first.
 pub fn Snapshot.marks(self) -> List<Level> {
   in_order_once(@entries.filter_map(entry => entry.order.above))

@@ -30,7 +30,7 @@ pub fn sign(db: State, tx: Tx, duty: Duty) -> Signature {
 // ## Briefings and acknowledgments
 
 // Whoever is asking. Only this module can make one, so a query can't ask as someone else.
-pub type Viewer { id: Text, may_review: Bool }
+pub type Viewer { id: Text, pub readonly may_review: Bool }
 
 pub fn viewer(user: User) -> Viewer { viewer_with(user.id, user.role) }
 pub fn caller(tx: Tx) -> Viewer { viewer_with(tx.user_id, tx.role) }
@@ -66,4 +66,10 @@ pub fn last_acknowledgment(db: State, asker: Viewer, operator_id: Str) -> Acknow
   newest =
     db.acknowledgments.all_with_key(it => it.operator, operator_id).reversed().limit(1).keys()
   acknowledgment(db, asker, try newest.first())
+}
+
+// The ids of the acknowledgments that they may read, oldest first.
+pub fn acknowledgment_ids(db: State, asker: Viewer) -> List<Text> {
+  if asker.may_review { return db.acknowledgments.all().keys() }
+  db.acknowledgments.all_with_key(it => it.operator, asker.id).keys()
 }

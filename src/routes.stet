@@ -10,6 +10,7 @@ import ./levels
 import ./orders
 import ./people
 import ./reset
+import ./shifts
 import ./state { database }
 
 pub fn config() -> http.Config {
@@ -28,6 +29,7 @@ pub fn add(edit router: backend.Router) {
   orders.add_routes(edit router)
   people.add_routes(edit router)
   reset.add_routes(edit router)
+  shifts.add_routes(edit router)
   backend.add_sign_out(edit router, database)
   router.background(() => account_mail.send_links(database))
 }

@@ -13,6 +13,7 @@ import ./order_screen
 import ./orders_screen
 import ./people_screen
 import ./reset_screens
+import ./shifts_screen
 import ./sign_in { SignInForm }
 
 // A control room's computer is shared, so nobody's unsent typing outlasts their session.

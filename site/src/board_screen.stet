@@ -16,7 +16,7 @@ view BoardScreen() at "/" in Shell {
   live present = await Server.book.present()
   live settings = await Server.equipment.list()
   live backlog = await Server.briefings.backlog()
-  live in_force = @present.entries.count(entry => entry.status is :in_force)
+  live in_force = @present.count_in_force()
 
   <title>"In force now"</title>
   <header>

@@ -65,7 +65,7 @@ view Figures(briefing: Briefing) {
     </div>
     <div>
       <dt>"Orders in force"</dt>
-      <dd>"{briefing.snapshot.entries.count(entry => entry.status is :in_force)}"</dd>
+      <dd>"{briefing.snapshot.count_in_force()}"</dd>
     </div>
     <div>
       <dt>"Water level"</dt>

@@ -48,6 +48,7 @@ pub view Shell(children: view()) in Layout {
         <NavLink section="orders"><Icon name={icons.book_open}/>"Orders"</NavLink>
         <NavLink section="level"><Icon name={icons.droplets}/>"Level"</NavLink>
         <NavLink section="ahead"><Icon name={icons.telescope}/>"Ahead"</NavLink>
+        <NavLink section="shifts"><Icon name={icons.clipboard_check}/>"Shifts"</NavLink>
         <NavLink section="equipment"><Icon name={icons.wrench}/>"Equipment"</NavLink>
       </nav>
       <AccountMenu me={@me}/>

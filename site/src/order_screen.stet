@@ -1,8 +1,10 @@
 // One order, with those that it acts on and those that act on it.
+import locale
 import ../../share/standing { Entry }
 import ../../src/account
 import ../../src/book
 import ../../src/orders
+import ../../src/shifts { CrewMember }
 import ./layout { Shell }
 import ./order_actions { OrderActions }
 import ./order_parts { ConflictAlert, OrderList, StatusBadge, signed, terms }
@@ -11,6 +13,7 @@ view OrderScreen(number: Int) at "/orders/{number}" in Shell {
   live me = await Server.account.me()
   live present = await Server.book.present()
   live file = await Server.orders.file(number)
+  live crew = await Server.shifts.crew()
   live order = @file.entry.order
 
   <title>"Order #{number}"</title>
@@ -29,8 +32,26 @@ view OrderScreen(number: Int) at "/orders/{number}" in Shell {
     </div>
     <h2>{@order.title()}</h2>
     <p class="wording">{@order.wording}</p>
+    if @file.entry.status.is_open() and not @crew.is_empty() {
+      <Readers crew={@crew} number={number}/>
+    }
   </article>
   <OrderList heading="While it's in force, it suspends" entries={@file.suspends}/>
   <OrderList heading="It canceled" entries={@file.cancels}/>
   <OrderList heading="Later orders that suspend or cancel it" entries={@file.later}/>
+}
+
+// An open order has been in every briefing since it was posted.
+view Readers(crew: List<CrewMember>, number: Int) {
+  live have_read = crew.filter(member => member.last_order >= number).map(member => member.name)
+  live have_not = crew.filter(member => member.last_order < number).map(member => member.name)
+
+  <div class="row readers">
+    if not @have_read.is_empty() {
+      <span class="status success">"Acknowledged by {locale.list(@have_read)}"</span>
+    }
+    if not @have_not.is_empty() {
+      <span class="status warning">"Still to be read by {locale.list(@have_not)}"</span>
+    }
+  </div>
 }

@@ -1,0 +1,59 @@
+import test_tabs { css }
+import server/scenarios { anonymous }
+import server/two_worlds
+import ./account { signed_in }
+import ./briefings
+import ./fixtures { Room, column }
+import ./main { play }
+import ./people { invited }
+
+with scenarios
+
+test "an engineer sees how far behind each operator is, and who has read an order" with test_tabs {
+  play(() => {
+    (room, _, (_, leaver_id)) = (Room(), invited("pat"), invited("quinn"))
+    signed_in("admin").send(Server.people.set_disabled(leaver_id, true))
+    room.post(room.gate_at("20"))
+    _ = room.acknowledge()
+    room.post(room.gate_at("40"))
+    room.post(room.pump_at("Off"))
+    _ = room.acknowledge()
+    room.post(room.pump_at("Off"))
+
+    tab = room.eve.open_tab("/shifts")
+    expect tab.texts(css(".crew b, .crew .status"))
+      == ["olu", "1 change to read", "pat", "Nothing acknowledged yet"]
+    expect column(tab, 3) == ["2", "1"]
+      and column(tab, 4) == ["3", "1"]
+      and column(tab, 5) == ["1", "0"]
+    tab.visit("/orders/3")
+    expect tab.texts(css(".readers .status")) == ["Acknowledged by olu", "Still to be read by pat"]
+    tab.visit("/orders/4")
+    expect tab.texts(css(".readers .status")) == ["Still to be read by olu and pat"]
+  })
+}
+
+test "an operator's record has only their own acknowledgments" {
+  play(() => {
+    (room, (pat, _)) = (Room(), invited("pat"))
+    own = room.acknowledge()
+    pat.send(Server.briefings.acknowledge(pat.send(Server.briefings.start())))
+    page = room.olu.send(Server.shifts.history(Query {}))
+    expect page.total == 1 and page.rows[0].id == own
+    expect room.olu.send(Server.shifts.crew()).is_empty()
+  })
+}
+
+test "an operator can't tell whether another has acknowledged" {
+  set_time_limit(5m)
+  two_worlds.run(play, worlds => {
+    (room, (pat, _)) = (Room(), invited("pat"))
+    room.post(room.gate_at("20"))
+    id = room.olu.send(Server.briefings.start())
+    _ = worlds.secretly(
+      owner: room.olu,
+      outsiders: [pat, anonymous()],
+      () => room.olu.post_call(Server.briefings.acknowledge(id)),
+    )
+  })
+}
