@@ -28,7 +28,7 @@ view AheadScreen() at "/ahead" in Shell {
   </header>
   <div class="with-aside">
     <div class="stack forecast">
-      <div class="side-by-side">
+      <div class="side-by-side roomy">
         <Field
           label="If the water is at (m)"
           inputmode="decimal"

@@ -1,4 +1,4 @@
-.board { display: grid; grid-template-columns: repeat(auto-fill, minmax(15rem, 1fr)); gap: .75rem }
+.board { display: grid; grid-template-columns: repeat(auto-fill, minmax(14rem, 1fr)); gap: .75rem }
 .setting { display: flex; flex-direction: column; gap: .5rem; padding: 1rem; overflow-wrap: anywhere }
 .setting h2 small { display: block; font-weight: 400; color: var(--muted-foreground) }
 .value { font-size: 1.875rem; font-weight: 650; line-height: 1.25; letter-spacing: -.02em; font-variant-numeric: tabular-nums }

@@ -37,10 +37,7 @@ view Contents(briefing: Briefing) {
     <Figures briefing={briefing}/>
     for conflict in briefing.snapshot.conflicts { <ConflictAlert conflict={conflict}/> }
     for kind in ChangeKind.all {
-      <ChangeList
-        heading={kind.heading}
-        changes={briefing.changes.filter(it => it.kind() == kind)}
-      />
+      <ChangeList kind={kind} changes={briefing.changes.filter(it => it.kind() == kind)}/>
     }
     <OrderList heading="Still in force" entries={@unchanged.filter(it => it.status is :in_force)}/>
     <OrderList
@@ -75,11 +72,11 @@ view Figures(briefing: Briefing) {
   </dl>
 }
 
-view ChangeList(heading: Str, changes: List<Change>) {
+view ChangeList(kind: ChangeKind, changes: List<Change>) {
   if changes.is_empty() { return }
-  <section class="order-list">
-    <h2>{heading}</h2>
-    <ul class="list" aria-label={heading}>
+  <section class="order-list {kind.name}">
+    <h2>{kind.heading}</h2>
+    <ul class="list" aria-label={kind.heading}>
       for change in changes key change.entry.order.number {
         <li><OrderSummary order={change.entry.order}/><StatusChange change={change}/></li>
       }

@@ -87,7 +87,7 @@ view LevelForm(latest: Reading?) {
             autocomplete="off"
             required
           />
-          "m"
+          <span>"m"</span>
         </div>
         <button>"Log"</button>
       </div>

@@ -26,7 +26,7 @@ fn Axes.y(self, level: Level) -> F64 {
 fn Axes.labeled(self, levels: [Level]) -> List<Level> {
   var kept = List<Level>()
   for level in levels {
-    if kept.all(other => (@y(other) - @y(level)).abs() >= 14.0) { kept.push(level) }
+    if kept.all(other => (@y(other) - @y(level)).abs() >= 22.0) { kept.push(level) }
   }
 
   kept
@@ -70,7 +70,7 @@ pub view LevelChart(readings: List<Reading>, marks: List<Level>, from: Moment, t
       />
     }
     <line class="axis" x1={left} x2={right} y1={floor} y2={floor}/>
-    <text x={left} y="258">{locale.date_time(from)}</text>
-    <text x={right} y="258" text-anchor="end">"Now"</text>
+    <text x={left} y="262">{locale.date_time(from)}</text>
+    <text x={right} y="262" text-anchor="end">"Now"</text>
   </svg>
 }

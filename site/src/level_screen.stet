@@ -58,7 +58,7 @@ view LevelScreen(
     </div>
   </header>
   <div class="with-aside">
-    <div class="card scrolls">
+    <div class="card">
       if @recent.is_empty() {
         <p class="empty">"Nothing was logged in the last {@period.label}."</p>
       }

@@ -1,0 +1,79 @@
+// Every screen, with a realistic book.
+import test_tabs { css }
+import server/scenarios { TestClient, wait }
+import ../share/order { Meters }
+import ../share/proposal { Proposal }
+import ../share/setting { Range, Scale }
+import ./fixtures { Room, after, percent }
+import ./main { play }
+import ./people { invited }
+
+// Five days at a reservoir as the water rises. Returns an engineer and an operator.
+pub fn busy_week() -> (TestClient, TestClient) {
+  ((priya, _), (tomas, _), (wendy, _)) =
+    (invited("Priya", :engineer), invited("Tomas"), invited("Wendy"))
+  flow: Scale = :range(Range { low: 0, high: 6, unit: "m³/s" })
+  gate = priya.send(Server.equipment.add("Spillway gate 1", "Opening", percent()))
+  second_gate = priya.send(Server.equipment.add("Spillway gate 2", "Opening", percent()))
+  valve = priya.send(Server.equipment.add("Compensation valve", "Release", flow))
+  pump = priya.send(Server.equipment.add("Gallery pump", "Mode", :positions(["Auto", "Manual"])))
+  tower =
+    priya.send(Server.equipment.add("Draw-off tower", "Intake", :positions(["Upper", "Middle"])))
+  scour = priya.send(Server.equipment.add("Scour valve", "Position", :positions(["Open", "Shut"])))
+  room = Room { eve: priya, olu: tomas, gate, pump }
+
+  room.post(room.gate_at("10"), "Normal winter position.")
+  room.post(Proposal { setting_id: valve, value: "1.2" }, "The statutory minimum flow.")
+  room.post(room.pump_at("Auto"), "Log the run hours at each handover.")
+  room.post(Proposal { setting_id: tower, value: "Upper" }, "Best water for the treatment works.")
+  room.post(
+    Proposal { ..room.gate_at("60"), suspends: [1], above: 212.5 },
+    "Flood rule. Sound the downstream siren before opening.",
+  )
+  room.post(
+    Proposal { setting_id: second_gate, value: "45", above: 213.2 },
+    "Flood rule, second stage. Call the duty engineer.",
+  )
+  room.post(
+    Proposal { ..room.pump_at("Manual"), suspends: [3], until: after(96h) },
+    "The float switch is being replaced.",
+  )
+  for step in 0..20 {
+    room.log(Meters.units(21140 + step * step / 3 + step % 3 * 3))
+    if step is 2 | 10 { _ = room.acknowledge() }
+    wait(6h)
+  }
+
+  room.post(
+    Proposal { setting_id: valve, value: "2.5", suspends: [2], until: after(200h) },
+    "A freshet for the salmon run, at the river trust's request.",
+  )
+  room.post(
+    Proposal { setting_id: tower, value: "Middle", until: after(300h) },
+    "The surface is turbid after the storm.",
+  )
+  room.post(Proposal { setting_id: scour, value: "Shut" }, "Keep it shut until the silt survey.")
+  wendy.send(Server.briefings.acknowledge(wendy.send(Server.briefings.start())))
+  (priya, tomas)
+}
+
+test "every screen fits a phone, and a briefing cuts nothing off" with scenarios, test_tabs {
+  set_time_limit(3m)
+  play(() => {
+    (engineer, operator) = busy_week()
+    desk = engineer.open_tab("/")
+    desk.resize(390, 800)
+    for path in [
+      "", "orders", "orders/5", "orders/new?replaces=5", "level", "ahead", "shifts", "equipment",
+    ] {
+      desk.visit("/{path}")
+      expect not desk.overflows_horizontally(css("main"))
+    }
+
+    tab = operator.open_tab("/")
+    tab.resize(390, 800)
+    tab.click("Read my briefing")
+    expect not tab.overflows_horizontally(css("main"))
+    expect not tab.overflows_horizontally(css("small", showing: "Suspends #2"))
+  })
+}
