@@ -218,3 +218,13 @@ test "an operator is offered no way to post, and the server refuses them too" wi
     expect room.olu.send(canceling) fails e and e.kind is :forbidden
   })
 }
+
+test "replacing a suspended order warns that its suspension won't carry over" with test_tabs {
+  play(() => {
+    room = Room()
+    room.post(room.gate_at("20"))
+    room.post(Proposal { suspends: [1] })
+    expect room.eve.open_tab("/orders/new?replaces=1").texts(css(".preview .alert"))
+      == ["#2 suspends #1 whenever it applies, but won't suspend this order."]
+  })
+}

@@ -41,7 +41,8 @@ pub view ReasonField() {
   </div>
 }
 
-// Works the book out with the order in it, by the same code that the server will use.
+// Works the book out with the order in it, by the same code that the server will use. It has no
+// links, since the order has no screen yet.
 pub view Preview(present: Snapshot, proposal: Proposal, directive: Directive? = none) {
   live unsigned = Signature { user_id: "", name: "", at: present.at }
   live order = proposal.to_order(present.last_order + 1, directive, "", @unsigned)
@@ -50,10 +51,27 @@ pub view Preview(present: Snapshot, proposal: Proposal, directive: Directive? = 
   live known_risks = outlook.risks(present)
 
   <div class="stack preview">
-    <Effects changes={changes.since(present, @entries)}/>
+    <Effects has_links={false} changes={changes.since(present, @entries)}/>
     for conflict in @afterward.conflicts if not present.conflicts.has(conflict) {
-      <ConflictAlert conflict={conflict}/>
+      <ConflictAlert has_links={false} conflict={conflict}/>
     }
-    <Risks risks={outlook.risks(@afterward).filter(risk => not @known_risks.has(risk))}/>
+    if directive is not none {
+      <SlippedSuspensions present={present} canceled={proposal.cancels}/>
+    }
+    <Risks
+      has_links={false}
+      risks={outlook.risks(@afterward).filter(risk => not @known_risks.has(risk))}
+    />
   </div>
+}
+
+// A suspension only holds the orders that it names, so a replacement would slip out from under it.
+view SlippedSuspensions(present: Snapshot, canceled: List<Int>) {
+  for holder in present.orders() {
+    for number in holder.suspends if canceled.has(number) and not canceled.has(holder.number) {
+      <p class="alert warning">
+        "#{holder.number} suspends #{number} whenever it applies, but won't suspend this order."
+      </p>
+    }
+  }
 }

@@ -42,8 +42,12 @@ pub view StatusChange(change: Change) {
   </span>
 }
 
-pub view OrderLink(number: Int) {
-  <a class="order-number" href="/orders/{number}">"#{number}"</a>
+pub view OrderLink(number: Int, is_link: Bool = true) {
+  if is_link {
+    <a class="order-number" href="/orders/{number}">"#{number}"</a>
+  } else {
+    <b>"#{number}"</b>
+  }
 }
 
 pub view OrderSummary(order: Order) {
@@ -80,13 +84,17 @@ pub view OrderList(heading: Str, entries: List<Entry>) {
   </section>
 }
 
-pub view ConflictAlert(conflict: Conflict) {
+pub view ConflictAlert(conflict: Conflict, has_links: Bool = true) {
   <div class="conflict" role="alert">
     <Icon name={icons.triangle_alert}/>
     <strong>"Conflicting orders for {conflict.title}"</strong>
     <ul>
       for order in conflict.orders {
-        <li><OrderLink number={order.number}/>" says "<b>{order.directive?.value else ""}</b></li>
+        <li>
+          <OrderLink number={order.number} is_link={has_links}/>
+          " says "
+          <b>{order.directive?.value else ""}</b>
+        </li>
       }
     </ul>
   </div>

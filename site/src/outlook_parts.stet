@@ -23,11 +23,12 @@ pub view ComingUp(present: Snapshot, limit: Size) {
   </article>
 }
 
-pub view Effects(changes: List<Change>) {
+pub view Effects(changes: List<Change>, has_links: Bool = true) {
   <ul class="effects">
     for change in changes key change.entry.order.number {
       <li>
-        <OrderLink number={change.entry.order.number}/>" {what_happens(change)} "
+        <OrderLink number={change.entry.order.number} is_link={has_links}/>
+        " {what_happens(change)} "
         <small>{change.entry.order.title()}</small>
       </li>
     }
@@ -45,13 +46,13 @@ fn what_happens(change: Change) -> Literal {
   }
 }
 
-pub view Risks(risks: List<Risk>) {
+pub view Risks(risks: List<Risk>, has_links: Bool = true) {
   for i, risk in risks key i {
     <p class="risk">
       <b>"{trigger(risk)}, "</b>
       for place, order in risk.conflict.orders {
         if place > 0 { " and " }
-        <OrderLink number={order.number}/>
+        <OrderLink number={order.number} is_link={has_links}/>
       }
       " will conflict over {risk.conflict.title}."
     </p>
