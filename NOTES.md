@@ -30,7 +30,7 @@ Nobody joins without an invitation, and a visitor sees nothing.
 5. An acknowledgment keeps exactly what the operator saw, whatever is posted during or after it. It's never changed or removed.
 6. Nobody acknowledges for someone else.
 7. A briefing leaves out no order that has come into force, or gone out of it, since that operator's last acknowledged briefing.
-8. An order is never edited or removed, and nor is a setting that an order names.
+8. An order is never edited or removed, and its setting stays listed until it has ended.
 9. An order suspends or cancels only earlier orders.
 10. Orders and readings carry the name of whoever made them, and the server's time. Nothing is backdated.
 11. A reading is never edited or removed. It can only be struck out, once.

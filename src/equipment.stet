@@ -1,10 +1,11 @@
 // The list of equipment and its settings. Orders pick from it, so that two spellings of one gate
 // can't hide a conflict.
-import calls
+import calls { Edit }
 import unicode
 import server/backend { Tx, User }
 import ../share/setting { Label, Scale, Setting }
 import ./access
+import ./book
 import ./state { State }
 
 export query list(_user: User, db: State) -> List<Setting> {
@@ -24,16 +25,45 @@ export mutation add(
     fail calls.invalid("That equipment already has this setting.", field: "name")
   }
 
-  if scale is :positions(positions)
-      and Set.of(positions.map(it => name_key(it))).size < positions.size {
-    fail calls.invalid("List each position only once.")
-  }
+  check_positions(scale)
 
   // The first spelling of the equipment's name is kept, so that its settings stay together.
   spelling = siblings.first()?.equipment else equipment
   id = tx.new_id()
   db.settings.insert(id, Setting { id, equipment: spelling, name, scale })
   id
+}
+
+export mutation change_scale(edit db: State, edit tx: Tx, id: Text, change: Edit<Scale>) -> Scale {
+  access.permit(tx.role, :give_orders)
+  setting = db.settings.get(id) else fail calls.not_found("That setting has been removed.")
+  scale = change.over(setting.scale)
+  check_positions(scale)
+  for order in book.open_orders_for(db, id, tx.now) {
+    if order.directive is some(directive) and scale.read(directive.value) != directive.value {
+      fail calls.invalid("Order #{order.number} gives it {directive.value}, so that has to stay.")
+    }
+  }
+
+  db.settings.put(id, Setting { ..setting, scale })
+  scale
+}
+
+// Its past orders still read as they did, since each has its own copy of the names.
+export mutation remove(edit db: State, edit tx: Tx, id: Text) {
+  access.permit(tx.role, :give_orders)
+  if book.open_orders_for(db, id, tx.now).first() is some(order) {
+    fail calls.invalid("Order #{order.number} still gives this setting. Cancel that first.")
+  }
+
+  db.settings.remove(id)
+}
+
+fn check_positions(scale: Scale) {
+  :positions(positions) = scale else return
+  if Set.of(positions.map(it => name_key(it))).size < positions.size {
+    fail calls.invalid("List each position only once.")
+  }
 }
 
 // Names count as the same if they differ only in case or spacing.

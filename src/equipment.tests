@@ -1,5 +1,6 @@
 import test_tabs
 import server/scenarios
+import ../share/proposal { Proposal }
 import ./fixtures { Room, column, percent }
 import ./main { play }
 
@@ -11,6 +12,8 @@ test "an engineer lists a setting of each kind" with test_tabs {
     tab.click("Add a setting")
     tab.type("Name of equipment", "Valve")
     tab.type("What is set", "Flow")
+    tab.click("Numbers")
+    tab.type("Lowest", "0")
     tab.type("Highest", "2.5")
     tab.type("Unit", "m³/s")
     tab.click("Add")
@@ -47,5 +50,41 @@ test "an operator reads the list, but can't add to it" with test_tabs {
     expect column(tab, 2) == ["Opening", "Mode"] and not tab.is_visible("Add a setting")
     expect olu.send(Server.equipment.add("Fan", "Speed", percent())) fails e
       and e.message == "Only an engineer or a supervisor can do that."
+  })
+}
+
+test "a setting can gain a value, but can't lose one that an open order gives" with test_tabs {
+  play(() => {
+    room = Room()
+    room.post(room.pump_at("Off"))
+    dropping = Edit.of(Scale.positions(["Auto", "Off"]), Scale.positions(["Auto", "Stop"]))
+    expect room.eve.send(Server.equipment.change_scale(room.pump, dropping)) fails e
+      and e.message == "Order #1 gives it Off, so that has to stay."
+
+    tab = room.eve.open_tab("/equipment")
+    tab.click("Change Pump · Mode")
+    tab.click("Change its values…")
+    tab.type("Positions", "Manual")
+    tab.press("enter")
+    tab.click("Save")
+    expect column(tab, 3) == ["0 to 100 %", "Auto, Off, Manual"]
+  })
+}
+
+test "a setting can be removed once its orders have ended" with test_tabs {
+  play(() => {
+    room = Room()
+    room.post(Proposal { ..room.pump_at("Off"), above: 212 })
+    expect room.eve.send(Server.equipment.remove(room.pump)) fails e
+      and e.message.contains("Cancel that first.")
+
+    room.post(Proposal { cancels: [1] })
+    tab = room.eve.open_tab("/equipment")
+    tab.click("Change Pump · Mode")
+    tab.click("Remove…")
+    tab.click("Remove it")
+    expect column(tab, 1) == ["Gate"]
+    tab.visit("/orders/1")
+    expect tab.is_visible("Pump · Mode: Off")
   })
 }

@@ -8,6 +8,7 @@ import ../share/briefing { Briefing }
 import ../share/order { Order, Signature }
 import ../share/setting { Setting }
 import ../share/snapshot { Reading }
+import ./book
 import ./roles { Role }
 
 // A form shows the message that follows each `where`.
@@ -73,6 +74,13 @@ pub State is saved_state.Stored {
       settings.all_changes(before.settings, (_, _, _) => role.may(:give_orders)),
     )
     proved require kept_equipment
+
+    // Otherwise it could be listed again, and its orders wouldn't be compared with the new one's.
+    unused_if_removed = settings.all_changes(before.settings, (id, _, setting) => {
+      setting is not none or book.open_orders_for(after, id, tx.now).is_empty()
+    })
+
+    tx.guard_rule("a setting stays while an open order gives it", unused_if_removed)
 
     kept_orders = tx.keeps_rule(
       "an order is never edited or removed",

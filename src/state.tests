@@ -1,6 +1,7 @@
 // These tests break each rule in `State.rules` on purpose. The mutations never do, so nothing else
 // would notice if a rule were weakened or removed.
 import ../share/briefing { draw_up }
+import ../share/proposal { directive_for }
 import ./fixtures { percent }
 
 const noon = Moment.epoch() + 12h
@@ -28,7 +29,11 @@ fn signed_by(role: Role, briefing: Briefing) -> Private<Acknowledgment> {
 fn sample_state() -> State {
   var sample = State {}
   sample.settings.insert("gate", gate("gate"))
-  sample.orders.insert(1, order(1, by(:engineer)))
+  sample.orders.insert(1, Order {
+    ..order(1, by(:engineer)),
+    directive: directive_for(gate("gate"), "20"),
+  })
+
   sample.readings.insert(1, reading(1, by(:operator)))
   sample.acknowledgments.insert("old", signed_by(:operator, empty_briefing("old")))
   sample.open_briefings.insert("operator", Private("operator", empty_briefing("open")))
@@ -52,6 +57,10 @@ test "only a supervisor sets someone else's name" {
 test "only those who give orders list equipment" {
   expect is_allowed(:engineer, db => db.settings.put("new", gate("new")))
   expect not is_allowed(:operator, db => db.settings.put("new", gate("new")))
+}
+
+test "a setting stays while an open order gives it" {
+  expect not is_allowed(:engineer, db => db.settings.remove("gate"))
 }
 
 test "an order is never edited or removed" {

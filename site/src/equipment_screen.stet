@@ -2,10 +2,13 @@
 import fields
 import icons { Icon }
 import extra/data_table { DataTable }
+import widgets/dialog
+import widgets/menus
+import ../../share/setting { Setting }
 import ../../src/account
 import ../../src/equipment
 import ./layout { Shell }
-import ./setting_form { SettingDialog }
+import ./setting_form { NewSettingDialog, ScaleDialog }
 
 data SettingRow { id: Text, equipment: Text, name: Text, values: Text }
 
@@ -25,9 +28,11 @@ view EquipmentScreen() at "/equipment" in Shell {
     data_table.column("equipment", "Equipment"),
     data_table.column("name", "Setting"),
     data_table.column("values", "Values", sortable: false, cell_class: "wrap"),
+    data_table.actions_column("Actions"),
   ]
   live table = data_table.table(@rows, row => row.id, @columns)
   var is_adding = false
+  var editing_id: Text? = none
 
   <title>"Equipment"</title>
   <header>
@@ -38,8 +43,40 @@ view EquipmentScreen() at "/equipment" in Shell {
       </button>
     }
   </header>
-  <DataTable table={@table} label="Settings" empty="No equipment has been listed yet."/>
-  if @is_adding {
-    <SettingDialog listed={@settings} on.close={@is_adding = false}/>
+  <DataTable table={@table} label="Settings" empty="No equipment has been listed yet.">
+    view cell(row, field) {
+      if field != "actions" {
+        {@table.cell_text(row, field)}
+      } else if @me.duties.has(:give_orders)
+          and @settings.first_where(it => it.id == row.id) is some(setting) {
+        <SettingMenu setting={setting} on.edit={@editing_id = setting.id}/>
+      }
+    }
+  </DataTable>
+  if @settings.first_where(it => it.id == @editing_id) is some(setting) {
+    <ScaleDialog setting={setting} on.close={@editing_id = none}/>
   }
+  if @is_adding {
+    <NewSettingDialog listed={@settings} on.close={@is_adding = false}/>
+  }
+}
+
+view SettingMenu(setting: Setting, on.edit) {
+  action remove() {
+    skip if running
+
+    if await dialog.confirm(
+      "Remove {setting.title()}?",
+      accept: "Remove it",
+      is_destructive: true,
+    ) {
+      await Server.equipment.remove(setting.id)
+    }
+  }
+
+  <menus.Menu aria-label="Change {setting.title()}" class="ghost icon">
+    view label() { <Icon name={icons.ellipsis}/> }
+    <menus.MenuItem on.click={on.edit()}>"Change its values…"</menus.MenuItem>
+    <menus.MenuItem on.click={remove()}>"Remove…"</menus.MenuItem>
+  </menus.Menu>
 }

@@ -1,43 +1,29 @@
-// The form that adds a setting to the list of equipment.
+// The forms that add a setting to the list of equipment, and change the values that one takes.
+import editing { Draft }
 import text_search
 import widgets/combobox
 import widgets/dialog
-import ../../share/setting { Setting }
+import ../../share/setting { Scale, Setting }
 import ../../src/equipment
 import ./layout { Field }
 
-pub view SettingDialog(listed: List<Setting>, on.close) {
-  var has_positions = false
+pub view NewSettingDialog(listed: List<Setting>, on.close) {
+  var scale = Draft<Scale>.blank()
 
   <dialog.Dialog aria-label="New setting" on.close={on.close()}>
     // allow(unchecked-edit): This only adds. The saved names are just suggestions.
     <form
+      edits={edit @scale}
+      key={1}
       on.submit={
         _ = await Server.equipment.add(form)
         on.close()
       }
     >
       <h2>"New setting"</h2>
-      <EquipmentField listed={listed}/>
+      <EquipmentField name="equipment" listed={listed}/>
       <Field label="What is set" name="name" placeholder="Opening" required/>
-      <fieldset class="row">
-        <legend>"Its values are"</legend>
-        <label>
-          <input
-            type="radio"
-            name="scale"
-            value="range"
-            checked
-            on.change={@has_positions = false}
-          />
-          "Numbers"
-        </label>
-        <label>
-          <input type="radio" name="scale" value="positions" on.change={@has_positions = true}/>
-          "Named positions"
-        </label>
-      </fieldset>
-      if @has_positions { <PositionsField/> } else { <RangeFields/> }
+      <ScaleFields scale={edit @scale}/>
       <footer>
         <button type="button" on.click={on.close()}>"Close"</button>
         <button class="primary">"Add"</button>
@@ -46,7 +32,29 @@ pub view SettingDialog(listed: List<Setting>, on.close) {
   </dialog.Dialog>
 }
 
-view EquipmentField(listed: List<Setting>) {
+pub view ScaleDialog(setting: Setting, on.close) {
+  var scale = Draft.of(setting.scale)
+
+  <dialog.Dialog aria-label="Change its values" on.close={on.close()}>
+    <form
+      edits={edit @scale}
+      key={setting.id}
+      on.submit={
+        await Server.equipment.change_scale(setting.id, form)
+        on.close()
+      }
+    >
+      <h2>{setting.title()}</h2>
+      <ScaleFields scale={edit @scale}/>
+      <footer>
+        <button type="button" on.click={on.close()}>"Close"</button>
+        <button class="primary">"Save"</button>
+      </footer>
+    </form>
+  </dialog.Dialog>
+}
+
+view EquipmentField(listed: List<Setting>, name: HtmlName) {
   var typed = ""
   live names = Map.of(listed, it => (Text(it.equipment), true)).keys()
 
@@ -54,7 +62,7 @@ view EquipmentField(listed: List<Setting>) {
     <label>
       "Name of equipment"
       <combobox.Combobox
-        name="equipment"
+        name={name}
         placeholder="Spillway gate 1"
         required
         text={@typed}
@@ -68,25 +76,37 @@ view EquipmentField(listed: List<Setting>) {
   </div>
 }
 
-view RangeFields() {
-  <div class="side-by-side">
-    <Field label="Lowest" name="scale.range.low" value="0" inputmode="decimal" required/>
-    <Field label="Highest" name="scale.range.high" inputmode="decimal" required/>
-    <Field label="Unit" name="scale.range.unit" placeholder="%"/>
-  </div>
+view ScaleFields(edit scale: Draft<Scale>) {
+  <fieldset class="row">
+    <legend>"Its values are"</legend>
+    <label><input type="radio" value="range" checked={edit @scale}/>"Numbers"</label>
+    <label><input type="radio" value="positions" checked={edit @scale}/>"Named positions"</label>
+  </fieldset>
+  if @scale.range.is_on() {
+    <div class="side-by-side">
+      <Field label="Lowest" value={edit @scale.range.low} inputmode="decimal" required/>
+      <Field label="Highest" value={edit @scale.range.high} inputmode="decimal" required/>
+      <Field label="Unit" value={edit @scale.range.unit}/>
+    </div>
+  }
+  if @scale.positions.is_on() { <PositionsField scale={edit @scale}/> }
 }
 
-view PositionsField() {
-  var chosen: List<combobox.Option> = []
+view PositionsField(edit scale: Draft<Scale>) {
+  live chosen = @scale.positions.map(it => combobox.Option { value: it.text(), label: it.text() })
 
-  <div>
+  fn choose(options: [combobox.Option]) {
+    @scale.positions.clear()
+    for option in options { editing.enter(edit @scale.positions.add(), option.label) }
+  }
+
+  <div form-part={edit @scale.positions}>
     <combobox.MultiSelect
       aria-label="Positions"
-      name="scale.positions"
       chosen={@chosen}
       options={some([])}
       allows_custom={true}
-      on.change={@chosen = value}
+      on.change={choose(value)}
     />
     <small class="muted">"Type each one, such as Open, and press Enter."</small>
   </div>
