@@ -2,6 +2,7 @@
 // own copy of every order, so nothing that happens afterward can alter it.
 import json { Json }
 import ./changes { Change }
+import ./conflicts { are_in_conflict }
 import ./order { Level }
 import ./snapshot { Reading, Snapshot }
 import ./standing { Entry }
@@ -25,6 +26,23 @@ pub fn draw_up(
   reading: Reading?,
   now: Moment,
 ) -> Briefing {
+  // No order comes into force or goes out of it unreported.
+  claim every entry in whole_book {
+    if (entry.status == :in_force)
+        != (changes.status_in(seen, entry.order.number) == some(:in_force)) {
+      any change in result.changes { change.entry == entry }
+    }
+  }
+
+  // A conflict is shown at every shift, and not only at the first.
+  claim every a in whole_book {
+    every b in whole_book {
+      if are_in_conflict(a, b) {
+        any conflict in result.snapshot.conflicts { conflict.orders.has(a.order) }
+      }
+    }
+  }
+
   Briefing {
     id,
     since: seen?.at,

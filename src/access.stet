@@ -48,7 +48,8 @@ pub fn look_inside<T>(asker: Viewer, stored: Private<T>) -> read T? {
 }
 
 pub fn open_briefing(db: State, asker: Viewer, id: Str) -> Briefing {
-  if db.open_briefings.get(asker.id) is some(stored) and stored.owner == asker.id
+  if db.open_briefings.get(asker.id) is some(stored)
+      and stored.owner == asker.id
       and look_inside(asker, stored) is some(briefing)
       and briefing.id == id {
     return briefing

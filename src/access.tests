@@ -2,6 +2,7 @@ import server/access_test { Customer }
 import server/scenarios { anonymous }
 import server/two_worlds
 import ./account { signed_in }
+import ./fixtures { Room }
 import ./main { play }
 import ./people { invited }
 
@@ -15,13 +16,17 @@ test "each role is refused whatever isn't listed for it" with scenarios {
 test "only a supervisor can tell what someone's email address is" with scenarios {
   set_time_limit(5m)
   two_worlds.run(play, worlds => {
-    (admin, (bo, _), (eve, _)) = (signed_in("admin"), invited("bo"), invited("eve", :engineer))
+    (admin, room) = (signed_in("admin"), Room())
     _ = worlds.secretly_either(
       owner: admin,
-      outsiders: [bo, eve, anonymous()],
+      outsiders: [copy room.olu, copy room.eve, anonymous()],
       () => admin.post_call(Server.people.invite("Ann", "ann@example.com", :operator)),
       () => admin.post_call(Server.people.invite("Ann", "amy@example.com", :operator)),
     )
+
+    // The test can't make up arguments for these by itself.
+    room.post(room.gate_at("20"))
+    _ = room.acknowledge()
   })
 }
 

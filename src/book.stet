@@ -16,7 +16,9 @@ pub fn entries(db: State, now: Moment) -> List<Entry> {
 }
 
 pub fn open_orders_for(db: State, setting_id: Str, now: Moment) -> List<Order> {
-  entries(db, now).filter(it => it.status.is_open() and it.order.sets(setting_id)).map(it => it.order)
+  entries(db, now)
+    .filter(it => it.status.is_open() and it.order.sets(setting_id))
+    .map(it => it.order)
 }
 
 pub fn latest_reading(db: State) -> Reading? {

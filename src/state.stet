@@ -103,6 +103,14 @@ pub State is saved_state.Stored {
     )
     tx.guard_rule("an order suspends or cancels only earlier orders", acts_on_earlier)
 
+    // Working out the book relies on this, since it takes the numbers for the order of posting.
+    numbered_in_turn = orders.all_changes(before.orders, (number, _, order) => {
+      order?.number == number and before.orders.size() < number <= orders.size()
+    })
+
+    kept_numbers = tx.keeps_rule("orders are numbered in turn", numbered_in_turn)
+    proved require kept_numbers
+
     only_struck_out = readings.all_changes(
       before.readings,
       (_, old_reading, new_reading) => role.may(:work_shifts)

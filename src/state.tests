@@ -82,6 +82,11 @@ test "an order suspends or cancels only earlier orders" {
   expect not is_allowed(:engineer, db => db.orders.put(2, order(2, by(:engineer), cancels: [2])))
 }
 
+test "orders are numbered in turn" {
+  expect not is_allowed(:engineer, db => db.orders.put(0, order(0, by(:engineer))))
+  expect not is_allowed(:engineer, db => db.orders.put(each(2, 3), order(3, by(:engineer))))
+}
+
 test "a reading is only logged or struck out, by someone who works shifts" {
   expect is_allowed(:operator, db => db.readings.put(2, reading(2, by(:operator))))
   expect not is_allowed(:engineer, db => db.readings.put(2, reading(2, by(:engineer))))

@@ -34,7 +34,7 @@ pub view OrderActions(order: Order, present: Snapshot) {
 }
 
 view ActDialog(act: Act, order: Order, present: Snapshot, on.close) {
-  var draft = Draft.of(act.proposal(order.number))
+  var draft = Draft.of(Proposal {}).preset((edit new) => new.set(act.proposal(order.number)))
   live decision = calls.deciding_on(present.last_order)
 
   <dialog.Dialog aria-label="{act.verb} order #{order.number}" on.close={on.close()}>

@@ -47,11 +47,12 @@ pub view Preview(present: Snapshot, proposal: Proposal, directive: Directive? = 
   live unsigned = Signature { user_id: "", name: "", at: present.at }
   live order = proposal.to_order(present.last_order + 1, directive, "", @unsigned)
   live entries = outlook.entries_with(present, @order)
+  live effects = changes.since(copy present, @entries)
   live afterward = Snapshot.of(@entries, present.reading, present.at)
   live known_risks = outlook.risks(present)
 
   <div class="stack preview">
-    <Effects has_links={false} changes={changes.since(present, @entries)}/>
+    <Effects has_links={false} changes={@effects}/>
     for conflict in @afterward.conflicts if not present.conflicts.has(conflict) {
       <ConflictAlert has_links={false} conflict={conflict}/>
     }
