@@ -2,9 +2,10 @@ import server/access_test { Customer }
 import server/scenarios { anonymous }
 import server/two_worlds
 import ./account { signed_in }
-import ./fixtures { Room }
+import ./fixtures { Room, percent, widen_range }
 import ./main { play }
 import ./people { invited }
+import ./equipment
 
 // Everyone works on the same book, so this checks only what each role is refused. It finds each
 // export by itself.
@@ -27,6 +28,7 @@ test "only a supervisor can tell what someone's email address is" with scenarios
     // The test can't make up arguments for these by itself.
     room.post(room.gate_at("20"))
     _ = room.acknowledge()
+    widen_range(room.eve, room.gate)
   })
 }
 
@@ -45,6 +47,7 @@ fn set_up_users(name: Str) -> Customer {
   ((operator, _), (engineer, _)) = (invited(name), invited("engineer-{name}", :engineer))
   ((leaver, leaver_id), admin) = (invited("left-{name}", :supervisor), signed_in("admin"))
   admin.send(Server.people.set_disabled(leaver_id, true))
+  widen_range(engineer, engineer.send(Server.equipment.add("Gate {name}", "Opening", percent())))
   Customer {
     people: [copy engineer, copy operator],
     staff: [admin],

@@ -1,5 +1,5 @@
 // A small control room for the scenes to start from.
-import calls { Seen }
+import calls { Edit, Seen }
 import test_tabs { BrowserTab, css }
 import time
 import server/scenarios { TestClient }
@@ -47,6 +47,12 @@ pub fn Room.present(self) -> Snapshot { @olu.send(Server.book.present()) }
 // Each scene starts just after 9:00 on March 1, 2027.
 pub fn after(time_since_nine: Duration) -> Moment {
   (time.parse("2027-03-01T09:00:00Z") else panic("that's a valid time")) + time_since_nine
+}
+
+// The tests that try every route can't make up a valid range, so they copy this call.
+pub fn widen_range(engineer: TestClient, setting_id: Str) {
+  wider: Scale = :range(Range { low: 0, high: 110, unit: "%" })
+  _ = engineer.send(Server.equipment.change_scale(setting_id, Edit.of(percent(), wider)))
 }
 
 pub fn percent() -> Scale { :range(Range { low: 0, high: 100, unit: "%" }) }

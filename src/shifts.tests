@@ -3,7 +3,7 @@ import server/scenarios { anonymous }
 import server/two_worlds
 import ./account { signed_in }
 import ./briefings
-import ./fixtures { Room, column }
+import ./fixtures { Room, column, widen_range }
 import ./main { play }
 import ./people { invited }
 
@@ -49,6 +49,7 @@ test "an operator can't tell whether another has acknowledged" {
   two_worlds.run(play, worlds => {
     (room, (pat, _)) = (Room(), invited("pat"))
     room.post(room.gate_at("20"))
+    widen_range(room.eve, room.gate)
     id = room.olu.send(Server.briefings.start())
     _ = worlds.secretly(
       owner: room.olu,
