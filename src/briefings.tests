@@ -131,6 +131,7 @@ test "a briefing sorts out what has changed since the last one" with test_tabs {
     ]
     expect tab.texts(css(".status-change"))
       == ["On standby → In force", "Suspended → In force", "In force → Expired", "New → Expired"]
+    expect tab.has_text(css(".sign-off"), "I, olu, have read")
     tab.click("Acknowledge")
     expect tab.is_visible("You're up to date")
   })

@@ -5,11 +5,13 @@ import router
 import widgets/toasts
 import ../../share/briefing { Briefing }
 import ../../share/changes { Change, ChangeKind }
+import ../../src/account
 import ../../src/briefings
 import ./layout { Shell }
 import ./order_parts { ConflictAlert, OrderList, OrderSummary, StatusChange, meters, signed }
 
 view BriefingScreen(id: Text) at "/shifts/{id}" in Shell {
+  live me = await Server.account.me()
   live file = await Server.briefings.file(id)
 
   <title>"Shift briefing"</title>
@@ -24,7 +26,9 @@ view BriefingScreen(id: Text) at "/shifts/{id}" in Shell {
       </p>
     }
     <Contents briefing={@file.briefing}/>
-    if @file.stage is :open(later_changes) { <SignOff id={id} later_changes={later_changes}/> }
+    if @file.stage is :open(later_changes) {
+      <SignOff id={id} name={@me.name} later_changes={later_changes}/>
+    }
   </div>
 }
 
@@ -84,7 +88,8 @@ view ChangeList(kind: ChangeKind, changes: List<Change>) {
   </section>
 }
 
-view SignOff(id: Text, later_changes: Int) {
+// This names the reader, since the last shift may have left the computer signed in.
+view SignOff(id: Text, name: Str, later_changes: Int) {
   fn acknowledge() {
     await Server.briefings.acknowledge(id)
     toasts.show("Your acknowledgment is on record.", kind: :success)
@@ -98,7 +103,7 @@ view SignOff(id: Text, later_changes: Int) {
       </p>
     }
     <div class="row">
-      <p>"I have read these orders. A copy of this briefing will be kept under my name."</p>
+      <p>"I, "<b>{name}</b>", have read these orders. A copy will be kept under my name."</p>
       <button class="primary end" on.click={await acknowledge()}>
         <Icon name={icons.signature}/>"Acknowledge"
       </button>
