@@ -2,6 +2,7 @@ import tasks
 import test_tabs { css }
 import server/scenarios { kill, start, wait }
 import ../share/standing { Status }
+import ./account { sign_in_by_form }
 import ./fixtures { Room, after, column }
 import ./main { play }
 import ./people { invited }
@@ -226,5 +227,38 @@ test "replacing a suspended order warns that its suspension won't carry over" wi
     room.post(Proposal { suspends: [1] })
     expect room.eve.open_tab("/orders/new?replaces=1").texts(css(".preview .alert"))
       == ["#2 suspends #1 whenever it applies, but won't suspend this order."]
+  })
+}
+
+test "a deadline is read in the engineer's time zone, however far off it is" with test_tabs {
+  play(() => {
+    room = Room()
+    tab = test_tabs.open_blank_tab()
+    tab.set_time_zone("Asia/Tokyo")
+    tab.visit("/orders/new")
+    sign_in_by_form(tab, "eve", "a-password")
+    tab.type("Setting", "Pump · Mode")
+    tab.type("Value", "Off")
+    tab.type("Until", "9999-12-31T12:00")
+    tab.type("Reason", "Mothballed.")
+    tab.click("Post the order")
+    expect room.present().deadlines().map(at => "{at}") == ["9999-12-31T03:00:00.000Z"]
+    tab.visit("/")
+    expect tab.texts(css(".setting .terms")) == ["#1 Until Dec 31, 9999, 12:00 PM"]
+  })
+}
+
+test "a date with no time isn't taken for a permanent order" with test_tabs {
+  test_tabs.browser_only()
+  play(() => {
+    room = Room()
+    tab = room.eve.open_tab("/orders/new")
+    tab.type("Setting", "Pump · Mode")
+    tab.type("Value", "Off")
+    tab.type("Reason", "Servicing.")
+    tab.focus("Until")
+    for digit in "03052027".chars { tab.press("{digit}") }
+    tab.click("Post the order")
+    expect tab.count(css(".field-error")) == 1 and statuses(room) == []
   })
 }
