@@ -71,3 +71,13 @@ test "the board says what's coming, and looking ahead shows it" {
     expect tab.has_text(css(".forecast"), "Mar 1, 2027, 2:00 PM, with the water at 213.00 m.")
   })
 }
+
+test "a setting that's left with no order says why" {
+  play(() => {
+    room = Room()
+    room.post(room.gate_at("20"))
+    room.post(Proposal { suspends: [1] }, "The hoist is out of service.")
+    expect room.olu.open_tab("/").texts(css(".suspension"))
+      == ["#2 Until further notice: The hoist is out of service."]
+  })
+}

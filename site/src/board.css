@@ -9,3 +9,4 @@
 .idle .value { font-size: 1rem; font-weight: 500; line-height: 2.3; letter-spacing: 0; color: var(--muted-foreground) }
 .in-conflict { outline: 2px solid var(--destructive); outline-offset: -1px }
 .in-conflict .value { color: var(--destructive) }
+.suspension { color: var(--foreground) }

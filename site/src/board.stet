@@ -16,22 +16,20 @@ pub view Board(settings: List<Setting>, snapshot: Snapshot) {
   }
   <div class="board">
     for setting in settings {
-      <SettingCard
-        setting={setting}
-        entries={snapshot.entries.filter(entry => entry.order.sets(setting.id))}
-        is_in_conflict={snapshot.conflicts.any(conflict => conflict.setting_id == setting.id)}
-      />
+      <SettingCard setting={setting} snapshot={snapshot}/>
     }
   </div>
 }
 
-view SettingCard(setting: Setting, entries: List<Entry>, is_in_conflict: Bool) {
-  live in_force = entries.filter(entry => entry.status is :in_force).map(entry => entry.order)
-  live waiting = entries.filter(entry => entry.status is not :in_force)
+view SettingCard(setting: Setting, snapshot: Snapshot) {
+  live entries = snapshot.entries.filter(entry => entry.order.sets(setting.id))
+  live is_in_conflict = snapshot.conflicts.any(conflict => conflict.setting_id == setting.id)
+  live in_force = @entries.filter(entry => entry.status is :in_force).map(entry => entry.order)
+  live waiting = @entries.filter(entry => entry.status is not :in_force)
 
   <article
     class="card setting"
-    class.in-conflict={is_in_conflict}
+    class.in-conflict={@is_in_conflict}
     class.idle={@in_force.is_empty()}
   >
     <h2>"{setting.equipment} "<small>{setting.name}</small></h2>
@@ -45,17 +43,28 @@ view SettingCard(setting: Setting, entries: List<Entry>, is_in_conflict: Bool) {
     }
     if not @waiting.is_empty() {
       <ul class="waiting">
-        for entry in @waiting key entry.order.number { <WaitingOrder entry={entry}/> }
+        for entry in @waiting key entry.order.number {
+          <WaitingOrder entry={entry} snapshot={snapshot}/>
+        }
       </ul>
     }
   </article>
 }
 
-view WaitingOrder(entry: Entry) {
+view WaitingOrder(entry: Entry, snapshot: Snapshot) {
+  // A suspension that gives no value has no place of its own on the board, so it's quoted here.
+  live suspensions = snapshot.entries
+    .filter(it => entry.by.has(it.order.number) and it.order.directive is none)
+    .map(it => it.order)
   live reason = if entry.status is :on_standby { terms(entry.order) } else { status_text(entry) }
 
   <li>
     <OrderLink number={entry.order.number}/>
     " {entry.order.directive?.value else ""} · {@reason}"
+    for order in @suspensions {
+      <p class="wording suspension">
+        <OrderLink number={order.number}/>" {terms(order)}: {order.wording}"
+      </p>
+    }
   </li>
 }

@@ -13,7 +13,11 @@ pub fn signed(signature: Signature) -> Text { "{signature.name}, {locale.date_ti
 // When an order applies.
 pub fn terms(order: Order) -> Text {
   match (order.above, order.until) {
-    (none, none) => "Permanent"
+    (none, none) => if order.directive is none and not order.only_cancels() {
+      "Until further notice"
+    } else {
+      "Permanent"
+    }
     (none, some(until)) => "Until {locale.date_time(until)}"
     (some(level), none) => "Above {meters(level)}"
     (some(level), some(until)) => "Above {meters(level)}, until {locale.date_time(until)}"
