@@ -5,6 +5,7 @@ import ./people { invited }  // so that stet eval has it
 // Starts the server and runs a scene.
 pub fn play(scene: fn()) {
   settings: [Str] = [
+    "ADMIN_NAME=Sam",
     "ADMIN_EMAIL=admin@example.com",
     "ADMIN_PASSWORD=a-password",
     "SMTP={scenarios.mail_relay_address("smtp")}",

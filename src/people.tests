@@ -61,3 +61,10 @@ test "a supervisor can disable another, even the first, but not themselves" with
     expect ann.send(Server.people.set_disabled(ann_id, true)) fails e and e.kind is :forbidden
   })
 }
+
+test "the first supervisor comes from the settings" with scenarios {
+  play(() => {
+    me = signed_in("admin").send(Server.account.me())
+    expect me.name == "Sam" and me.role is :supervisor
+  })
+}
