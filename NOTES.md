@@ -34,3 +34,17 @@ Nobody joins without an invitation, and a visitor sees nothing.
 9. An order suspends or cancels only earlier orders.
 10. Orders and readings carry the name of whoever made them, and the server's time. Nothing is backdated.
 11. A reading is never edited or removed. It can only be struck out, once.
+
+## Other rules that a user would notice
+- A suspension or a cancellation is an order too, with its own number and reason. To lift a suspension, cancel it.
+- An order cancels others as soon as it's posted, even if it's temporary or conditional itself. An order that has ended can't be suspended or canceled.
+- Replacing an order cancels it and posts a new one, which the old one's suspensions don't hold. The form warns of that.
+- An order can't be posted with a deadline that has passed. Times are typed and shown in the reader's own time zone.
+- An order that conflicts can still be posted, after the form has shown the conflict.
+- If another order is posted while an engineer is writing, their first press is stopped, so that they can look again.
+- An order picks a listed setting, and a value in its range or among its positions. 40 and 40.0 are the same value. Names that differ only in case or spacing are the same name.
+- A setting's values can be changed, so long as it keeps each one that an order which hasn't ended gives.
+- Levels are in meters, to the centimeter, from -500 to 9,000. The newest reading that isn't struck out counts, however old it is. After 12 hours it's called overdue.
+- The page asks before logging a level that's over a meter from the last.
+- A first briefing has every order that hasn't ended. A later one has each order whose status differs from last time, and each that was posted in between, even if it has ended. If the water rose past an order's level and fell again in between, that isn't a difference.
+- An operator has one briefing open at a time. Starting another replaces it, and the older one can no longer be acknowledged.
