@@ -137,6 +137,31 @@ test "a briefing sorts out what has changed since the last one" with test_tabs {
   })
 }
 
+test "a briefing with no changes still spells out each open order" with test_tabs {
+  play(() => {
+    room = Room()
+    room.post(room.gate_at("20"))
+    room.post(room.gate_at("30"))
+    room.post(
+      Proposal { ..room.gate_at("80"), suspends: [1], cancels: [2], above: 212.5 },
+      "Flood rule.",
+    )
+    _ = room.acknowledge()
+    tab = room.olu.open_tab("/shifts")
+    tab.click("Read my briefing")
+    expect tab.texts(css("section h2, .order-summary > *")) == [
+      "Still in force",
+      "#1 Gate · Opening: 20 %",
+      "As agreed.",
+      "Permanent · Posted by eve, Mar 1, 2027, 9:00 AM",
+      "Still waiting",
+      "#3 Gate · Opening: 80 %",
+      "Flood rule.",
+      "Above 212.50 m · Suspends #1 · Cancels #2 · Posted by eve, Mar 1, 2027, 9:00 AM",
+    ]
+  })
+}
+
 test "a briefing holds still while an engineer posts, and reads the same afterward" with test_tabs {
   play(() => {
     room = Room()

@@ -59,6 +59,10 @@ test "logging a level brings an order into force, and moves the gauge" with test
     expect tab.texts(css(".setting .value")) == ["80 %", "No order in force"]
     expect tab.texts(css(".staff li")) == ["213.00 m #2 0.40 m to go", "212.50 m #1 0.10 m over"]
     expect tab.texts(css(".submerged b")) == ["212.50 m"]
+
+    tab.type("New reading", "212.5")
+    tab.click("Log")
+    expect tab.count(css(".submerged")) == 0 and tab.is_visible("at this level")
     expect not room.eve.open_tab("/").is_visible("Log")
   })
 }

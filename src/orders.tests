@@ -103,12 +103,16 @@ test "the book lists every order, and each links to those that act on it" with t
     expect column(tab, 3) == ["Carried out", "Canceled by #3", "In force"]
     expect column(tab, 4) == ["Permanent", "Until Mar 1, 2027, 2:00 PM", "Permanent"]
 
+    tab.visit("/orders?filter=kind:Temporary")
+    expect column(tab, 1) == ["#2"]
     tab.visit("/orders?search=divers")
     expect column(tab, 1) == ["#2"]
     tab.click("Gate · Opening: 40 %")
     expect tab.texts(css("section h2"))
       == ["While it's in force, it suspends", "Later orders that suspend or cancel it"]
     expect tab.texts(css(".order-title")) == ["#1 Gate · Opening: 20 %", "#3 Cancel #2"]
+    tab.click("#3")
+    expect tab.texts(css("section h2, .order-title")) == ["It canceled", "#2 Gate · Opening: 40 %"]
     tab.visit("/orders/4")
     expect tab.is_visible("There's no order #4.")
   })
@@ -249,13 +253,15 @@ test "a deadline is read in the engineer's time zone, however far off it is" wit
 }
 
 test "a date with no time isn't taken for a permanent order" with test_tabs {
-  test_tabs.browser_only()
   play(() => {
     room = Room()
     tab = room.eve.open_tab("/orders/new")
     tab.type("Setting", "Pump · Mode")
     tab.type("Value", "Off")
     tab.type("Reason", "Servicing.")
+
+    // Only a real browser has a half-typed date, and asking for a size moves the test to one.
+    _ = tab.bounding_box("Until")
     tab.focus("Until")
     for digit in "03052027".chars { tab.press("{digit}") }
     tab.click("Post the order")
