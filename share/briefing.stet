@@ -2,7 +2,7 @@
 // own copy of every order, so nothing that happens afterward can alter it.
 import json { Json }
 import ./changes { Change }
-import ./conflicts { are_in_conflict }
+import ./conflicts { are_conflicts_of }
 import ./order { Level }
 import ./snapshot { Reading, Snapshot }
 import ./standing { Entry }
@@ -35,13 +35,7 @@ pub fn draw_up(
   }
 
   // A conflict is shown at every shift, and not only at the first.
-  claim every a in whole_book {
-    every b in whole_book {
-      if are_in_conflict(a, b) {
-        any conflict in result.snapshot.conflicts { conflict.orders.has(a.order) }
-      }
-    }
-  }
+  claim are_conflicts_of(result.snapshot.conflicts, whole_book)
 
   Briefing {
     id,

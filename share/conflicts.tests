@@ -27,6 +27,8 @@ test "each setting's conflict has all of its orders in force" {
     gate(6, "60", until: 0),
   ]
   expect flagged(orders) == [[5, 2], [4, 3, 1]]
+  expect find(book(orders)).map(it => "{it.setting_id}: {it.title}")
+    == ["pump: Pump · Mode", "gate: Gate · Opening"]
 }
 
 test "a conflict can begin with nobody posting, as a suspension ends or the water rises" {

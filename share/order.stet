@@ -33,6 +33,8 @@ pub Order is Json
 pub fn Directive.title(self) -> Text { "{@equipment} · {@setting}" }
 
 pub fn Order.sets(self, setting_id: Str) -> Bool {
+  claim result == (@directive?.setting_id == setting_id)
+
   @directive is some(directive) and directive.setting_id == setting_id
 }
 

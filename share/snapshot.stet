@@ -1,7 +1,7 @@
 // How the book stands at one moment. The board shows the present one, and a briefing keeps one.
 import fields
 import json { Json }
-import ./conflicts { Conflict, are_in_conflict }
+import ./conflicts { Conflict, are_conflicts_of }
 import ./order { Level, Order, Signature }
 import ./standing { Entry }
 
@@ -22,13 +22,7 @@ pub data Snapshot {
 
 pub fn Snapshot.of(whole_book: [Entry], reading: Reading?, at: Moment) -> Snapshot {
   claim every entry in whole_book { result.entries.has(entry) == entry.status.is_open() }
-  claim every a in whole_book {
-    every b in whole_book {
-      if are_in_conflict(a, b) {
-        any conflict in result.conflicts { conflict.orders.has(a.order) }
-      }
-    }
-  }
+  claim are_conflicts_of(result.conflicts, whole_book)
 
   entries = whole_book.filter(entry => entry.status.is_open())
   last_order = whole_book.first()?.order.number else 0
