@@ -28,15 +28,38 @@ pub spec fn follows_rules(entry: Entry, later: [Entry], conditions: Conditions) 
     other.status == :in_force and other.order.suspends.has(order.number)
   }
 
-  is_current = not is_canceled
-    and (if order.until is some(until) { conditions.at < until })
-    and (order.directive is not none or order.suspends.size > 0)
+  has_effect = order.directive is not none or order.suspends.size > 0
+  is_current =
+    not is_canceled and (if order.until is some(until) { conditions.at < until }) and has_effect
   is_high_enough = if order.above is some(mark) { conditions.level is some(level) and mark < level }
 
   (status == :in_force) == (is_current and not is_suspended and is_high_enough)
     and (status == :suspended) == (is_current and is_suspended)
+    and (status == :on_standby) == (is_current and not is_suspended and not is_high_enough)
     and (status == :canceled) == is_canceled
+    and (status == :carried_out) == (not is_canceled and not has_effect)
     and status.is_open() == is_current
+}
+
+// Whether `by` has just the orders that are the reason for its status.
+pub spec fn names_its_causes(entry: Entry, later: [Entry]) -> Bool {
+  every by: Int {
+    entry.by.has(by) == match entry.status {
+      :suspended => is_suspended_by(entry.order.number, by, later)
+      :canceled => is_canceled_by(entry.order.number, by, later)
+      else => false
+    }
+  }
+}
+
+pub spec fn is_suspended_by(number: Int, by: Int, later: [Entry]) -> Bool {
+  any other in later {
+    other.order.number == by and other.status == :in_force and other.order.suspends.has(number)
+  }
+}
+
+pub spec fn is_canceled_by(number: Int, by: Int, later: [Entry]) -> Bool {
+  any other in later { other.order.number == by and other.order.cancels.has(number) }
 }
 
 // An order can only act on earlier ones, so one pass from the newest settles them all.
@@ -44,6 +67,7 @@ pub fn work_out(orders: [Order], conditions: Conditions) -> List<Entry> {
   claim result.size == orders.size
   claim every i in 0..orders.size { result[i].order == orders[i] }
   claim every i in 0..orders.size { follows_rules(result[i], result[..i], conditions) }
+  claim every i in 0..orders.size { names_its_causes(result[i], result[..i]) }
 
   var entries = List<Entry>()
   var canceled = Map<Int, List<Int>>(), suspended = Map<Int, List<Int>>()
@@ -51,6 +75,7 @@ pub fn work_out(orders: [Order], conditions: Conditions) -> List<Entry> {
     invariant entries.size == done
     invariant every i in 0..done { entries[i].order == orders[i] }
     invariant every i in 0..done { follows_rules(entries[i], entries[..i], conditions) }
+    invariant every i in 0..done { names_its_causes(entries[i], entries[..i]) }
     invariant every n: Int {
       canceled.has(n) == (any entry in entries { entry.order.cancels.has(n) })
     }
@@ -58,6 +83,16 @@ pub fn work_out(orders: [Order], conditions: Conditions) -> List<Entry> {
     invariant every n: Int {
       suspended.has(n)
         == (any entry in entries { entry.status == :in_force and entry.order.suspends.has(n) })
+    }
+
+    invariant every n: Int {
+      every by: Int { is_marked(canceled, n, by) == is_canceled_by(n, by, entries) }
+    }
+
+    invariant every n: Int {
+      every by: Int {
+        is_marked(suspended, n, by) == is_suspended_by(n, by, entries)
+      }
     }
 
     number = order.number
@@ -96,7 +131,18 @@ fn mark(edit marks: Map<Int, List<Int>>, targets: [Int], by: Int) {
     marks.has(number) == ((old marks).has(number) or targets.has(number))
   }
 
+  claim every number: Int {
+    every other: Int {
+      is_marked(marks, number, other)
+        == (is_marked(old marks, number, other) or (other == by and targets.has(number)))
+    }
+  }
+
   for target in targets { marks.get_or_insert(target, []).push(by) }
+}
+
+spec fn is_marked(marks: Map<Int, List<Int>>, number: Int, by: Int) -> Bool {
+  marks.get(number) is some(numbers) and numbers.has(by)
 }
 
 // The spec's own promise: once each suspension of an order has run out or been canceled, the order
