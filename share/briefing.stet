@@ -1,8 +1,7 @@
 // What an operator reads at the start of a shift. The server saves it before showing it, with its
 // own copy of every order, so nothing that happens afterward can alter it.
 import json { Json }
-import ./changes { Change }
-import ./conflicts { are_conflicts_of }
+import ./changes { Change, are_changes_since }
 import ./order { Level }
 import ./snapshot { Reading, Snapshot }
 import ./standing { Entry }
@@ -34,8 +33,15 @@ pub fn draw_up(
     }
   }
 
-  // A conflict is shown at every shift, and not only at the first.
-  claim are_conflicts_of(result.snapshot.conflicts, whole_book)
+  claim are_changes_since(result.changes, seen, whole_book)
+
+  // The next briefing starts from this snapshot. It has the conflicts too, so each is shown at
+  // every shift, and not only at the first.
+  claim result.snapshot.shows(whole_book)
+  claim result.snapshot.reading == reading and result.snapshot.at == now
+  claim result.id == id
+    and result.since == seen?.at
+    and result.earlier_level == seen?.reading?.level
 
   Briefing {
     id,

@@ -27,3 +27,10 @@ test "an order that's canceled while it's suspended is reported, since it won't 
   orders = [gate(1, "20"), gate(2, suspends: [1]), gate(3, cancels: [1])]
   expect listed(book(orders[..2]), book(orders)) == [(3, :other), (1, :other)]
 }
+
+test "an order that ends while it's waiting is reported with the status that was seen" {
+  waiting = [gate(1, "20", until: 3), gate(2, suspends: [1]), gate(3, "80", until: 3, above: 212)]
+  seen = Snapshot.of(book(waiting), none, hour(0))
+  expired = since(seen, book(waiting, at: 3)).map(it => (it.was, it.entry.status))
+  expect expired == [(some(:on_standby), :expired), (some(:suspended), :expired)]
+}

@@ -3,7 +3,7 @@ import fields
 import json { Json }
 import ./conflicts { Conflict, are_conflicts_of }
 import ./order { Level, Order, Signature }
-import ./standing { Entry }
+import ./standing { Entry, is_newest_first }
 
 // A mistaken reading stays in the log, struck out, and no longer counts.
 pub data Reading { key number: Int, level: Level, logged: Signature, struck: Signature? = none }
@@ -20,9 +20,23 @@ pub data Snapshot {
   conflicts: List<Conflict>,
 }
 
+// Whether it's a true picture of that book.
+pub spec fn Snapshot.shows(self, whole_book: [Entry]) -> Bool {
+  has_open_orders =
+    @entries == whole_book.filter(entry => entry.status is :in_force | :on_standby | :suspended)
+  knows_newest = if whole_book.size == 0 {
+    @last_order == 0
+  } else if is_newest_first(whole_book) {
+    (every entry in whole_book { entry.order.number <= @last_order })
+      and (any entry in whole_book { entry.order.number == @last_order })
+  }
+
+  has_open_orders and knows_newest and are_conflicts_of(@conflicts, whole_book)
+}
+
 pub fn Snapshot.of(whole_book: [Entry], reading: Reading?, at: Moment) -> Snapshot {
   claim every entry in whole_book { result.entries.has(entry) == entry.status.is_open() }
-  claim are_conflicts_of(result.conflicts, whole_book)
+  claim result.shows(whole_book) and result.reading == reading and result.at == at
 
   entries = whole_book.filter(entry => entry.status.is_open())
   last_order = whole_book.first()?.order.number else 0

@@ -20,6 +20,12 @@ pub data Conditions { at: Moment, level: Level? }
 // `by` has the orders that suspend or canceled this one, if that's its status.
 pub data Entry { order: Order, status: Status, by: List<Int> }
 
+pub spec fn is_newest_first(entries: [Entry]) -> Bool {
+  every i in 0..entries.size {
+    every j in 0..i { entries[i].order.number < entries[j].order.number }
+  }
+}
+
 // The rules, as NOTES.md words them. `later` has the orders that were posted after this one.
 pub spec fn follows_rules(entry: Entry, later: [Entry], conditions: Conditions) -> Bool {
   (order, status) = (entry.order, entry.status)
