@@ -3,16 +3,71 @@
 import server/backend { Now, User }
 import ../share/order { Order }
 import ../share/snapshot { Reading, Snapshot }
-import ../share/standing { Conditions, Entry }
+import ../share/standing { Conditions, Entry, follows_rules, is_newest_first, names_its_causes }
 import ./state { State }
 
 export query present(_user: User, db: State, now: Now) -> Snapshot {
+  claim succeeds and result.shows(entries(db, now))
+  claim succeeds and result.reading == latest_reading(db) and result.at == now
+
   Snapshot.of(entries(db, now), latest_reading(db), now)
 }
 
 pub fn entries(db: State, now: Moment) -> List<Entry> {
+  // It's the whole book, newest first.
+  claim result.size == db.orders.size()
+  claim every number: Int {
+    if db.orders.row(number) is some(order) {
+      any entry in result { entry.order == order }
+    }
+  }
+
+  claim if db.is_valid() {
+    is_newest_first(result)
+      and (every entry in result { db.orders.row(entry.order.number) == entry.order })
+  }
+
+  claim every i in 0..result.size {
+    follows_rules(result[i], result[..i], Conditions { at: now, level: latest_reading(db)?.level })
+      and names_its_causes(result[i], result[..i])
+  }
+
   conditions = Conditions { at: now, level: latest_reading(db)?.level }
-  standing.work_out(db.orders.all().reversed().values(), conditions)
+  standing.work_out(saved_orders(db), conditions)
+}
+
+fn saved_orders(db: State) -> List<Order> {
+  claim result.size == db.orders.size()
+  claim every number: Int {
+    if db.orders.row(number) is some(order) { result.has(order) }
+  }
+
+  claim if db.is_valid() {
+    every i in 0..result.size { db.orders.row(result[i].number) == result[i] }
+  }
+
+  claim if db.is_valid() {
+    every i in 0..result.size {
+      every j in 0..i { result[i].number < result[j].number }
+    }
+  }
+
+  // A proof wouldn't know the order of the values if the walk itself were reversed.
+  var orders = db.orders.all().values()
+  spec rows = db.orders.entries()
+  prove orders.size == rows.size
+  prove every i in 0..orders.size { orders[i] == rows[i].1 }
+  prove every i in 0..orders.size { db.orders.row(rows[i].0) == orders[i] }
+  prove if db.is_valid() {
+    every i in 0..orders.size { orders[i].number == rows[i].0 }
+  }
+
+  prove every i in 0..rows.size {
+    every j in 0..i { rows[j].0 < rows[i].0 }
+  }
+
+  orders.reverse()
+  orders
 }
 
 pub fn open_orders_for(db: State, setting_id: Str, now: Moment) -> List<Order> {
@@ -22,6 +77,17 @@ pub fn open_orders_for(db: State, setting_id: Str, now: Moment) -> List<Order> {
 }
 
 pub fn latest_reading(db: State) -> Reading? {
+  // It's a saved one that counts, and every later one is struck out.
+  claim if db.is_valid() and result is some(reading) {
+    db.readings.row(reading.number) == reading and reading.struck is none
+  }
+
+  claim every number: Int {
+    if db.is_valid() and db.readings.row(number) is some(other) and other.struck is none {
+      result is some(reading) and number <= reading.number
+    }
+  }
+
   for row in db.readings.all().reversed() {
     if row.value().struck is none { return row.value() }
   }

@@ -151,6 +151,67 @@ pub State is saved_state.Stored {
     )
     proved require kept_signing
   }
+
+  // A start tests these on rows that another release saved, so a proof can rely on `is_valid`.
+  fn invariants(before: State, after: State, edit checks: saved_state.Checks) {
+    State { orders, readings, .. } = after
+    orders_in_place = orders.all_changes(before.orders, (key, old_order, order) => {
+      is_in_place(key, old_order?.number, order?.number, orders.size())
+    })
+
+    kept_orders = checks.keeps_rule(
+      "orders are saved under their numbers, with no gaps",
+      orders_in_place and orders.size() >= before.orders.size(),
+    )
+    proved require kept_orders
+
+    readings_in_place = readings.all_changes(before.readings, (key, old_reading, reading) => {
+      is_in_place(key, old_reading?.number, reading?.number, readings.size())
+    })
+
+    kept_readings = checks.keeps_rule(
+      "readings are saved under their numbers, with no gaps",
+      readings_in_place and readings.size() >= before.readings.size(),
+    )
+    proved require kept_readings
+
+    // The guards only look at the rows that changed, and this step takes in the others.
+    proved require every key: Int {
+      if checks.have_passed() {
+        is_in_place(key, before.orders.row(key)?.number, orders.row(key)?.number, orders.size())
+          and is_in_place(
+            key,
+            before.readings.row(key)?.number,
+            readings.row(key)?.number,
+            readings.size(),
+          )
+      }
+    }
+
+    proved require if before.is_valid() and checks.have_passed() { after.is_valid() }
+  }
+}
+
+// Orders and readings are each numbered from 1 with no gaps, so the newest has the highest number.
+pub spec fn State.is_valid(self) -> Bool {
+  orders_in_place = every key: Int {
+    if @orders.row(key) is some(order) { order.number == key and 1 <= key <= @orders.size() }
+  }
+
+  readings_in_place = every key: Int {
+    if @readings.row(key) is some(reading) {
+      reading.number == key and 1 <= key <= @readings.size()
+    }
+  }
+
+  orders_in_place and readings_in_place
+}
+
+pub proof fn new_state_is_valid() { claim State {}.is_valid() }
+
+// A row keeps its number, or else is given its key, which is from 1 to the size of its table.
+fn is_in_place(key: Int, old_number: Int?, number: Int?, size: Int) -> Bool {
+  number == old_number or (number == key and 1 <= key <= size)
 }
 
 // A signature has to be the caller's own, and can't be backdated.

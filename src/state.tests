@@ -99,6 +99,11 @@ test "a reading is only logged or struck out, by someone who works shifts" {
   expect not is_allowed(:operator, db => db.readings.remove(1))
 }
 
+test "readings are saved under their numbers, with no gaps" {
+  (key, number) = each((0, 0), (3, 3), (2, 3), (3, 2))
+  expect not is_allowed(:operator, db => db.readings.put(key, reading(number, by(:operator))))
+}
+
 test "a briefing is never edited, and only its reader replaces it" {
   newer = Private("operator", empty_briefing("newer"))
   expect is_allowed(:operator, db => db.open_briefings.put("operator", newer))
