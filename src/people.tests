@@ -42,6 +42,16 @@ test "a supervisor invites another, demotes them, and disables them" with scenar
   })
 }
 
+test "inviting someone who has already joined doesn't change the name that they sign with" with scenarios {
+  play(() => {
+    (ann, _) = invited("ann")
+    expect signed_in("admin").send(Server.people.invite("Bo", "ann@example.com", :engineer)) fails e
+      and e.kind is :invalid
+    me = ann.send(Server.account.me())
+    expect me.name == "ann" and me.role is :operator
+  })
+}
+
 test "only a supervisor can invite, give a role or disable" with scenarios {
   play(() => {
     ((ann, ann_id), (_, bo_id)) =

@@ -91,7 +91,7 @@ pub State is saved_state.Stored {
     posted_in_person = orders.all_new_values(
       before.orders,
       order => order.posted,
-      posted => role.may(:give_orders) and is_genuine(posted, tx),
+      posted => role.may(:give_orders) and is_genuine(posted, before, tx),
     )
     kept_posting = tx.keeps_rule("an order is signed by someone who gives orders", posted_in_person)
     proved require kept_posting
@@ -114,7 +114,7 @@ pub State is saved_state.Stored {
     only_struck_out = readings.all_changes(
       before.readings,
       (_, old_reading, new_reading) => role.may(:work_shifts)
-        and is_logged_or_struck(old_reading, new_reading, tx),
+        and is_logged_or_struck(old_reading, new_reading, before, tx),
     )
     kept_readings = tx.keeps_rule(
       "a reading is only logged or struck out, by someone who works shifts",
@@ -137,16 +137,17 @@ pub State is saved_state.Stored {
     )
     proved require kept_acknowledgments
 
-    signs_what_was_open = acknowledgments.all_changes(before.acknowledgments, (_, _, new_row) => {
+    signs_what_was_open = acknowledgments.all_changes(before.acknowledgments, (id, _, new_row) => {
       shown = before.open_briefings.get(tx.user_id) else return false
       record = new_row?.read(own) else return false
       role.may(:work_shifts)
-        and is_genuine(record.signed, tx)
+        and is_genuine(record.signed, before, tx)
         and shown.read(own) == record.briefing
+        and id == record.briefing.id
     })
 
     kept_signing = tx.keeps_rule(
-      "an operator signs exactly the briefing that they had open",
+      "an operator signs exactly the briefing that they had open, under its id",
       signs_what_was_open,
     )
     proved require kept_signing
@@ -214,14 +215,17 @@ fn is_in_place(key: Int, old_number: Int?, number: Int?, size: Int) -> Bool {
   number == old_number or (number == key and 1 <= key <= size)
 }
 
-// A signature has to be the caller's own, and can't be backdated.
-fn is_genuine(signature: Signature, tx: saved_state.Tx) -> Bool {
-  signature.user_id == tx.user_id and signature.at == tx.now
+// A signature has to be the caller's own, in the name that they had before this change, and can't
+// be backdated.
+fn is_genuine(signature: Signature, before: State, tx: saved_state.Tx) -> Bool {
+  signature.user_id == tx.user_id
+    and signature.name == (before.names.get(tx.user_id) else "")
+    and signature.at == tx.now
 }
 
-fn is_logged_or_struck(before: Reading?, after: Reading?, tx: saved_state.Tx) -> Bool {
-  reading = after else return false
-  original = before else return is_genuine(reading.logged, tx) and reading.struck is none
+fn is_logged_or_struck(was: Reading?, is_now: Reading?, before: State, tx: saved_state.Tx) -> Bool {
+  reading = is_now else return false
+  original = was else return is_genuine(reading.logged, before, tx) and reading.struck is none
   struck = reading.struck else return false
-  is_genuine(struck, tx) and original == Reading { ..reading, struck: none }
+  is_genuine(struck, before, tx) and original == Reading { ..reading, struck: none }
 }

@@ -11,8 +11,11 @@ fn gate(id: Str) -> Setting {
 }
 
 fn by(role: Role, at: Moment = noon) -> Signature {
-  Signature { user_id: role.name, name: "Someone", at }
+  Signature { user_id: role.name, name: "The {role.name}", at }
 }
+
+// It has the right account and time, but another person's name.
+fn misnamed(role: Role) -> Signature { Signature { ..by(role), name: by(:supervisor).name } }
 
 fn order(number: Int, posted: Signature, cancels: [Int] = []) -> Order {
   Order { number, cancels, wording: "Because.", posted }
@@ -28,6 +31,7 @@ fn signed_by(role: Role, briefing: Briefing) -> Private<Acknowledgment> {
 
 fn sample_state() -> State {
   var sample = State {}
+  for role in Role.all { sample.names.insert(role.name, by(role).name) }
   sample.settings.insert("gate", gate("gate"))
   sample.orders.insert(1, Order {
     ..order(1, by(:engineer)),
@@ -35,6 +39,7 @@ fn sample_state() -> State {
   })
 
   sample.readings.insert(1, reading(1, by(:operator)))
+  sample.readings.insert(2, Reading { ..reading(2, by(:operator)), struck: by(:supervisor) })
   sample.acknowledgments.insert("old", signed_by(:operator, empty_briefing("old")))
   sample.open_briefings.insert("operator", Private("operator", empty_briefing("open")))
   sample
@@ -88,9 +93,13 @@ test "orders are numbered in turn" {
 }
 
 test "a reading is only logged or struck out, by someone who works shifts" {
-  expect is_allowed(:operator, db => db.readings.put(2, reading(2, by(:operator))))
-  expect not is_allowed(:engineer, db => db.readings.put(2, reading(2, by(:engineer))))
-  expect not is_allowed(:supervisor, db => db.readings.put(2, reading(2, by(:operator))))
+  expect is_allowed(:operator, db => db.readings.put(3, reading(3, by(:operator))))
+  expect not is_allowed(:engineer, db => db.readings.put(3, reading(3, by(:engineer))))
+  expect not is_allowed(:supervisor, db => db.readings.put(3, reading(3, by(:operator))))
+  expect not is_allowed(
+    :operator,
+    db => db.readings.put(3, reading(3, by(:operator, at: noon - 1h))),
+  )
 
   struck = Reading { ..reading(1, by(:operator)), struck: by(:operator) }
   expect is_allowed(:operator, db => db.readings.put(1, struck))
@@ -99,8 +108,13 @@ test "a reading is only logged or struck out, by someone who works shifts" {
   expect not is_allowed(:operator, db => db.readings.remove(1))
 }
 
+test "a reading that's struck out is never restored, or struck out again" {
+  again = Reading { ..reading(2, by(:operator)), struck: each(none, some(by(:operator))) }
+  expect not is_allowed(:operator, db => db.readings.put(2, again))
+}
+
 test "readings are saved under their numbers, with no gaps" {
-  (key, number) = each((0, 0), (3, 3), (2, 3), (3, 2))
+  (key, number) = each((0, 0), (4, 4), (3, 4), (4, 3))
   expect not is_allowed(:operator, db => db.readings.put(key, reading(number, by(:operator))))
 }
 
@@ -119,11 +133,31 @@ test "an acknowledgment is never changed or removed" {
   expect not is_allowed(:operator, db => db.acknowledgments.put("old", other))
 }
 
-test "an operator signs exactly the briefing that they had open" {
+test "an operator signs exactly the briefing that they had open, under its id" {
   as_read = signed_by(:operator, empty_briefing("open"))
   expect is_allowed(:operator, db => db.acknowledgments.put("open", as_read))
   expect not is_allowed(:supervisor, db => db.acknowledgments.put("open", as_read))
+  expect not is_allowed(:operator, db => db.acknowledgments.put("another", as_read))
 
   redrawn = signed_by(:operator, empty_briefing("open", at: noon + 1m))
   expect not is_allowed(:operator, db => db.acknowledgments.put("open", redrawn))
+}
+
+test "nobody signs in another's name, even by taking that name in the same change" {
+  (engineer, operator) = (misnamed(:engineer), misnamed(:operator))
+  expect not is_allowed(:engineer, db => db.orders.put(2, order(2, engineer)))
+  expect not is_allowed(:operator, db => db.readings.put(3, reading(3, operator)))
+
+  struck = Reading { ..reading(1, by(:operator)), struck: operator }
+  expect not is_allowed(:operator, db => db.readings.put(1, struck))
+
+  record = Acknowledgment { briefing: empty_briefing("open"), signed: operator }
+  expect not is_allowed(
+    :operator,
+    db => db.acknowledgments.put("open", Private("operator", record)),
+  )
+  expect not is_allowed(:engineer, db => {
+    db.names.put("engineer", engineer.name)
+    db.orders.put(2, order(2, engineer))
+  })
 }
