@@ -71,6 +71,10 @@ fn saved_orders(db: State) -> List<Order> {
 }
 
 pub fn open_orders_for(db: State, setting_id: Str, now: Moment) -> List<Order> {
+  claim every entry in entries(db, now) {
+    if entry.status.is_open() and entry.order.sets(setting_id) { result.has(entry.order) }
+  }
+
   entries(db, now)
     .filter(it => it.status.is_open() and it.order.sets(setting_id))
     .map(it => it.order)

@@ -73,6 +73,12 @@ fn check_limits(proposal: Proposal, now: Moment) {
 }
 
 fn check_targets(proposal: Proposal, entries: [Entry]) {
+  claim if succeeds {
+    every number in proposal.suspends + proposal.cancels {
+      any entry in entries { entry.order.number == number and entry.status.is_open() }
+    }
+  }
+
   var named = Set<Int>()
   for number in proposal.suspends + proposal.cancels {
     if not named.add(number) { fail calls.invalid("Order #{number} is named twice.") }

@@ -42,7 +42,8 @@ test "a supervisor invites another, demotes them, and disables them" with scenar
   })
 }
 
-test "inviting someone who has already joined doesn't change the name that they sign with" with scenarios {
+test "inviting someone who has already joined doesn't change the name that they sign with"
+    with scenarios {
   play(() => {
     (ann, _) = invited("ann")
     expect signed_in("admin").send(Server.people.invite("Bo", "ann@example.com", :engineer)) fails e

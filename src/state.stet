@@ -80,7 +80,8 @@ pub State is saved_state.Stored {
       setting is not none or book.open_orders_for(after, id, tx.now).is_empty()
     })
 
-    tx.guard_rule("a setting stays while an open order gives it", unused_if_removed)
+    kept_settings = tx.keeps_rule("a setting stays while an open order gives it", unused_if_removed)
+    proved require kept_settings
 
     kept_orders = tx.keeps_rule(
       "an order is never edited or removed",
@@ -102,6 +103,17 @@ pub State is saved_state.Stored {
       targets => targets.all(number => before.orders.has(number)),
     )
     tx.guard_rule("an order suspends or cancels only earlier orders", acts_on_earlier)
+
+    // The board only has a card for a setting that's listed.
+    gives_listed = orders.all_new_values(
+      before.orders,
+      order => order.directive?.setting_id,
+      setting_id => if setting_id is some(id) { settings.has(id) } else { true },
+    )
+    tx.guard_rule("an order gives a setting that's listed", gives_listed)
+    if not tx.skips_proof {
+      proved require if before.is_valid() { acts_on_earlier and gives_listed }
+    }
 
     // Working out the book relies on this, since it takes the numbers for the order of posting.
     numbered_in_turn = orders.all_changes(before.orders, (number, _, order) => {
@@ -155,7 +167,14 @@ pub State is saved_state.Stored {
 
   // A start tests these on rows that another release saved, so a proof can rely on `is_valid`.
   fn invariants(before: State, after: State, edit checks: saved_state.Checks) {
-    State { orders, readings, .. } = after
+    State { settings, orders, readings, .. } = after
+    settings_in_place = settings.all_changes(before.settings, (key, old_setting, setting) => {
+      setting is none or setting?.id == old_setting?.id or setting?.id == key
+    })
+
+    kept_settings = checks.keeps_rule("a setting is saved under its id", settings_in_place)
+    proved require kept_settings
+
     orders_in_place = orders.all_changes(before.orders, (key, old_order, order) => {
       is_in_place(key, old_order?.number, order?.number, orders.size())
     })
@@ -205,7 +224,11 @@ pub spec fn State.is_valid(self) -> Bool {
     }
   }
 
-  orders_in_place and readings_in_place
+  settings_in_place = every key: Text {
+    if @settings.row(key) is some(setting) { setting.id == key }
+  }
+
+  orders_in_place and readings_in_place and settings_in_place
 }
 
 pub proof fn new_state_is_valid() { claim State {}.is_valid() }

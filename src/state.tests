@@ -21,6 +21,10 @@ fn order(number: Int, posted: Signature, cancels: [Int] = []) -> Order {
   Order { number, cancels, wording: "Because.", posted }
 }
 
+fn giving(number: Int, setting_id: Str) -> Order {
+  Order { ..order(number, by(:engineer)), directive: directive_for(gate(setting_id), "20") }
+}
+
 fn reading(number: Int, logged: Signature) -> Reading { Reading { number, level: 212, logged } }
 
 fn empty_briefing(id: Str, at: Moment = noon) -> Briefing { draw_up(id, none, [], none, at) }
@@ -33,11 +37,8 @@ fn sample_state() -> State {
   var sample = State {}
   for role in Role.all { sample.names.insert(role.name, by(role).name) }
   sample.settings.insert("gate", gate("gate"))
-  sample.orders.insert(1, Order {
-    ..order(1, by(:engineer)),
-    directive: directive_for(gate("gate"), "20"),
-  })
-
+  sample.settings.insert("spare", gate("spare"))
+  sample.orders.insert(1, giving(1, "gate"))
   sample.readings.insert(1, reading(1, by(:operator)))
   sample.readings.insert(2, Reading { ..reading(2, by(:operator)), struck: by(:supervisor) })
   sample.acknowledgments.insert("old", signed_by(:operator, empty_briefing("old")))
@@ -66,6 +67,16 @@ test "only those who give orders list equipment" {
 
 test "a setting stays while an open order gives it" {
   expect not is_allowed(:engineer, db => db.settings.remove("gate"))
+  expect is_allowed(:engineer, db => db.settings.remove("spare"))
+}
+
+test "a setting is saved under its id" {
+  expect not is_allowed(:engineer, db => db.settings.put(each("new", "spare"), gate("gate")))
+}
+
+test "an order gives a setting that's listed" {
+  expect is_allowed(:engineer, db => db.orders.put(2, giving(2, "spare")))
+  expect not is_allowed(:engineer, db => db.orders.put(2, giving(2, "unlisted")))
 }
 
 test "an order is never edited or removed" {
@@ -85,6 +96,10 @@ test "an order is signed by someone who gives orders" {
 test "an order suspends or cancels only earlier orders" {
   expect is_allowed(:engineer, db => db.orders.put(2, order(2, by(:engineer), cancels: [1])))
   expect not is_allowed(:engineer, db => db.orders.put(2, order(2, by(:engineer), cancels: [2])))
+  expect not is_allowed(:engineer, db => db.orders.put(2, Order {
+    ..giving(2, "gate"),
+    suspends: [3],
+  }))
 }
 
 test "orders are numbered in turn" {
