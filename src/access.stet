@@ -36,8 +36,12 @@ pub fn viewer(user: User) -> Viewer { viewer_with(user.id, user.role) }
 pub fn caller(tx: Tx) -> Viewer { viewer_with(tx.user_id, tx.role) }
 
 fn viewer_with(id: Str, rank: Int) -> Viewer {
+  claim result.id == id and result.may_review == (roles.with_rank(rank) != :operator)
+
   Viewer { id, may_review: roles.with_rank(rank).may(:review_shifts) }
 }
+
+pub spec fn Viewer.may_see(self, owner: Str) -> Bool { owner == @id or @may_review }
 
 pub fn look_inside<T>(asker: Viewer, stored: Private<T>) -> read T? {
   from stored
@@ -48,6 +52,12 @@ pub fn look_inside<T>(asker: Viewer, stored: Private<T>) -> read T? {
 }
 
 pub fn open_briefing(db: State, asker: Viewer, id: Str) -> Briefing {
+  claim succeeds
+    == (db.open_briefings.row(asker.id) is some(stored)
+      and stored.owner == asker.id
+      and look_inside(asker, stored)?.id == id)
+  claim if succeeds { db.open_briefings.row(asker.id) == Private(asker.id, result) }
+
   if db.open_briefings.get(asker.id) is some(stored)
       and stored.owner == asker.id
       and look_inside(asker, stored) is some(briefing)
@@ -59,11 +69,35 @@ pub fn open_briefing(db: State, asker: Viewer, id: Str) -> Briefing {
 }
 
 pub fn acknowledgment(db: State, asker: Viewer, id: Str) -> Acknowledgment? {
+  claim match db.acknowledgments.row(id) {
+    some(stored) if asker.may_see(stored.owner) =>
+      result is some(record) and stored == Private(stored.owner, record)
+    else => result is none
+  }
+
   stored = try db.acknowledgments.get(id)
   copy try look_inside(asker, stored)
 }
 
+pub spec fn is_last(db: State, operator_id: Str, id: Str) -> Bool {
+  db.acknowledgments.row(id)?.owner == operator_id
+    and (every other: Text {
+      if db.acknowledgments.row(other)?.owner == operator_id { other <= id }
+    })
+}
+
 pub fn last_acknowledgment(db: State, asker: Viewer, operator_id: Str) -> Acknowledgment? {
+  // It's the one of theirs whose id sorts last. The store's ids do so even if the clock goes back.
+  claim every id: Text {
+    if asker.may_see(operator_id) and is_last(db, operator_id, id) {
+      result is not none and result == acknowledgment(db, asker, id)
+    }
+  }
+
+  claim if result is not none {
+    any id: Text { is_last(db, operator_id, id) }
+  }
+
   newest =
     db.acknowledgments.all_with_key(it => it.operator, operator_id).reversed().limit(1).keys()
   acknowledgment(db, asker, try newest.first())

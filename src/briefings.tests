@@ -1,12 +1,14 @@
 import tasks
 import test_tabs { becomes_true, css }
-import server/scenarios { TestClient, kill, wait }
+import extra/data_table { Query }
+import server/scenarios { TestClient, kill, move_clock, wait }
 import ../share/proposal { Proposal }
 import ./account { signed_in }
 import ./fixtures { Room, after }
 import ./main { play }
 import ./people { invited }
 import ./orders
+import ./shifts
 
 with scenarios
 
@@ -94,6 +96,41 @@ test "an engineer can read an operator's acknowledgment, but another operator ca
     expect room.eve.send(Server.briefings.file(id)).stage is :acknowledged(signed)
       and signed.name == "olu"
     expect pat.send(Server.briefings.file(id)) fails e and e.kind is :not_found
+  })
+}
+
+test "the last acknowledgment is the one made last, even if the clock has been set back" {
+  play(() => {
+    room = Room()
+    room.post(room.gate_at("20"))
+    first = room.acknowledge()
+    is_restarted = each(false, true)
+    if is_restarted { kill() }
+    move_clock(-each(30s, 48h))
+    if is_restarted { scenarios.start([]) }
+
+    room.post(room.pump_at("Off"))
+    second = room.acknowledge()
+    expect room.olu.send(Server.briefings.backlog()).change_count == 0
+    expect room.olu.send(Server.shifts.history(Query {})).rows.map(it => it.id) == [second, first]
+
+    // Starting from the first, this would miss that #2 has gone out of force.
+    room.post(Proposal { cancels: [2] })
+    third = briefing_of(room.olu, room.acknowledge())
+    expect third.since == briefing_of(room.olu, second).snapshot.at
+    expect third.changes.map(it => (it.entry.order.number, it.was))
+      == [(3, none), (2, some(:in_force))]
+  })
+}
+
+test "an order that's in time again because the clock was set back is reported" {
+  play(() => {
+    room = Room()
+    room.post(Proposal { ..room.gate_at("20"), until: after(1h) })
+    move_clock(2h)
+    expect briefing_of(room.olu, room.acknowledge()).snapshot.entries.is_empty()
+    move_clock(-2h)
+    expect briefing_of(room.olu, room.acknowledge()).changes.map(it => it.kind()) == [:into_force]
   })
 }
 

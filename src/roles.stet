@@ -27,3 +27,9 @@ pub table Role.may(self, duty: Duty) -> Bool {
 }
 
 claim every duty: Duty { Role.operator.may(duty) == (duty == :work_shifts) }
+
+claim every duty: Duty {
+  Role.engineer.may(duty) == (duty is :give_orders | :review_shifts)
+}
+
+claim every duty: Duty { Role.supervisor.may(duty) }
