@@ -5,6 +5,8 @@ import server/backend { Now, Tx, User }
 import ../share/order { Level }
 import ../share/snapshot { Reading }
 import ./access
+import ./book
+import ./roles
 import ./state { State }
 
 pub type Days = Int where 1 <= it <= 90
@@ -29,12 +31,26 @@ export query recent(_user: User, db: State, now: Now, days: Days) -> List<Readin
 }
 
 export mutation log(edit db: State, edit tx: Tx, level: Level) {
+  claim succeeds == roles.with_rank(tx.role).may(:work_shifts)
+
+  // From now on, this is the level that decides.
+  claim if succeeds and (old db).is_valid() { book.latest_reading(db)?.level == level }
+
   logged = access.sign(db, tx, :work_shifts)
   number = db.readings.size() + 1
   db.readings.insert(number, Reading { number, level, logged })
 }
 
 export mutation strike_out(edit db: State, edit tx: Tx, number: Int) {
+  claim succeeds
+    == (roles.with_rank(tx.role).may(:work_shifts)
+      and (old db).readings.row(number) is some(reading)
+      and reading.struck is none)
+  claim if succeeds {
+    db.readings.row(number)?.struck is not none
+      and db.readings.differs_only_at((old db).readings, number)
+  }
+
   struck = access.sign(db, tx, :work_shifts)
   reading = db.readings.get(number) else fail calls.not_found("There's no such reading.")
   if reading.struck is some(earlier) {

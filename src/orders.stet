@@ -1,11 +1,12 @@
 // Reading the order book, and posting to it.
 import calls { Seen }
 import server/backend { Now, Tx, User }
-import ../share/order { Directive, Wording }
+import ../share/order { Directive, Order, Wording }
 import ../share/proposal { Proposal, directive_for }
 import ../share/standing { Entry }
 import ./access
 import ./book
+import ./roles
 import ./state { State }
 
 export query list(_user: User, db: State, now: Now) -> List<Entry> { book.entries(db, now) }
@@ -34,6 +35,21 @@ export mutation post(
   proposal: Proposal,
   wording: Wording,
 ) -> Int {
+  claim succeeds
+    == (roles.with_rank(tx.role).may(:give_orders)
+      and last_order.value == (old db).orders.size()
+      and is_sound(proposal, old db, tx.now))
+
+  // It's saved as it was sent, with its value in the one spelling that its setting gives.
+  claim if succeeds {
+    db.orders.row(result) is some(order)
+      and result == (old db).orders.size() + 1
+      and (order.suspends, order.cancels) == (proposal.suspends, proposal.cancels)
+      and (order.until, order.above) == (proposal.until, proposal.above)
+      and order.wording == wording.trim()
+      and gives_as_proposed(order, proposal, old db)
+  }
+
   posted = access.sign(db, tx, :give_orders)
   last_order.check_unchanged(
     db.orders.size(),
@@ -47,6 +63,38 @@ export mutation post(
   number = db.orders.size() + 1
   db.orders.insert(number, proposal.to_order(number, directive, wording.trim(), posted))
   number
+}
+
+// What NOTES.md asks of a new order.
+spec fn is_sound(proposal: Proposal, db: State, now: Moment) -> Bool {
+  has_listed_value = if proposal.setting_id is some(id) {
+    db.settings.row(id) is some(setting) and setting.scale.read(proposal.value) is not none
+  }
+
+  is_in_time = if proposal.until is some(until) { now < until }
+  has_effect = proposal.setting_id is not none or proposal.suspends.size > 0
+  cancels_for_good = proposal.cancels.size > 0 and proposal.until is none and proposal.above is none
+  has_listed_value
+    and is_in_time
+    and (has_effect or cancels_for_good)
+    and are_open_and_distinct(proposal.suspends + proposal.cancels, book.entries(db, now))
+}
+
+spec fn are_open_and_distinct(targets: [Int], entries: [Entry]) -> Bool {
+  every i in 0..targets.size {
+    not targets[..i].has(targets[i])
+      and entries.first_where(entry => entry.order.number == targets[i]) is some(target)
+      and target.status.is_open()
+  }
+}
+
+spec fn gives_as_proposed(order: Order, proposal: Proposal, db: State) -> Bool {
+  id = proposal.setting_id else return order.directive is none
+  db.settings.row(id) is some(setting)
+    and order.directive is some(directive)
+    and (directive.setting_id, directive.equipment, directive.setting)
+      == (setting.id, setting.equipment, setting.name)
+    and setting.scale.read(proposal.value) == directive.value
 }
 
 fn read_directive(db: State, proposal: Proposal) -> Directive? {
@@ -78,6 +126,8 @@ fn check_targets(proposal: Proposal, entries: [Entry]) {
       any entry in entries { entry.order.number == number and entry.status.is_open() }
     }
   }
+
+  claim succeeds == are_open_and_distinct(proposal.suspends + proposal.cancels, entries)
 
   var named = Set<Int>()
   for number in proposal.suspends + proposal.cancels {
