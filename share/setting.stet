@@ -34,12 +34,17 @@ pub fn Scale.describe(self) -> Text {
 pub fn Scale.read(self, typed: Str) -> Text? {
   match self {
     :range(range) => {
-      digits = typed.trim().strip_suffix(range.unit.trim()) else typed
-      amount = try Amount.read(digits.trim())
+      amount = try range.read_amount(typed.trim())
       if range.low <= amount <= range.high { range.with_unit(amount) } else { none }
     }
     :positions(positions) => if positions.any(it => it == typed) { typed } else { none }
   }
+}
+
+// A bare number is tried first, or a unit such as "000" would take digits off its end.
+fn Range.read_amount(self, typed: Str) -> Amount? {
+  if Amount.read(typed) is some(amount) { return amount }
+  Amount.read((try typed.strip_suffix(@unit.trim())).trim())
 }
 
 fn Range.with_unit(self, amount: Amount) -> Text { "{plain(amount)} {@unit.trim()}".trim() }
