@@ -1,0 +1,82 @@
+// A slow, plain model of the order book, written from NOTES.md for histories.tests. It shares no
+// code with the server. Times are whole hours since nine o'clock, and levels are whole meters.
+import ../share/standing { Status }
+
+// An order. Its number is its place in the binder, from 1.
+pub data Notice {
+  setting: Text?,
+  value: Text,
+  suspends: List<Int>,
+  cancels: List<Int>,
+  until: Int?,
+  above: Int?,
+}
+
+pub data Logged { level: Int, is_struck: Bool = false }
+pub data Binder { notices: List<Notice> = [], readings: List<Logged> = [], hour: Int = 0 }
+
+pub fn has_ended(status: Status) -> Bool { status is :expired | :canceled | :carried_out }
+
+// Newest first, as the server lists them.
+pub fn Binder.numbers(self) -> List<Int> { List.filled_by(@notices.size, i => @notices.size - i) }
+
+pub fn Binder.notice(self, number: Int) -> Notice { @notices[number - 1] }
+pub fn Binder.level(self) -> Int? { @readings.last_where(it => not it.is_struck)?.level }
+
+pub fn Binder.status(self, number: Int) -> Status {
+  notice = @notice(number)
+  if not @cancelers(number).is_empty() { return :canceled }
+  if notice.setting is none and notice.suspends.is_empty() { return :carried_out }
+  if notice.until is some(until) and @hour >= until { return :expired }
+  if not @suspenders(number).is_empty() { return :suspended }
+  mark = notice.above else return :in_force
+  if @level() is some(level) and level > mark { :in_force } else { :on_standby }
+}
+
+// The orders that are the reason for its status.
+pub fn Binder.causes(self, number: Int) -> List<Int> {
+  if @status(number) is :suspended { @suspenders(number) } else { @cancelers(number) }
+}
+
+fn Binder.cancelers(self, number: Int) -> List<Int> {
+  @numbers().filter(other => @notice(other).cancels.has(number))
+}
+
+fn Binder.suspenders(self, number: Int) -> List<Int> {
+  @numbers().filter(other => @notice(other).suspends.has(number) and @status(other) is :in_force)
+}
+
+// The orders in force for a setting if they give it more than one value, and otherwise none.
+pub fn Binder.conflict(self, setting: Str) -> List<Int> {
+  in_force = @numbers().filter(it => @notice(it).setting == setting and @status(it) is :in_force)
+  if Set.of(in_force.map(it => @notice(it).value)).size > 1 { in_force } else { [] }
+}
+
+pub fn Binder.accepts(self, notice: Notice) -> Bool {
+  targets = notice.suspends + notice.cancels
+  if Set.of(targets).size < targets.size { return false }
+  if targets.any(it => not @numbers().has(it) or has_ended(@status(it))) { return false }
+  if notice.until is some(until) and until <= @hour { return false }
+  notice.setting is not none
+    or not notice.suspends.is_empty()
+    or (not notice.cancels.is_empty() and notice.until is none and notice.above is none)
+}
+
+// `was` is none for an order that wasn't open in the last briefing.
+pub data Difference { number: Int, was: Status?, status: Status }
+
+// `earlier` is the whole binder as it stood at the last briefing, if there was one.
+pub fn Binder.differences(self, earlier: Binder?) -> List<Difference> {
+  var found = List<Difference>()
+  for number in @numbers() {
+    status = @status(number)
+    was = if earlier is some(then) and number <= then.notices.size { some(then.status(number)) } else { none }
+    if was is some(seen) and not has_ended(seen) {
+      if status != seen { found.push(Difference { number, was, status }) }
+    } else if not has_ended(status) or (earlier is not none and was is none) {
+      found.push(Difference { number, was: none, status })
+    }
+  }
+
+  found
+}

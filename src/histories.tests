@@ -1,0 +1,246 @@
+// Plays drawn histories through the server, and compares it with binder.tests after every step.
+import calls { Seen }
+import extra/data_table { Query }
+import server/scenarios { TestClient, kill, move_clock, wait }
+import ../share/briefing { Briefing }
+import ../share/order { Level, Meters }
+import ../share/proposal { Proposal }
+import ../share/snapshot { Snapshot }
+import ../share/standing { Entry }
+import ./binder { Binder, Difference, Logged, Notice, has_ended }
+import ./book
+import ./briefings
+import ./fixtures { Room, after }
+import ./levels
+import ./main { play }
+import ./orders
+import ./people { invited }
+import ./shifts
+
+with scenarios
+
+// There are few of each thing, so that steps often meet.
+type Operator = olu | pat | quinn
+type Few = Int where 0 <= it <= 3
+
+table Value | setting: Str | typed: Str | saved: Str {
+  gate_low  | "Gate"       | "20"       | "20 %"
+  gate_same | "Gate"       | "20.0"     | "20 %"
+  gate_high | "Gate"       | "40"       | "40 %"
+  pump_auto | "Pump"       | "Auto"     | "Auto"
+  pump_off  | "Pump"       | "Off"      | "Off"
+}
+
+// `hours` is how long an order lasts, and `above` is its level.
+data Terms { hours: Few?, above: Few? }
+
+// An order or a reading to act on is counted back from the newest.
+type Step =
+  | give(Value, Terms)
+  | suspend(back: Few, Value?, Terms)
+  | cancel(back: Few)
+  | replace(back: Few, Value, Terms)
+  | log(Operator, level: Few)
+  | strike_out(Operator, back: Few)
+  | start_reading(Operator)
+  | acknowledge(Operator)
+  | work_shift(Operator)
+  | wait_an_hour
+  | set_clock_back
+  | restart
+
+type History = List<Step> where 20 <= it.size <= 40
+
+// A briefing as its reader was sent it, and the binder as it stood then.
+data Reading { briefing: Briefing, binder: Binder }
+
+data Desk { client: TestClient, open: Reading? = none, acknowledged: List<Reading> = [] }
+data Run { room: Room, desks: List<Desk>, binder: Binder = Binder {} }
+
+test "the server agrees with a plain binder, whatever happens in the control room" (
+  history: History,
+) {
+  set_time_limit(3m)
+  play(() => {
+    room = Room()
+    clients = [copy room.olu, invited("pat").0, invited("quinn").0]
+    var run = Run { room, desks: clients.map(client => Desk { client }) }
+    for step in history {
+      run.take_step(step)
+      run.check_book()
+      run.check_backlogs()
+    }
+
+    run.check_records()
+  })
+}
+
+fn Run.take_step(edit self, step: Step) {
+  newest = @binder.notices.size
+  match step {
+    :give(value, terms) => @post(value, terms)
+    :suspend(back, value, terms) => @post(value, terms, suspends: [newest - back])
+    :cancel(back) => @post(none, Terms { hours: none, above: none }, cancels: [newest - back])
+    :replace(back, value, terms) => @post(value, terms, cancels: [newest - back])
+    :log(who, level) => {
+      @desks[Int(who)].client.send(Server.levels.log(height(level)))
+      @binder.readings.push(Logged { level })
+    }
+    :strike_out(who, back) => @strike_out(who, @binder.readings.size - back)
+    :start_reading(who) => @start_reading(who)
+    :acknowledge(who) => @acknowledge(who)
+    :work_shift(who) => {
+      @start_reading(who)
+      @acknowledge(who)
+    }
+    :wait_an_hour => {
+      wait(1h, jumps: 1)
+      @binder.hour += 1
+    }
+    :set_clock_back => {
+      move_clock(-1h)
+      @binder.hour -= 1
+    }
+    :restart => {
+      kill()
+      scenarios.start([])
+    }
+  }
+}
+
+fn height(meters: Int) -> Level { Meters(meters) }
+
+fn Run.post(edit self, value: Value?, terms: Terms, suspends: [Int] = [], cancels: [Int] = []) {
+  notice = Notice {
+    setting: value?.setting,
+    value: value?.saved else "",
+    suspends,
+    cancels,
+    until: terms.hours.map(hours => @binder.hour + hours),
+    above: terms.above.map(level => Int(level)),
+  }
+
+  proposal = Proposal {
+    setting_id: value.map(it => @setting_id(it.setting)),
+    value: value?.typed else "",
+    suspends,
+    cancels,
+    until: notice.until.map(hour => after(1h * hour)),
+    above: notice.above.map(height),
+  }
+
+  posting = Server.orders.post(Seen.of(Int(@binder.notices.size)), proposal, "As agreed.")
+  if @binder.accepts(notice) {
+    @binder.notices.push(notice)
+    expect @room.eve.send(posting) == @binder.notices.size
+  } else {
+    expect @room.eve.send(posting) fails e and e.kind is :invalid
+  }
+}
+
+fn Run.setting_id(self, setting: Str) -> Text {
+  if setting == "Gate" { @room.gate } else { @room.pump }
+}
+
+fn Run.strike_out(edit self, who: Operator, number: Int) {
+  (client, striking) = (@desks[Int(who)].client, Server.levels.strike_out(number))
+  if number < 1 {
+    expect client.send(striking) fails e and e.kind is :not_found
+  } else if @binder.readings[number - 1].is_struck {
+    expect client.send(striking) fails e and e.kind is :invalid
+  } else {
+    client.send(striking)
+    @binder.readings[number - 1].is_struck = true
+  }
+}
+
+fn Run.start_reading(edit self, who: Operator) {
+  edit desk = @desks[Int(who)]
+  id = desk.client.send(Server.briefings.start())
+  briefing = desk.client.send(Server.briefings.file(id)).briefing
+  last = desk.acknowledged.last()
+  listed = briefing.changes.map(it => Difference {
+    number: it.entry.order.number,
+    was: it.was,
+    status: it.entry.status,
+  })
+
+  expect listed == @binder.differences(last?.binder)
+  expect briefing.since == last?.briefing.snapshot.at
+  expect briefing.earlier_level == last?.binder.level().map(height)
+  check_snapshot(briefing.snapshot, @binder, @room)
+  if desk.open is some(replaced) {
+    expect desk.client.send(Server.briefings.acknowledge(replaced.briefing.id)) fails e
+      and e.kind is :not_found
+  }
+
+  desk.open = Reading { briefing, binder: @binder }
+}
+
+// With no briefing open, they press Acknowledge on an old one, which does nothing.
+fn Run.acknowledge(edit self, who: Operator) {
+  edit desk = @desks[Int(who)]
+  if desk.open.take() is some(reading) {
+    desk.client.send(Server.briefings.acknowledge(reading.briefing.id))
+    desk.acknowledged.push(reading)
+  } else if desk.acknowledged.first() is some(oldest) {
+    desk.client.send(Server.briefings.acknowledge(oldest.briefing.id))
+  }
+}
+
+fn Run.check_book(self) {
+  check_entries(@room.eve.send(Server.orders.list()), @binder.numbers(), @binder)
+  check_snapshot(@room.present(), @binder, @room)
+}
+
+fn check_entries(entries: [Entry], numbers: [Int], binder: Binder) {
+  expect entries.map(it => (it.order.number, it.status, it.by))
+    == numbers.map(number => (number, binder.status(number), binder.causes(number)))
+  expect entries.map(it => copy (it.order.directive?.value else ""))
+    == numbers.map(it => copy binder.notice(it).value)
+}
+
+fn check_snapshot(snapshot: Snapshot, binder: Binder, room: Room) {
+  check_entries(
+    snapshot.entries,
+    binder.numbers().filter(it => not has_ended(binder.status(it))),
+    binder,
+  )
+  expect snapshot.level() == binder.level().map(height)
+    and snapshot.last_order == binder.notices.size
+  for (setting, id) in [("Gate", room.gate), ("Pump", room.pump)] {
+    flagged = snapshot.conflicts.filter(it => it.setting_id == id).flat_map(it => it.orders)
+    expect flagged.map(it => it.number) == binder.conflict(setting)
+  }
+}
+
+// Each operator, an engineer's list of the crew and an open briefing all count the changes.
+fn Run.check_backlogs(self) {
+  crew = @room.eve.send(Server.shifts.crew())
+  expect crew.map(it => it.name) == ["olu", "pat", "quinn"]
+  for i, desk in @desks {
+    seen = desk.acknowledged.last()?.binder
+    owed = @binder.differences(seen).size
+    expect desk.client.send(Server.briefings.backlog()).change_count == owed
+    expect crew[i].change_count == owed and crew[i].last_order == (seen?.notices.size else 0)
+    if desk.open is some(reading) {
+      file = desk.client.send(Server.briefings.file(reading.briefing.id))
+      expect file.briefing == reading.briefing
+      expect file.stage == :open(@binder.differences(reading.binder).size)
+    }
+  }
+}
+
+// Every acknowledgment is still what was read, and the record has them in the order they were made.
+fn Run.check_records(self) {
+  for who in Operator.all {
+    desk = @desks[Int(who)]
+    record = desk.client.send(Server.shifts.history(Query { page_size: 50 })).rows
+    expect record.map(it => it.id).reversed() == desk.acknowledged.map(it => it.briefing.id)
+    for reading in desk.acknowledged {
+      file = @room.eve.send(Server.briefings.file(reading.briefing.id))
+      expect file.briefing == reading.briefing
+      expect file.stage is :acknowledged(signed) and signed.name == who.name
+    }
+  }
+}
