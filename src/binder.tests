@@ -70,7 +70,12 @@ pub fn Binder.differences(self, earlier: Binder?) -> List<Difference> {
   var found = List<Difference>()
   for number in @numbers() {
     status = @status(number)
-    was = if earlier is some(then) and number <= then.notices.size { some(then.status(number)) } else { none }
+    was = if earlier is some(then) and number <= then.notices.size {
+      some(then.status(number))
+    } else {
+      none
+    }
+
     if was is some(seen) and not has_ended(seen) {
       if status != seen { found.push(Difference { number, was, status }) }
     } else if not has_ended(status) or (earlier is not none and was is none) {

@@ -1,14 +1,14 @@
 // Plays drawn histories through the server, and compares it with binder.tests after every step.
 import calls { Seen }
+import random
 import extra/data_table { Query }
 import server/scenarios { TestClient, kill, move_clock, wait }
 import ../share/briefing { Briefing }
 import ../share/order { Level, Meters }
 import ../share/proposal { Proposal }
 import ../share/snapshot { Snapshot }
-import ../share/standing { Entry }
+import ../share/standing { Entry, Status }
 import ./binder { Binder, Difference, Logged, Notice, has_ended }
-import ./book
 import ./briefings
 import ./fixtures { Room, after }
 import ./levels
@@ -61,18 +61,69 @@ test "the server agrees with a plain binder, whatever happens in the control roo
   history: History,
 ) {
   set_time_limit(3m)
-  play(() => {
-    room = Room()
-    clients = [copy room.olu, invited("pat").0, invited("quinn").0]
-    var run = Run { room, desks: clients.map(client => Desk { client }) }
-    for step in history {
-      run.take_step(step)
-      run.check_book()
-      run.check_backlogs()
-    }
+  play(() => { _ = play_through(history) })
+}
 
-    run.check_records()
+// Generated histories are too short for some changes, such as an order that's seen suspended and
+// then expires. So this one is long, and has to meet them all.
+test "a long history meets every change that a briefing can report" {
+  set_time_limit(3m)
+  play(() => {
+    var rng = random.new(3)  // About half of all seeds meet every change.
+    run = play_through(List.filled_by(400, _ => draw_step(edit rng)))
+    reported = run.desks.flat_map(desk => desk.acknowledged).flat_map(it => it.briefing.changes)
+    expect possible_changes().filter(
+      ((was, status)) => not reported.any(it => it.was == was and it.entry.status == status)
+    ) == []
   })
+}
+
+fn possible_changes() -> List<(Status?, Status)> {
+  var found = List<(Status?, Status)>()
+  for status in Status.all {
+    found.push((none, status))
+    for was in Status.all {
+      if has_ended(was) or was == status or status is :carried_out { continue }
+      found.push((was, status))
+    }
+  }
+
+  found
+}
+
+fn draw_step(edit rng: random.Rng) -> Step {
+  (who, value) = (Operator.all[rng.below(3)], Value.all[rng.below(Value.all.size)])
+  few: Few = rng.below(4)
+  terms = Terms { hours: Few.of(rng.below(5)), above: Few.of(rng.below(6)) }
+  match rng.below(30) {
+    0..=2 => :give(value, terms)
+    3..=5 => :suspend(rng.below(2), none, terms)
+    6 => :suspend(few, value, terms)
+    7 | 8 => :cancel(few)
+    9 => :replace(few, value, terms)
+    10..=13 => :log(who, few)
+    14 => :strike_out(who, few)
+    15 | 16 => :start_reading(who)
+    17 | 18 => :acknowledge(who)
+    19..=24 => :work_shift(who)
+    25..=27 => :wait_an_hour
+    28 => :set_clock_back
+    else => :restart
+  }
+}
+
+fn play_through(history: [Step]) -> Run {
+  room = Room()
+  clients = [copy room.olu, invited("pat").0, invited("quinn").0]
+  var run = Run { room, desks: clients.map(client => Desk { client }) }
+  for step in history {
+    run.take_step(step)
+    run.check_book()
+    run.check_backlogs()
+  }
+
+  run.check_records()
+  run
 }
 
 fn Run.take_step(edit self, step: Step) {
