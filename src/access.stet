@@ -105,6 +105,10 @@ pub fn last_acknowledgment(db: State, asker: Viewer, operator_id: Str) -> Acknow
 
 // The ids of the acknowledgments that they may read, oldest first.
 pub fn acknowledgment_ids(db: State, asker: Viewer) -> List<Text> {
+  claim every id: Text {
+    result.has(id) == (db.acknowledgments.row(id) is some(stored) and asker.may_see(stored.owner))
+  }
+
   if asker.may_review { return db.acknowledgments.all().keys() }
   db.acknowledgments.all_with_key(it => it.operator, asker.id).keys()
 }

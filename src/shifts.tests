@@ -44,6 +44,21 @@ test "an operator's record has only their own acknowledgments" {
   })
 }
 
+test "an operator can't tell whether another has started a briefing" {
+  set_time_limit(5m)
+  two_worlds.run(play, worlds => {
+    (room, (pat, _)) = (Room(), invited("pat"))
+    room.post(room.gate_at("20"))
+    widen_range(room.eve, room.gate)
+    _ = room.acknowledge()
+    _ = worlds.secretly(
+      owner: room.olu,
+      outsiders: [pat, anonymous()],
+      () => room.olu.post_call(Server.briefings.start()),
+    )
+  })
+}
+
 test "an operator can't tell whether another has acknowledged" {
   set_time_limit(5m)
   two_worlds.run(play, worlds => {
