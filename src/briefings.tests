@@ -61,6 +61,26 @@ test "a posting that races an acknowledgment never gets into it, whatever fails"
   })
 }
 
+test "if one tab acknowledges as another starts a briefing, the new one follows from what was signed" {
+  play(() => {
+    room = Room()
+    room.post(room.gate_at("20"))
+    id = room.olu.send(Server.briefings.start())
+    room.post(Proposal { cancels: [1] })
+    (_, started) = simulate(
+      only: [],
+      () => tasks.all(
+        () => room.olu.post_call(Server.briefings.acknowledge(id)),
+        () => room.olu.send(Server.briefings.start()),
+      ),
+    )
+
+    // If they signed for #1, they have to hear that it's canceled. If not, this is their first.
+    is_signed = room.olu.send(Server.briefings.backlog()).acknowledged_at is not none
+    expect changed_orders(briefing_of(room.olu, started)) == if is_signed { [2, 1] } else { [] }
+  })
+}
+
 test "each operator has a backlog of their own, which only acknowledging clears" {
   play(() => {
     (room, (pat, _)) = (Room(), invited("pat"))

@@ -1,8 +1,11 @@
+import calls { Seen }
+import tasks
 import test_tabs
 import server/scenarios
 import ../share/proposal { Proposal }
 import ./fixtures { Room, column, percent }
 import ./main { play }
+import ./orders
 
 with scenarios
 
@@ -40,6 +43,22 @@ test "a setting or a position can't be listed twice, however it's spelled" {
       and e.message == "That equipment already has this setting."
     expect eve.send(Server.equipment.add("Fan", "Mode", :positions(["On", "on"]))) fails e
       and e.message == "List each position only once."
+  })
+}
+
+test "of posting an order and removing its setting at once, just one succeeds" {
+  play(() => {
+    room = Room()
+    posting = Server.orders.post(Seen.of(0), room.gate_at("20"), "Spring flow.")
+    replies = simulate(only: [], () => tasks.map_index(2, i => if i == 0 {
+      room.eve.post_call(posting)
+    } else {
+      room.eve.post_call(Server.equipment.remove(room.gate))
+    }))
+
+    is_posted = room.present().last_order == 1
+    expect replies.map(reply => reply.status() == 200) == [is_posted, not is_posted]
+    expect room.eve.send(Server.equipment.list()).any(it => it.id == room.gate) == is_posted
   })
 }
 
