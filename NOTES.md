@@ -29,7 +29,7 @@ Nobody joins without an invitation, and a visitor sees nothing.
 4. Two orders in force that give different values for one setting are always flagged, and the app never picks between them.
 5. An acknowledgment keeps exactly what the operator saw, whatever is posted during or after it. It's never changed or removed.
 6. Nobody acknowledges for someone else.
-7. A briefing leaves out no order that has come into force, or gone out of it, since that operator's last acknowledged briefing.
+7. A briefing compares the book at two moments: when it's drawn up, and when that operator's last acknowledged briefing was. It lists each order that hadn't ended then and has another status now, and each that has been posted since, even if it has ended. It doesn't look at the time between, so it doesn't list an older order that's back at the status that they saw, such as a flood order that came into force and went back on standby overnight.
 8. An order is never edited or removed, and its setting stays listed until it has ended.
 9. An order suspends or cancels only earlier orders.
 10. Orders and readings carry the name of whoever made them, and the server's time. Nothing is backdated.
@@ -46,5 +46,5 @@ Nobody joins without an invitation, and a visitor sees nothing.
 - A setting's values can be changed, so long as it keeps each one that an order which hasn't ended gives.
 - Levels are in meters, to the centimeter, from -500 to 9,000. The newest reading that isn't struck out counts, however old it is. After 12 hours it's called overdue.
 - The page asks before logging a level that's over a meter from the last.
-- A first briefing has every order that hasn't ended. A later one has each order whose status differs from last time, and each that was posted in between, even if it has ended. If the water rose past an order's level and fell again in between, that isn't a difference.
+- A first briefing has every order that hasn't ended.
 - An operator has one briefing open at a time. Starting another replaces it, and the older one can no longer be acknowledged.

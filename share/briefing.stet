@@ -25,7 +25,7 @@ pub fn draw_up(
   reading: Reading?,
   now: Moment,
 ) -> Briefing {
-  // No order comes into force or goes out of it unreported.
+  // No order that's in force at just one of the two moments goes unreported.
   claim every entry in whole_book {
     if (entry.status == :in_force)
         != (changes.status_in(seen, entry.order.number) == some(:in_force)) {

@@ -54,7 +54,7 @@ pub spec fn has_ended(entry: Entry) -> Bool { entry.status is :expired | :cancel
 
 // Someone who has seen nothing yet gets the open orders, and is spared the book's history.
 pub fn since(seen: Snapshot?, entries: [Entry]) -> List<Change> {
-  // No order comes into force or goes out of it unreported.
+  // No order that's in force at just one of the two moments goes unreported.
   claim every entry in entries {
     if (entry.status == :in_force) != (status_in(seen, entry.order.number) == some(:in_force)) {
       any change in result { change.entry == entry }

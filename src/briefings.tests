@@ -95,6 +95,23 @@ test "each operator has a backlog of their own, which only acknowledging clears"
   })
 }
 
+test "a briefing compares two moments, so a flood order that came and went isn't a change" {
+  play(() => {
+    room = Room()
+    room.post(room.gate_at("20"))
+    room.post(Proposal { ..room.gate_at("80"), suspends: [1], above: 212.5 })
+    room.log(212)
+    _ = room.acknowledge()
+
+    room.log(213)
+    expect room.olu.send(Server.briefings.backlog()).change_count == 2
+    room.log(212.1)
+    morning = briefing_of(room.olu, room.acknowledge())
+    expect changed_orders(morning) == []
+    expect morning.snapshot.entries.map(it => it.status) == [:on_standby, :in_force]
+  })
+}
+
 test "a briefing that has been replaced can't be acknowledged, and nor can someone else's" {
   play(() => {
     room = Room()
