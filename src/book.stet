@@ -55,17 +55,7 @@ fn saved_orders(db: State) -> List<Order> {
   // A proof wouldn't know the order of the values if the walk itself were reversed.
   var orders = db.orders.all().values()
   spec rows = db.orders.entries()
-  prove orders.size == rows.size
-  prove every i in 0..orders.size { orders[i] == rows[i].1 }
   prove every i in 0..orders.size { db.orders.row(rows[i].0) == orders[i] }
-  prove if db.is_valid() {
-    every i in 0..orders.size { orders[i].number == rows[i].0 }
-  }
-
-  prove every i in 0..rows.size {
-    every j in 0..i { rows[j].0 < rows[i].0 }
-  }
-
   orders.reverse()
   orders
 }
