@@ -3,12 +3,14 @@
 ## Open questions about the spec
 Each has the answer that the app uses today.
 
+- **Should a briefing list an order that came into force and went back on standby since the last one?** No, as rule 7 says.
 - **Does a newer order override an older one by itself?** No. It has to suspend or cancel it. Otherwise both are in force, and they're flagged if their values differ.
 - **If a suspension is itself suspended, does the original come back?** Yes. An order suspends others only while it's in force.
 - **Is the water "above" a level that it exactly equals?** No.
 - **What applies before any level has been logged?** No conditional order does, and the board warns of that.
 - **Is an acknowledgment refused if the book changed while the operator was reading?** No. It records what they read, and what they missed is offered to them straight away.
 - **When does "until a date" end?** The engineer gives a time as well, and the order has expired from that moment on.
+- **Does an order stay expired if the server's clock is set back?** No. Expiry goes by the clock, so the order applies again, and the next briefing says so. If its setting was removed meanwhile, it has no card on the board, and isn't compared with the orders for a setting that has since been listed under the same name.
 
 ## Who may see and do what
 | | Operator | Engineer | Supervisor |
