@@ -32,12 +32,19 @@ pub fn sign(db: State, tx: Tx, duty: Duty) -> Signature {
 // Whoever is asking. Only this module can make one, so a query can't ask as someone else.
 pub type Viewer { id: Text, pub readonly may_review: Bool }
 
-pub fn viewer(user: User) -> Viewer { viewer_with(user.id, user.role) }
-pub fn caller(tx: Tx) -> Viewer { viewer_with(tx.user_id, tx.role) }
+pub fn viewer(user: User) -> Viewer {
+  claim result.id == user.id and result.may_review == (roles.with_rank(user.role) != :operator)
+
+  viewer_with(user.id, user.role)
+}
+
+pub fn caller(tx: Tx) -> Viewer {
+  claim result.id == tx.user_id and result.may_review == (roles.with_rank(tx.role) != :operator)
+
+  viewer_with(tx.user_id, tx.role)
+}
 
 fn viewer_with(id: Str, rank: Int) -> Viewer {
-  claim result.id == id and result.may_review == (roles.with_rank(rank) != :operator)
-
   Viewer { id, may_review: roles.with_rank(rank).may(:review_shifts) }
 }
 
