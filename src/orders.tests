@@ -213,6 +213,26 @@ test "a replacement starts from the original, less any order that has since ende
   })
 }
 
+test "an order can be replaced after one that it suspends has ended" with test_tabs {
+  play(() => {
+    room = Room()
+    room.post(room.gate_at("20"))
+    room.post(Proposal { ..room.gate_at("20"), until: after(1m) })
+    room.post(room.gate_at("20"))
+    room.post(Proposal { ..room.gate_at("80"), suspends: [1, 2, 3] })
+    room.post(Proposal { cancels: [3] })
+    wait(2m)
+    tab = room.eve.open_tab("/orders/4")
+    tab.click("Replace…")
+    tab.type("Value", "70")
+    tab.type("Reason", "The flood has passed its peak.")
+    tab.click("Post the order")
+    order = copy room.present().entries[0].order
+    expect order.title() == "Gate · Opening: 70 %"
+    expect order.suspends == [1] and order.cancels == [4]
+  })
+}
+
 test "an operator is offered no way to post, and the server refuses them too" with test_tabs {
   play(() => {
     room = Room()
