@@ -46,6 +46,12 @@ pub fn Snapshot.of(whole_book: [Entry], reading: Reading?, at: Moment) -> Snapsh
 pub fn Snapshot.level(self) -> Level? { @reading?.level }
 pub fn Snapshot.orders(self) -> List<Order> { @entries.map(entry => entry.order) }
 
+pub fn Snapshot.has_open(self, number: Int) -> Bool {
+  claim result == (any entry in @entries { entry.order.number == number })
+
+  @entries.any(entry => entry.order.number == number)
+}
+
 pub fn Snapshot.count_in_force(self) -> Int { @entries.count(entry => entry.status is :in_force) }
 
 // The levels that open orders name, lowest first.

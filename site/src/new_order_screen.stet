@@ -32,6 +32,17 @@ view NewOrderScreen(replaces: Int? = none) at "/orders/new" in Shell {
 
 // A replacement starts as a copy of the order that it cancels.
 fn starting_point(present: Snapshot, replaces: Int?) -> Proposal {
+  // The form only lists open orders, so the engineer couldn't take any other off it.
+  claim every number in result.suspends + result.cancels { present.has_open(number) }
+
+  // It goes on holding whatever the original holds, and nothing else.
+  claim if present.orders().first_where(it => it.number == replaces) is some(original) {
+    result.cancels == [original.number]
+      and (every number: Int {
+        result.suspends.has(number) == (original.suspends.has(number) and present.has_open(number))
+      })
+  }
+
   order = present.orders().first_where(it => it.number == replaces) else return Proposal {}
   Proposal {
     setting_id: order.directive?.setting_id,
