@@ -47,7 +47,7 @@ fn starting_point(present: Snapshot, replaces: Int?) -> Proposal {
   Proposal {
     setting_id: order.directive?.setting_id,
     value: order.directive?.value else "",
-    suspends: order.suspends,
+    suspends: order.suspends.filter(number => present.has_open(number)),
     cancels: [order.number],
     until: order.until,
     above: order.above,
