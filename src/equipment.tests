@@ -46,6 +46,15 @@ test "a setting or a position can't be listed twice, however it's spelled" {
   })
 }
 
+test "a name that's pasted with a no-break space is the same name" {
+  play(() => {
+    eve = Room().eve
+    _ = eve.send(Server.equipment.add("Gate 1", "Opening", percent()))
+    expect eve.send(Server.equipment.add("Gate\u{a0}1", "Opening", percent())) fails e
+      and e.message == "That equipment already has this setting."
+  })
+}
+
 test "of posting an order and removing its setting at once, just one succeeds" {
   play(() => {
     room = Room()
