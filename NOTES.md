@@ -44,7 +44,7 @@ Nobody joins without an invitation, and a visitor sees nothing.
 - An order can't be posted with a deadline that has passed. Times are typed and shown in the reader's own time zone.
 - An order that conflicts can still be posted, after the form has shown the conflict.
 - If another order is posted while an engineer is writing, their first press is stopped, so that they can look again.
-- An order picks a listed setting, and a value in its range or among its positions. 40 and 40.0 are the same value. Names that differ only in case or spacing are the same name.
+- An order picks a listed setting, and a value in its range or among its positions. 40 and 40.0 are the same value. Names that differ only in case, spacing or characters that can't be seen are the same name.
 - A setting's values can be changed, so long as it keeps each one that an order which hasn't ended gives.
 - Levels are in meters, to the centimeter, from -500 to 9,000. The newest reading that isn't struck out counts, however old it is. After 12 hours it's called overdue.
 - The page asks before logging a level that's over a meter from the last.

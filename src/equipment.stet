@@ -66,5 +66,8 @@ fn check_positions(scale: Scale) {
   }
 }
 
-// Names count as the same if they differ only in case or spacing.
-fn name_key(name: Str) -> Text { unicode.name_key(name).replace(" ", "") }
+// Names count as the same if they differ only in case, spacing or characters that can't be seen.
+fn name_key(name: Str) -> Text {
+  parts = unicode.split_where(name, c => c.is_space() or unicode.is_default_ignorable(c))
+  unicode.name_key(parts.join(""))
+}
