@@ -1,9 +1,9 @@
 import calls { Seen }
 import tasks
-import test_tabs
-import server/scenarios
+import test_tabs { css }
+import server/scenarios { move_clock }
 import ../share/proposal { Proposal }
-import ./fixtures { Room, column, percent }
+import ./fixtures { Room, after, column, percent }
 import ./main { play }
 import ./orders
 
@@ -132,5 +132,36 @@ test "a setting can be removed once its orders have ended" with test_tabs {
     expect column(tab, 1) == ["Gate"]
     tab.visit("/orders/1")
     expect tab.is_visible("Pump · Mode: Off")
+  })
+}
+
+// The clock runs two hours fast, so the pump's order seems to have expired, and the pump is
+// removed.
+fn remove_pump_too_soon(room: Room) {
+  room.post(Proposal { ..room.pump_at("Off"), until: after(1h) })
+  move_clock(2h)
+  room.eve.send(Server.equipment.remove(room.pump))
+}
+
+test "an order that the clock reopens is on the board, though its setting was removed"
+    with test_tabs {
+  play(() => {
+    room = Room()
+    remove_pump_too_soon(room)
+    move_clock(-2h)
+    tab = room.olu.open_tab(each("/", "/ahead"))
+    expect tab.texts(css(".setting h2, .setting .value"))
+      == ["Gate Opening", "No order in force", "Pump Mode", "Off"]
+  })
+}
+
+test "an order that the clock reopens is compared with those for its relisted setting" {
+  play(() => {
+    room = Room()
+    remove_pump_too_soon(room)
+    relisted = room.eve.send(Server.equipment.add("pump", "mode", :positions(["Auto", "Off"])))
+    room.post(Proposal { setting_id: relisted, value: "Auto" })
+    move_clock(-2h)
+    expect room.present().conflicts.flat_map(it => it.orders).map(it => it.number) == [2, 1]
   })
 }
