@@ -52,6 +52,10 @@ pub fn Binder.conflict(self, setting: Str) -> List<Int> {
   if Set.of(in_force.map(it => @notice(it).value)).size > 1 { in_force } else { [] }
 }
 
+pub fn Binder.is_in_use(self, setting: Str) -> Bool {
+  @numbers().any(it => @notice(it).setting == setting and not has_ended(@status(it)))
+}
+
 pub fn Binder.accepts(self, notice: Notice) -> Bool {
   targets = notice.suspends + notice.cancels
   if Set.of(targets).size < targets.size { return false }

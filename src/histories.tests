@@ -10,7 +10,8 @@ import ../share/snapshot { Snapshot }
 import ../share/standing { Entry, Status }
 import ./binder { Binder, Difference, Logged, Notice, has_ended }
 import ./briefings
-import ./fixtures { Room, after }
+import ./equipment
+import ./fixtures { Room, after, percent }
 import ./levels
 import ./main { play }
 import ./orders
@@ -40,6 +41,7 @@ type Step =
   | suspend(back: Few, Value?, Terms)
   | cancel(back: Few)
   | replace(back: Few, Value, Terms)
+  | remove_setting_of(Value)
   | log(Operator, level: Few)
   | strike_out(Operator, back: Few)
   | start_reading(Operator)
@@ -62,6 +64,28 @@ test "the server agrees with a plain binder, whatever happens in the control roo
 ) {
   set_time_limit(3m)
   play(() => { _ = play_through(history) })
+}
+
+// In the histories above, a setting is seldom free of orders, and the clock seldom reopens one.
+test "the server agrees with the binder when orders are brief and the clock is unsteady" (
+  seed: u32,
+) {
+  set_time_limit(3m)
+  play(() => {
+    var rng = random.new(seed)
+    _ = play_through(List.filled_by(40, _ => draw_unsteady_step(edit rng)))
+  })
+}
+
+fn draw_unsteady_step(edit rng: random.Rng) -> Step {
+  value = Value.all[rng.below(Value.all.size)]
+  match rng.below(10) {
+    0 | 1 => :give(value, Terms { hours: 1, above: none })
+    2..=4 => :wait_an_hour
+    5 | 6 => :set_clock_back
+    7 | 8 => :remove_setting_of(value)
+    else => :work_shift(:olu)
+  }
 }
 
 // Generated histories are too short for some changes, such as an order that's seen suspended and
@@ -133,6 +157,7 @@ fn Run.take_step(edit self, step: Step) {
     :suspend(back, value, terms) => @post(value, terms, suspends: [newest - back])
     :cancel(back) => @post(none, Terms { hours: none, above: none }, cancels: [newest - back])
     :replace(back, value, terms) => @post(value, terms, cancels: [newest - back])
+    :remove_setting_of(value) => @remove(value.setting)
     :log(who, level) => {
       @desks[Int(who)].client.send(Server.levels.log(height(level)))
       @binder.readings.push(Logged { level })
@@ -162,6 +187,7 @@ fn Run.take_step(edit self, step: Step) {
 fn height(meters: Int) -> Level { Meters(meters) }
 
 fn Run.post(edit self, value: Value?, terms: Terms, suspends: [Int] = [], cancels: [Int] = []) {
+  if value is some(given) { @list_again(given.setting) }
   notice = Notice {
     setting: value?.setting,
     value: value?.saved else "",
@@ -191,6 +217,25 @@ fn Run.post(edit self, value: Value?, terms: Terms, suspends: [Int] = [], cancel
 
 fn Run.setting_id(self, setting: Str) -> Text {
   if setting == "Gate" { @room.gate } else { @room.pump }
+}
+
+fn Run.remove(self, setting: Str) {
+  removing = Server.equipment.remove(@setting_id(setting))
+  if @binder.is_in_use(setting) {
+    expect @room.eve.send(removing) fails e and e.kind is :invalid
+  } else {
+    @room.eve.send(removing)
+  }
+}
+
+// An engineer who wants a setting that has been removed lists it again.
+fn Run.list_again(edit self, setting: Str) {
+  if @room.eve.send(Server.equipment.list()).any(it => it.equipment == setting) { return }
+  if setting == "Gate" {
+    @room.gate = @room.eve.send(Server.equipment.add("Gate", "Opening", percent()))
+  } else {
+    @room.pump = @room.eve.send(Server.equipment.add("Pump", "Mode", :positions(["Auto", "Off"])))
+  }
 }
 
 fn Run.strike_out(edit self, who: Operator, number: Int) {
@@ -240,8 +285,14 @@ fn Run.acknowledge(edit self, who: Operator) {
 }
 
 fn Run.check_book(self) {
-  check_entries(@room.eve.send(Server.orders.list()), @binder.numbers(), @binder)
+  entries = @room.eve.send(Server.orders.list())
+  check_entries(entries, @binder.numbers(), @binder)
   check_snapshot(@room.present(), @binder, @room)
+
+  // Any order may be reopened by the clock, so all those with one name have to be comparable.
+  for directive in entries.filter_map(it => it.order.directive) {
+    expect directive.setting_id == @setting_id(directive.equipment)
+  }
 }
 
 fn check_entries(entries: [Entry], numbers: [Int], binder: Binder) {

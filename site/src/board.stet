@@ -4,9 +4,24 @@ import ../../share/snapshot { Snapshot }
 import ../../share/standing { Entry }
 import ./order_parts { ConflictAlert, OrderLink, status_text, terms }
 
+data Card { key setting_id: Text, equipment: Text, name: Text }
+
+fn cards_for(settings: [Setting], _open: [Entry]) -> List<Card> {
+  claim every setting in settings { any card in result { card.setting_id == setting.id } }
+
+  // No value that an open order gives is left off the board.
+  claim every entry in _open {
+    if entry.order.directive is not none { any card in result { entry.order.sets(card.setting_id) } }
+  }
+
+  settings.map(it => Card { setting_id: it.id, equipment: it.equipment, name: it.name })
+}
+
 pub view Board(settings: List<Setting>, snapshot: Snapshot) {
+  live cards = cards_for(settings, snapshot.entries)
+
   for conflict in snapshot.conflicts { <ConflictAlert conflict={conflict}/> }
-  if settings.is_empty() {
+  if @cards.is_empty() {
     <div class="empty">
       <p>
         "The book is empty. An engineer begins by listing the equipment, and then posts its orders."
@@ -15,15 +30,15 @@ pub view Board(settings: List<Setting>, snapshot: Snapshot) {
     </div>
   }
   <div class="board">
-    for setting in settings {
-      <SettingCard setting={setting} snapshot={snapshot}/>
+    for card in @cards {
+      <SettingCard card={card} snapshot={snapshot}/>
     }
   </div>
 }
 
-view SettingCard(setting: Setting, snapshot: Snapshot) {
-  live entries = snapshot.entries.filter(entry => entry.order.sets(setting.id))
-  live is_in_conflict = snapshot.conflicts.any(conflict => conflict.setting_id == setting.id)
+view SettingCard(card: Card, snapshot: Snapshot) {
+  live entries = snapshot.entries.filter(entry => entry.order.sets(card.setting_id))
+  live is_in_conflict = snapshot.conflicts.any(conflict => conflict.setting_id == card.setting_id)
   live in_force = @entries.filter(entry => entry.status is :in_force).map(entry => entry.order)
   live waiting = @entries.filter(entry => entry.status is not :in_force)
 
@@ -32,7 +47,7 @@ view SettingCard(setting: Setting, snapshot: Snapshot) {
     class.in-conflict={@is_in_conflict}
     class.idle={@in_force.is_empty()}
   >
-    <h2>"{setting.equipment} "<small>{setting.name}</small></h2>
+    <h2>"{card.equipment} "<small>{card.name}</small></h2>
     if @in_force.is_empty() { <p class="value">"No order in force"</p> }
     for order in @in_force {
       <div>
