@@ -10,7 +10,7 @@ Each has the answer that the app uses today.
 - **What applies before any level has been logged?** No conditional order does, and the board warns of that.
 - **Is an acknowledgment refused if the book changed while the operator was reading?** No. It records what they read, and what they missed is offered to them straight away.
 - **When does "until a date" end?** The engineer gives a time as well, and the order has expired from that moment on.
-- **Does an order stay expired if the server's clock is set back?** No. Expiry goes by the clock, so the order applies again, and the next briefing says so. If its setting was removed meanwhile, it has no card on the board, and isn't compared with the orders for a setting that has since been listed under the same name.
+- **Does an order stay expired if the server's clock is set back?** No. Expiry goes by the clock, so the order applies again, and the next briefing says so.
 
 ## Who may see and do what
 | | Operator | Engineer | Supervisor |
@@ -32,7 +32,7 @@ Nobody joins without an invitation, and a visitor sees nothing.
 5. An acknowledgment keeps exactly what the operator saw, whatever is posted during or after it. It's never changed or removed.
 6. Nobody acknowledges for someone else.
 7. A briefing compares the book at two moments: when it's drawn up, and when that operator's last acknowledged briefing was. It lists each order that hadn't ended then and has another status now, and each that has been posted since, even if it has ended. It doesn't look at the time between, so it doesn't list an older order that's back at the status that they saw, such as a flood order that came into force and went back on standby overnight.
-8. An order is never edited or removed, and its setting stays listed until it has ended.
+8. An order is never edited or removed, and its setting can't be removed until it has ended.
 9. An order suspends or cancels only earlier orders.
 10. Orders and readings carry the name of whoever made them, and the server's time. Nothing is backdated.
 11. A reading is never edited or removed. It can only be struck out, once.
@@ -46,6 +46,7 @@ Nobody joins without an invitation, and a visitor sees nothing.
 - If another order is posted while an engineer is writing, their first press is stopped, so that they can look again.
 - An order picks a listed setting, and a value in its range or among its positions. 40 and 40.0 are the same value. Names that differ only in case, spacing or characters that can't be seen are the same name.
 - A setting's values can be changed, so long as it keeps each one that an order which hasn't ended gives.
+- A setting that's removed and listed again is the same setting. If the clock reopens an order for one that's been removed, that has a card on the board until the order ends.
 - Levels are in meters, to the centimeter, from -500 to 9,000. The newest reading that isn't struck out counts, however old it is. After 12 hours it's called overdue.
 - The page asks before logging a level that's over a meter from the last.
 - A first briefing has every order that hasn't ended.

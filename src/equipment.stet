@@ -29,9 +29,21 @@ export mutation add(
 
   // The first spelling of the equipment's name is kept, so that its settings stay together.
   spelling = siblings.first()?.equipment else equipment
-  id = tx.new_id()
+  id = former_id(db, equipment, name) else tx.new_id()
   db.settings.insert(id, Setting { id, equipment: spelling, name, scale })
   id
+}
+
+// A setting that's listed again takes back its id. Its old orders reopen if the clock is set back,
+// and then have to be compared with its new ones.
+fn former_id(db: State, equipment: Str, name: Str) -> Text? {
+  wanted = (name_key(equipment), name_key(name))
+  for row in db.orders.all().reversed() {
+    given = row.value().directive else continue
+    if (name_key(given.equipment), name_key(given.setting)) == wanted { return given.setting_id }
+  }
+
+  none
 }
 
 export mutation change_scale(edit db: State, edit tx: Tx, id: Text, change: Edit<Scale>) -> Scale {

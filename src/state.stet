@@ -75,7 +75,7 @@ pub State is saved_state.Stored {
     )
     proved require kept_equipment
 
-    // Otherwise it could be listed again, and its orders wouldn't be compared with the new one's.
+    // Otherwise its orders couldn't be replaced, and it could be listed again without their values.
     unused_if_removed = settings.all_changes(before.settings, (id, _, setting) => {
       setting is not none or book.open_orders_for(after, id, tx.now).is_empty()
     })
@@ -104,7 +104,7 @@ pub State is saved_state.Stored {
     )
     tx.guard_rule("an order suspends or cancels only earlier orders", acts_on_earlier)
 
-    // The board only has a card for a setting that's listed.
+    // Otherwise a caller could make up an id, and so keep an order out of a conflict.
     gives_listed = orders.all_new_values(
       before.orders,
       order => order.directive?.setting_id,

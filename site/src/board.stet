@@ -6,15 +6,30 @@ import ./order_parts { ConflictAlert, OrderLink, status_text, terms }
 
 data Card { key setting_id: Text, equipment: Text, name: Text }
 
-fn cards_for(settings: [Setting], _open: [Entry]) -> List<Card> {
+// If the clock is set back, an order can reopen after its setting has been removed.
+fn cards_for(settings: [Setting], entries: [Entry]) -> List<Card> {
   claim every setting in settings { any card in result { card.setting_id == setting.id } }
 
   // No value that an open order gives is left off the board.
-  claim every entry in _open {
+  claim every entry in entries {
     if entry.order.directive is not none { any card in result { entry.order.sets(card.setting_id) } }
   }
 
-  settings.map(it => Card { setting_id: it.id, equipment: it.equipment, name: it.name })
+  var cards = settings.map(it => Card { setting_id: it.id, equipment: it.equipment, name: it.name })
+  for done, entry in entries {
+    invariant every setting in settings { any card in cards { card.setting_id == setting.id } }
+    invariant every i in 0..done {
+      if entries[i].order.directive is not none {
+        any card in cards { entries[i].order.sets(card.setting_id) }
+      }
+    }
+
+    given = entry.order.directive else continue
+    if cards.any(card => card.setting_id == given.setting_id) { continue }
+    cards.push(Card { setting_id: given.setting_id, equipment: given.equipment, name: given.setting })
+  }
+
+  cards
 }
 
 pub view Board(settings: List<Setting>, snapshot: Snapshot) {
