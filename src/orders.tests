@@ -1,9 +1,12 @@
+import calls { Edit }
 import tasks
 import test_tabs { css }
 import server/scenarios { kill, start, wait }
+import ../share/setting { Range, Scale }
 import ../share/standing { Status }
 import ./account { sign_in_by_form }
-import ./fixtures { Room, after, column }
+import ./equipment
+import ./fixtures { Room, after, column, percent }
 import ./main { play }
 import ./people { invited }
 
@@ -171,6 +174,34 @@ test "a form is stopped once if another order was posted while it was open" with
     tab.click("Cancel #1")
     tab.click("Post the order")
     expect statuses(room) == [:canceled, :in_force]
+  })
+}
+
+test "a number that was typed for one unit isn't posted in another" with test_tabs {
+  play(() => {
+    (room, (ed, _)) = (Room(), invited("ed", :engineer))
+    tab = room.eve.open_tab("/orders/new")
+    tab.type("Setting", "Gate · Opening")
+    tab.type("Value", "40")
+    tab.type("Reason", "Spring flow.")
+
+    // The unit changes while she writes, or else while her order is on its way.
+    is_on_its_way = each(false, true)
+    if is_on_its_way {
+      tab.set_network(:late_request(5s))
+      tab.click("Post the order")
+    }
+
+    in_cm: Scale = :range(Range { low: 0, high: 300, unit: "cm" })
+    _ = ed.send(Server.equipment.change_scale(room.gate, Edit.of(percent(), in_cm)))
+    tab.set_network(:ok)
+    wait(10s)
+    if not is_on_its_way { tab.click("Post the order") }
+    expect statuses(room) == [] and tab.is_visible("From 0 to 300 cm")
+
+    tab.type("Value", "120")
+    tab.click("Post the order")
+    expect room.present().orders().map(it => it.title()) == ["Gate · Opening: 120 cm"]
   })
 }
 
