@@ -8,16 +8,23 @@ data Card { key setting_id: Text, equipment: Text, name: Text }
 
 // If the clock is set back, an order can reopen after its setting has been removed.
 fn cards_for(settings: [Setting], entries: [Entry]) -> List<Card> {
-  claim every setting in settings { any card in result { card.setting_id == setting.id } }
+  claim every setting in settings {
+    any card in result { card.setting_id == setting.id }
+  }
 
   // No value that an open order gives is left off the board.
   claim every entry in entries {
-    if entry.order.directive is not none { any card in result { entry.order.sets(card.setting_id) } }
+    if entry.order.directive is not none {
+      any card in result { entry.order.sets(card.setting_id) }
+    }
   }
 
   var cards = settings.map(it => Card { setting_id: it.id, equipment: it.equipment, name: it.name })
   for done, entry in entries {
-    invariant every setting in settings { any card in cards { card.setting_id == setting.id } }
+    invariant every setting in settings {
+      any card in cards { card.setting_id == setting.id }
+    }
+
     invariant every i in 0..done {
       if entries[i].order.directive is not none {
         any card in cards { entries[i].order.sets(card.setting_id) }
@@ -26,7 +33,11 @@ fn cards_for(settings: [Setting], entries: [Entry]) -> List<Card> {
 
     given = entry.order.directive else continue
     if cards.any(card => card.setting_id == given.setting_id) { continue }
-    cards.push(Card { setting_id: given.setting_id, equipment: given.equipment, name: given.setting })
+    cards.push(Card {
+      setting_id: given.setting_id,
+      equipment: given.equipment,
+      name: given.setting,
+    })
   }
 
   cards
