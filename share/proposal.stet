@@ -13,6 +13,9 @@ pub data Proposal {
   above: Level? = none,
 }
 
+// What the engineer's form showed. An order that gives no value needs no settings.
+pub data Basis { last_order: Int, settings: List<Setting> = [] }
+
 // Returns none if the setting can't take the value that was typed.
 pub fn directive_for(setting: Setting, typed: Str) -> Directive? {
   value = try setting.scale.read(typed)

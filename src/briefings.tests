@@ -49,7 +49,7 @@ test "a posting that races an acknowledgment never gets into it, whatever fails"
     room.post(room.gate_at("20"))
     id = room.olu.send(Server.briefings.start())
     as_read = briefing_of(room.olu, id)
-    canceling = Server.orders.post(calls.Seen.of(1), Proposal { cancels: [1] }, "No longer needed.")
+    canceling = Server.orders.post(room.seen(), Proposal { cancels: [1] }, "No longer needed.")
     _ = simulate(() => tasks.map_index(2, i => if i == 0 {
       room.eve.post_call(canceling)
     } else {

@@ -76,7 +76,7 @@ test "names that differ in a digit, an accent or a sign are different names" {
 test "of posting an order and removing its setting at once, just one succeeds" {
   play(() => {
     room = Room()
-    posting = Server.orders.post(Seen.of(0), room.gate_at("20"), "Spring flow.")
+    posting = Server.orders.post(room.seen(), room.gate_at("20"), "Spring flow.")
     replies = simulate(only: [], () => tasks.map_index(2, i => if i == 0 {
       room.eve.post_call(posting)
     } else {

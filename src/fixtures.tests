@@ -5,7 +5,7 @@ import time
 import server/scenarios { TestClient }
 import ../share/order { Level }
 import ../share/snapshot { Snapshot }
-import ../share/proposal { Proposal }
+import ../share/proposal { Basis, Proposal }
 import ../share/setting { Range, Scale }
 import ./book
 import ./briefings
@@ -27,10 +27,15 @@ pub fn Room.new() -> Room {
 pub fn Room.gate_at(self, value: Str) -> Proposal { Proposal { setting_id: @gate, value } }
 pub fn Room.pump_at(self, value: Str) -> Proposal { Proposal { setting_id: @pump, value } }
 
+// What a form shows if it's opened now.
+pub fn Room.seen(self) -> Seen<Basis> {
+  last_order = @eve.send(Server.orders.list()).size
+  Seen.of(Basis { last_order, settings: @eve.send(Server.equipment.list()) })
+}
+
 // Eve posts the next order, from a page that's up to date.
 pub fn Room.post(self, proposal: Proposal, wording: Str = "As agreed.") {
-  last_order = Int(@eve.send(Server.orders.list()).size)
-  _ = @eve.send(Server.orders.post(Seen.of(last_order), proposal, wording))
+  _ = @eve.send(Server.orders.post(@seen(), proposal, wording))
 }
 
 pub fn Room.log(self, level: Level) { @olu.send(Server.levels.log(level)) }

@@ -206,7 +206,7 @@ fn Run.post(edit self, value: Value?, terms: Terms, suspends: [Int] = [], cancel
     above: notice.above.map(height),
   }
 
-  posting = Server.orders.post(Seen.of(Int(@binder.notices.size)), proposal, "As agreed.")
+  posting = Server.orders.post(@room.seen(), proposal, "As agreed.")
   if @binder.accepts(notice) {
     @binder.notices.push(notice)
     expect @room.eve.send(posting) == @binder.notices.size

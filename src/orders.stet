@@ -2,7 +2,7 @@
 import calls { Seen }
 import server/backend { Now, Tx, User }
 import ../share/order { Directive, Order, Wording }
-import ../share/proposal { Proposal, directive_for }
+import ../share/proposal { Basis, Proposal, directive_for }
 import ../share/standing { Entry }
 import ./access
 import ./book
@@ -26,18 +26,18 @@ export query file(_user: User, db: State, now: Now, number: Int) -> OrderFile {
   }
 }
 
-// Returns the new order's number. `last_order` is the newest that the engineer has seen, so that
-// two of them can't each post without knowing of the other.
+// Returns the new order's number.
+// allow(mass-assignment): The settings that they saw are only compared.
 export mutation post(
   edit db: State,
   edit tx: Tx,
-  last_order: Seen<Int>,
+  seen: Seen<Basis>,
   proposal: Proposal,
   wording: Wording,
 ) -> Int {
   claim succeeds
     == (roles.with_rank(tx.role).may(:give_orders)
-      and last_order.value == (old db).orders.size()
+      and seen.value.last_order == (old db).orders.size()
       and is_sound(proposal, old db, tx.now))
 
   // It's saved as it was sent, with its value in the one spelling that its setting gives.
@@ -50,8 +50,15 @@ export mutation post(
       and gives_as_proposed(order, proposal, old db)
   }
 
+  // Its value is the one that the form showed, in the same unit.
+  claim if succeeds and db.orders.row(result)?.directive is some(directive) {
+    any shown in seen.value.settings {
+      shown.id == directive.setting_id and shown.scale.read(proposal.value) == directive.value
+    }
+  }
+
   posted = access.sign(db, tx, :give_orders)
-  last_order.check_unchanged(
+  Seen.of(seen.value.last_order).check_unchanged(
     db.orders.size(),
     message: "Another order has just been posted. Check what yours will do now, and post it again.",
   )

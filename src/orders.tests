@@ -66,13 +66,11 @@ test "an order that has ended can't be suspended or canceled" {
 test "of two engineers who post at once, one is told of the other" {
   play(() => {
     room = Room()
-    engineers = [copy room.eve, invited("ed", :engineer).0]
+    (engineers, seen) = ([copy room.eve, invited("ed", :engineer).0], room.seen())
     simulate(only: [], () => {
       replies = tasks.map_index(
         2,
-        i => engineers[i].post_call(
-          Server.orders.post(Seen.of(0), room.gate_at("{i}"), "Why not.")
-        ),
+        i => engineers[i].post_call(Server.orders.post(seen, room.gate_at("{i}"), "Why not.")),
       )
       expect replies.count(reply => reply.contains("Another order has just been posted")) == 1
       expect statuses(room) == [:in_force]
@@ -85,7 +83,7 @@ test "an order is posted once, even if the server crashes or its disk fails" {
     room = Room()
     (eve, posting) = (
       room.eve.with_header("idempotency-key", "first"),
-      Server.orders.post(Seen.of(0), room.gate_at("20"), "Spring flow."),
+      Server.orders.post(room.seen(), room.gate_at("20"), "Spring flow."),
     )
     _ = simulate(() => eve.post_call(posting))
     expect eve.send(posting) == 1 and statuses(room) == [:in_force]
@@ -270,7 +268,7 @@ test "an operator is offered no way to post, and the server refuses them too" wi
     room.post(room.gate_at("20"))
     tab = room.olu.open_tab(each("/", "/orders/1", "/orders/new"))
     expect not ["Post an order", "Cancel…", "Post the order"].any(label => tab.is_visible(label))
-    canceling = Server.orders.post(Seen.of(1), Proposal { cancels: [1] }, "I'd rather not.")
+    canceling = Server.orders.post(room.seen(), Proposal { cancels: [1] }, "I'd rather not.")
     expect room.olu.send(canceling) fails e and e.kind is :forbidden
   })
 }

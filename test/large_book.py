@@ -55,23 +55,24 @@ def sign_in_once_ready():
 def fill():
     """Each order replaces its setting's last one. Returns the briefing that's read at the end."""
     scale = {"positions": ["Open", "Shut"]}
-    ids = [
+    for i in range(SETTINGS):
         call("equipment/add", equipment=f"Valve {i}", name="Position", scale=scale)
-        for i in range(SETTINGS)
-    ]
+    settings = call("equipment/list")
+    ids = [setting["id"] for setting in settings]
     for last in range(ORDERS):
         cancels = [last + 1 - SETTINGS] if last >= SETTINGS else []
         proposal = {"setting_id": ids[last % SETTINGS], "value": "Open", "cancels": cancels}
-        post(last, proposal)
+        post(last, settings, proposal)
 
     briefing = call("briefings/file", id=call("briefings/start"))["briefing"]
-    post(ORDERS, {"setting_id": ids[0], "value": "Shut"})
+    post(ORDERS, settings, {"setting_id": ids[0], "value": "Shut"})
     call("briefings/acknowledge", id=briefing["id"])
     return briefing
 
 
-def post(last_order, proposal):
-    call("orders/post", last_order=last_order, proposal=proposal, wording="As agreed. " * 20)
+def post(last_order, settings, proposal):
+    seen = {"last_order": last_order, "settings": settings}
+    call("orders/post", seen=seen, proposal=proposal, wording="As agreed. " * 20)
 
 
 def check(briefing):

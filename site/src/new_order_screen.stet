@@ -2,7 +2,7 @@
 import calls
 import editing { Draft }
 import router
-import ../../share/proposal { Proposal, directive_for }
+import ../../share/proposal { Basis, Proposal, directive_for }
 import ../../share/setting { Scale, Setting }
 import ../../share/snapshot { Snapshot }
 import ../../share/standing { Entry }
@@ -56,7 +56,7 @@ fn starting_point(present: Snapshot, replaces: Int?) -> Proposal {
 
 view OrderForm(present: Snapshot, settings: List<Setting>, start: Proposal) {
   var draft = Draft.of(Proposal {}).preset((edit new) => new.set(start))
-  live decision = calls.deciding_on(present.last_order)
+  live decision = calls.deciding_on(Basis { last_order: present.last_order, settings })
   live setting = settings.first_where(it => it.id == @draft.setting_id.text())
   live targets = (@draft.suspends.value() else []) + (@draft.cancels.value() else [])
   live open_numbers = present.entries.map(entry => entry.order.number)

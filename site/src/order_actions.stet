@@ -4,7 +4,7 @@ import editing { Draft }
 import widgets/dialog
 import widgets/toasts
 import ../../share/order { Order }
-import ../../share/proposal { Proposal }
+import ../../share/proposal { Basis, Proposal }
 import ../../share/snapshot { Snapshot }
 import ../../src/orders
 import ./order_form { LimitFields, Preview, ReasonField }
@@ -35,7 +35,7 @@ pub view OrderActions(order: Order, present: Snapshot) {
 
 view ActDialog(act: Act, order: Order, present: Snapshot, on.close) {
   var draft = Draft.of(Proposal {}).preset((edit new) => new.set(act.proposal(order.number)))
-  live decision = calls.deciding_on(present.last_order)
+  live decision = calls.deciding_on(Basis { last_order: present.last_order })
 
   <dialog.Dialog aria-label="{act.verb} order #{order.number}" on.close={on.close()}>
     <form
