@@ -43,7 +43,7 @@ Nobody joins without an invitation, and a visitor sees nothing.
 - Replacing an order cancels it and posts a new one, which the old one's suspensions don't hold. The form warns of that.
 - An order can't be posted with a deadline that has passed. Times are typed and shown in the reader's own time zone.
 - An order that conflicts can still be posted, after the form has shown the conflict.
-- If another order is posted while an engineer is writing, their first press is stopped, so that they can look again.
+- If another order is posted while an engineer is writing, their first press is stopped, so that they can look again. For an order that gives a value, it's also stopped if the equipment changes.
 - An order picks a listed setting, and a value in its range or among its positions. 40 and 40.0 are the same value. Names that differ only in case, spacing or characters that can't be seen are the same name.
 - A setting's values can be changed, so long as it keeps each one that an order which hasn't ended gives.
 - A setting that's removed and listed again is the same setting. If the clock reopens an order for one that's been removed, that has a card on the board until the order ends.

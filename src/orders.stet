@@ -38,6 +38,7 @@ export mutation post(
   claim succeeds
     == (roles.with_rank(tx.role).may(:give_orders)
       and seen.value.last_order == (old db).orders.size()
+      and has_seen_setting(seen.value, proposal, old db)
       and is_sound(proposal, old db, tx.now))
 
   // It's saved as it was sent, with its value in the one spelling that its setting gives.
@@ -58,11 +59,7 @@ export mutation post(
   }
 
   posted = access.sign(db, tx, :give_orders)
-  Seen.of(seen.value.last_order).check_unchanged(
-    db.orders.size(),
-    message: "Another order has just been posted. Check what yours will do now, and post it again.",
-  )
-
+  check_up_to_date(seen.value, db, proposal)
   directive = read_directive(db, proposal)
   check_limits(proposal, tx.now)
   check_targets(proposal, book.entries(db, tx.now))
@@ -70,6 +67,12 @@ export mutation post(
   number = db.orders.size() + 1
   db.orders.insert(number, proposal.to_order(number, directive, wording.trim(), posted))
   number
+}
+
+spec fn has_seen_setting(seen: Basis, proposal: Proposal, db: State) -> Bool {
+  if proposal.setting_id is some(id) and db.settings.row(id) is some(setting) {
+    seen.settings.first_where(it => it.id == id) == setting
+  }
 }
 
 // What NOTES.md asks of a new order.
@@ -102,6 +105,22 @@ spec fn gives_as_proposed(order: Order, proposal: Proposal, db: State) -> Bool {
     and (directive.setting_id, directive.equipment, directive.setting)
       == (setting.id, setting.equipment, setting.name)
     and setting.scale.read(proposal.value) == directive.value
+}
+
+// So two engineers can't each post without knowing of the other, and a number that was typed for
+// one unit isn't read in another.
+fn check_up_to_date(seen: Basis, db: State, proposal: Proposal) {
+  Seen.of(seen.last_order).check_unchanged(
+    db.orders.size(),
+    message: "Another order has just been posted. Check what yours will do now, and post it again.",
+  )
+
+  id = proposal.setting_id else return
+  setting = db.settings.get(id) else return
+  Seen.of(seen.settings.first_where(it => it.id == id)).check_unchanged(
+    setting,
+    message: "This setting now takes {setting.scale.describe()}. Check your value, and post again.",
+  )
 }
 
 fn read_directive(db: State, proposal: Proposal) -> Directive? {
