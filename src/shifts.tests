@@ -1,9 +1,10 @@
 import test_tabs { css }
-import server/scenarios { anonymous }
+import server/scenarios { anonymous, move_clock }
 import server/two_worlds
+import ../share/proposal { Proposal }
 import ./account { signed_in }
 import ./briefings
-import ./fixtures { Room, column, widen_range }
+import ./fixtures { Room, after, column, widen_range }
 import ./main { play }
 import ./people { invited }
 
@@ -30,6 +31,18 @@ test "an engineer sees how far behind each operator is, and who has read an orde
     expect tab.texts(css(".readers .status")) == ["Acknowledged by olu", "Still to be read by pat"]
     tab.visit("/orders/4")
     expect tab.texts(css(".readers .status")) == ["Still to be read by olu and pat"]
+  })
+}
+
+test "nobody is said to have acknowledged an order that wasn't in their briefing" with test_tabs {
+  play(() => {
+    room = Room()
+    room.post(Proposal { ..room.gate_at("20"), until: after(1h) })
+    move_clock(2h)
+    _ = room.acknowledge()
+    move_clock(-2h)
+    expect room.eve.open_tab("/orders/1").texts(css(".readers .status"))
+      == ["Still to be read by olu"]
   })
 }
 
