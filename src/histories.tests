@@ -303,11 +303,7 @@ fn check_entries(entries: [Entry], numbers: [Int], binder: Binder) {
 }
 
 fn check_snapshot(snapshot: Snapshot, binder: Binder, room: Room) {
-  check_entries(
-    snapshot.entries,
-    binder.numbers().filter(it => not has_ended(binder.status(it))),
-    binder,
-  )
+  check_entries(snapshot.entries, binder.open_numbers(), binder)
   expect snapshot.level() == binder.level().map(height)
     and snapshot.last_order == binder.notices.size
   for (setting, id) in [("Gate", room.gate), ("Pump", room.pump)] {
@@ -324,7 +320,9 @@ fn Run.check_backlogs(self) {
     seen = desk.acknowledged.last()?.binder
     owed = @binder.differences(seen).size
     expect desk.client.send(Server.briefings.backlog()).change_count == owed
-    expect crew[i].change_count == owed and crew[i].last_order == (seen?.notices.size else 0)
+    expect crew[i].change_count == owed
+    as_read = seen?.open_numbers() else []
+    expect crew[i].has_read == @binder.open_numbers().filter(number => as_read.has(number))
     if desk.open is some(reading) {
       file = desk.client.send(Server.briefings.file(reading.briefing.id))
       expect file.briefing == reading.briefing

@@ -33,12 +33,12 @@ export query history(user: User, db: State, query: Query) -> ServerPage<Shift> {
   ServerPage { rows, total: page.total, query }
 }
 
-// `last_order` is the newest that was in the book at their last acknowledged briefing.
+// `has_read` has the numbers of the open orders that were open in their last acknowledged briefing.
 pub data CrewMember {
   key id: Text,
   name: Text,
   acknowledged_at: Moment?,
-  last_order: Int,
+  has_read: List<Int>,
   change_count: Int,
 }
 
@@ -49,6 +49,7 @@ export query crew(user: User, now: Now) -> List<CrewMember> {
   if not viewer.may_review { return [] }
 
   entries = book.entries(db, now)
+  open = entries.filter(entry => entry.status.is_open()).map(entry => entry.order.number)
   var found = List<CrewMember>()
   for member in database.members().list().items {
     role = roles.with_rank(member.role)
@@ -59,7 +60,7 @@ export query crew(user: User, now: Now) -> List<CrewMember> {
       id: member.id,
       name: account.name_of(db, member.id),
       acknowledged_at: last?.signed.at,
-      last_order: last?.briefing.snapshot.last_order else 0,
+      has_read: open.filter(number => number <= (last?.briefing.snapshot.last_order else 0)),
       change_count: changes.since(last?.briefing.snapshot, entries).size,
     })
   }

@@ -41,10 +41,9 @@ view OrderScreen(number: Int) at "/orders/{number}" in Shell {
   <OrderList heading="Later orders that suspend or cancel it" entries={@file.later}/>
 }
 
-// An open order has been in every briefing since it was posted.
 view Readers(crew: List<CrewMember>, number: Int) {
-  live have_read = crew.filter(member => member.last_order >= number).map(member => member.name)
-  live have_not = crew.filter(member => member.last_order < number).map(member => member.name)
+  live have_read = crew.filter(member => member.has_read.has(number)).map(member => member.name)
+  live have_not = crew.filter(member => not member.has_read.has(number)).map(member => member.name)
 
   <div class="row readers">
     if not @have_read.is_empty() {
