@@ -60,7 +60,7 @@ export query crew(user: User, now: Now) -> List<CrewMember> {
       id: member.id,
       name: account.name_of(db, member.id),
       acknowledged_at: last?.signed.at,
-      has_read: open.filter(number => number <= (last?.briefing.snapshot.last_order else 0)),
+      has_read: open.filter(number => last?.briefing.snapshot.has_open(number) == true),
       change_count: changes.since(last?.briefing.snapshot, entries).size,
     })
   }
