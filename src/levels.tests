@@ -1,5 +1,5 @@
 import test_tabs { css, wait }
-import server/scenarios
+import server/scenarios { move_clock }
 import ../share/proposal { Proposal }
 import ./fixtures { Room, column }
 import ./main { play }
@@ -41,6 +41,19 @@ test "each page of the log starts where the last one ended" {
         .map(it => it.number)
     )
     expect pages[0] == [12, 11, 10, 9, 8, 7, 6, 5, 4, 3] and pages[1] == [2, 1] and pages[2] == []
+  })
+}
+
+test "a reading that's logged under a wrong clock doesn't upset the chart of the others" {
+  play(() => {
+    room = Room()
+    room.log(210)
+    error = each(-240h, 240h)
+    move_clock(error)
+    room.log(211)
+    move_clock(-error)
+    room.log(212)
+    expect room.olu.send(Server.levels.recent(7)).map(it => it.number) == [1, 3]
   })
 }
 
