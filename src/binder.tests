@@ -20,7 +20,9 @@ pub fn has_ended(status: Status) -> Bool { status is :expired | :canceled | :car
 // Newest first, as the server lists them.
 pub fn Binder.numbers(self) -> List<Int> { List.filled_by(@notices.size, i => @notices.size - i) }
 
-pub fn Binder.open_numbers(self) -> List<Int> { @numbers().filter(it => not has_ended(@status(it))) }
+pub fn Binder.open_numbers(self) -> List<Int> {
+  @numbers().filter(it => not has_ended(@status(it)))
+}
 
 pub fn Binder.notice(self, number: Int) -> Notice { @notices[number - 1] }
 pub fn Binder.level(self) -> Int? { @readings.last_where(it => not it.is_struck)?.level }

@@ -20,6 +20,14 @@ export query list(_user: User, db: State, query: Query) -> ServerPage<Reading> {
 
 // The readings that count from the last few days, oldest first.
 export query recent(_user: User, db: State, now: Now, days: Days) -> List<Reading> {
+  claim every number: Int {
+    if db.readings.row(number) is some(reading) {
+      succeeds
+        and result.has(reading)
+          == (reading.struck is none and now - 24h * days <= reading.logged.at <= now)
+    }
+  }
+
   var readings = List<Reading>()
   for row in db.readings.all().reversed() {
     reading = row.value()
