@@ -18,7 +18,7 @@ export query list(_user: User, db: State, query: Query) -> ServerPage<Reading> {
   ServerPage { rows, total, query }
 }
 
-// The readings that count from the last few days, oldest first.
+// The readings that count from the last few days, in the order that they were logged.
 export query recent(_user: User, db: State, now: Now, days: Days) -> List<Reading> {
   claim every number: Int {
     if db.readings.row(number) is some(reading) {
@@ -28,14 +28,9 @@ export query recent(_user: User, db: State, now: Now, days: Days) -> List<Readin
     }
   }
 
-  var readings = List<Reading>()
-  for row in db.readings.all().reversed() {
-    reading = row.value()
-    if reading.logged.at < now - 24h * days { break }
-    if reading.struck is none { readings.push(reading) }
-  }
-
-  readings.reversed()
+  // The clock may have been wrong, so the readings' times needn't be in order.
+  from = now - 24h * days
+  db.readings.all().values().filter(it => it.struck is none and from <= it.logged.at <= now)
 }
 
 export mutation log(edit db: State, edit tx: Tx, level: Level) {
