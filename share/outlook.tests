@@ -1,4 +1,4 @@
-import ./order { Meters, Order }
+import ./order { Directive, Meters, Order }
 import ./snapshot { Reading }
 import ./standing { book, gate, hour }
 
@@ -71,4 +71,23 @@ test "looking ahead agrees with the whole book, and no conflict comes unforeseen
   for conflict in conflicts.find(actual) {
     expect warned.any(it => conflict.orders.all(order => it.orders.has(order)))
   }
+}
+
+fn setting(order: Order, setting_id: Str) -> Order {
+  Order { ..order, directive: order.directive.map(it => Directive { ..it, setting_id }) }
+}
+
+// This runs at each key that's pressed in an order's form. A test's limit on work is the check.
+test "looking ahead is quick with hundreds of open orders" {
+  var orders = List<Order>()
+  for i in 0..200 {
+    everyday = orders.size + 1
+    orders.push(setting(gate(everyday, "10"), "{i}"))
+    flood = gate(everyday + 1, "80", suspends: [everyday], above: Meters(201 + i))
+    orders.push(setting(flood, "{i}"))
+    orders.push(setting(gate(everyday + 2, "40", suspends: [everyday], until: 1 + i), "{i}"))
+  }
+
+  expect risks(snapshot_of(orders)).map(it => it.water)
+    == List.filled_by(200, i => Water.rises_above(Meters(201 + i)))
 }
