@@ -1,3 +1,4 @@
+import random
 import ./order { Directive, Meters, Order }
 import ./snapshot { Reading }
 import ./standing { book, gate, hour }
@@ -75,6 +76,46 @@ test "looking ahead agrees with the whole book, and no conflict comes unforeseen
 
 fn setting(order: Order, setting_id: Str) -> Order {
   Order { ..order, directive: order.directive.map(it => Directive { ..it, setting_id }) }
+}
+
+// A slow, plain model, which works out the whole book at each level and time that any order names.
+fn risks_by_trying_all(present: Snapshot) -> List<Risk> {
+  var found = List<Risk>(), known = copy present.conflicts
+  var times: List<Moment?> = [none]
+  times.append(present.deadlines().map(at => some(at)))
+  for water in water_moves(present) {
+    for from in times {
+      entries = entries_at(present, from else present.at, water.level_from(present))
+      for conflict in conflicts.find(entries) {
+        if known.any(other => conflict.orders.all(order => other.orders.has(order))) { continue }
+        known.push(conflict)
+        found.push(Risk { conflict, from, water })
+      }
+    }
+  }
+
+  found
+}
+
+test "the risks are those that trying everything finds, when orders suspend across settings" (
+  seed: u32,
+) {
+  var rng = random.new(seed)
+  orders = List.filled_by(14, i => {
+    value = ["", "20", "40", "80"][rng.below(4)]
+    suspends = List.filled_by(min(i, rng.below(3)), _ => 1 + rng.below(i))
+    until = Small.of(rng.below(10)).map(it => it + 1)
+    above = Small.of(rng.below(10)).map(it => height(it))
+    setting(gate(i + 1, value, suspends, until: until, above: above), "{rng.below(3)}")
+  })
+
+  present = if rng.below(6) == 0 {
+    Snapshot.of(book(orders), none, hour(0))
+  } else {
+    snapshot_of(orders, height(rng.below(6)))
+  }
+
+  expect risks(present) == risks_by_trying_all(present)
 }
 
 // This runs at each key that's pressed in an order's form. A test's limit on work is the check.
