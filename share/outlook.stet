@@ -38,15 +38,47 @@ pub type Water = stays | rises_above(Level) | falls_to(Level)
 // A conflict that isn't there yet. `from` is none if it only takes the water to move.
 pub data Risk { conflict: Conflict, from: Moment?, water: Water }
 
-// Statuses only change at a deadline or at a mark, so trying each pair of those finds every risk.
+// Those that take the least movement of the water come first, and then the soonest.
 pub fn risks(present: Snapshot) -> List<Risk> {
-  var found = List<Risk>(), known = copy present.conflicts
+  var found = List<Risk>()
+  for setting_id in Set.of(present.entries.filter_map(it => it.order.directive?.setting_id)) {
+    found.append(risks_to(setting_id, part_that_decides(present, setting_id)))
+  }
+
+  moves = water_moves(present)
+  found.sorted_by(
+    risk => (
+      moves.find(risk.water) else panic("a setting's marks are among the book's"),
+      risk.from else present.at,
+      -risk.conflict.orders[0].number,
+    )
+  )
+}
+
+// A setting's orders, those that suspend them, and so on. No other can change their statuses, and
+// leaving the others out keeps the search below quick in a large book.
+fn part_that_decides(present: Snapshot, setting_id: Str) -> Snapshot {
+  var part = List<Entry>(), numbers = Set<Int>()
+  for entry in reverse present.entries {
+    if entry.order.sets(setting_id) or entry.order.suspends.any(number => numbers.has(number)) {
+      _ = numbers.add(entry.order.number)
+      part.push(entry)
+    }
+  }
+
+  Snapshot.of(part.reversed(), present.reading, present.at)
+}
+
+// Statuses only change at a deadline or at a mark, so trying each pair of those finds every risk.
+fn risks_to(setting_id: Str, part: Snapshot) -> List<Risk> {
+  var found = List<Risk>(), known = copy part.conflicts
   var times: List<Moment?> = [none]
-  times.append(present.deadlines().map(at => some(at)))
-  for water in water_moves(present) {
+  times.append(part.deadlines().map(at => some(at)))
+  for water in water_moves(part) {
     for from in times {
-      entries = entries_at(present, from else present.at, water.level_from(present))
+      entries = entries_at(part, from else part.at, water.level_from(part))
       for conflict in conflicts.find(entries) {
+        if conflict.setting_id != setting_id { continue }
         if known.any(other => conflict.orders.all(order => other.orders.has(order))) { continue }
         known.push(conflict)
         found.push(Risk { conflict, from, water })
