@@ -99,6 +99,18 @@ test "an operator reads the list, but can't add to it" with test_tabs {
   })
 }
 
+// The access test only manages to send one kind of scale.
+test "an operator can't add a setting of either kind, or change one to it" {
+  play(() => {
+    (room, scale) = (Room(), each(percent(), Scale.positions(["On", "Off"])))
+    expect room.olu.send(Server.equipment.add("Fan", "Speed", scale)) fails e
+      and e.kind is :forbidden
+    expect room.olu.send(
+      Server.equipment.change_scale(room.gate, Edit.of(percent(), scale))
+    ) fails e and e.kind is :forbidden
+  })
+}
+
 test "a setting can gain a value, but can't lose one that an open order gives" with test_tabs {
   play(() => {
     room = Room()
