@@ -11,6 +11,9 @@ Each has the answer that the app uses today.
 - **Is an acknowledgment refused if the book changed while the operator was reading?** No. It records what they read, and what they missed is offered to them straight away.
 - **When does "until a date" end?** The engineer gives a time as well, and the order has expired from that moment on.
 - **Does an order stay expired if the server's clock is set back?** No. Expiry goes by the clock, so the order applies again, and the next briefing says so.
+- **Should a reading that's dated in the future be warned of?** No. One that was logged while the server's clock ran fast still counts. It's shown as logged "now", and isn't charted or called overdue until the clock has passed its date.
+- **Should a briefing say how old its water level is?** No. It gives the level that counted, and only the board and the level's screen call that overdue.
+- **Is an order with both a level and a deadline temporary?** No. The order book's filter lists it only under Conditional.
 
 ## Who may see and do what
 | | Operator | Engineer | Supervisor |
