@@ -38,7 +38,7 @@ pub type Water = stays | rises_above(Level) | falls_to(Level)
 // A conflict that isn't there yet. `from` is none if it only takes the water to move.
 pub data Risk { conflict: Conflict, from: Moment?, water: Water }
 
-// Those that take the least movement of the water come first, and then the soonest.
+// They come in the order of `water_moves`, and for each move, the soonest is first.
 pub fn risks(present: Snapshot) -> List<Risk> {
   var found = List<Risk>()
   for setting_id in Set.of(present.entries.filter_map(it => it.order.directive?.setting_id)) {
