@@ -1,8 +1,9 @@
 // What the board, the level's screen and a briefing say about a level that can't be trusted.
 import test_tabs { BrowserTab, css }
-import server/scenarios { kill, wait }
+import server/scenarios { kill, move_clock, wait }
 import ../share/proposal { Proposal }
 import ./fixtures { Room }
+import ./levels
 import ./main { play }
 
 with scenarios, test_tabs
@@ -53,4 +54,51 @@ test "a briefing says that its level is three days old, and so does the acknowle
     record = room.eve.open_tab(address)
     expect level_lines(record) == as_read and warnings(record) == [overdue]
   })
+}
+
+// ## Drawn histories
+
+type Step = log | strike_out | set_clock_on | set_clock_back | read_briefing | acknowledge
+type History = List<Step> where 15 <= it.size <= 30
+
+data AsRead { address: Text, contents: List<Text> }
+
+test "a briefing warns as the board did when it was drawn up, and reads the same ever after" (
+  history: History,
+) {
+  set_time_limit(3m)
+  play(() => {
+    room = flood_room()
+    tab = room.olu.open_tab("/")
+    var open: AsRead? = none, acknowledged = List<AsRead>()
+    for step in history {
+      match step {
+        :log => room.log(212.4)
+        :strike_out => if room.present().reading is some(reading) {
+          room.olu.send(Server.levels.strike_out(reading.number))
+        }
+        :set_clock_on => move_clock(13h)
+        :set_clock_back => move_clock(-7h)
+        :read_briefing => {
+          tab.visit("/")
+          on_board = warnings(tab)
+          tab.click("Read my briefing")
+          expect warnings(tab) == on_board
+          open = AsRead { address: tab.address(), contents: tab.texts(css(".contents")) }
+        }
+        :acknowledge => if open.take() is some(briefing) {
+          check_unchanged(tab, briefing)
+          tab.click("Acknowledge")
+          acknowledged.push(briefing)
+        }
+      }
+    }
+
+    for briefing in acknowledged { check_unchanged(tab, briefing) }
+  })
+}
+
+fn check_unchanged(tab: BrowserTab, briefing: AsRead) {
+  tab.visit(briefing.address)
+  expect tab.texts(css(".contents")) == briefing.contents
 }
