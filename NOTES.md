@@ -12,7 +12,6 @@ Each has the answer that the app uses today.
 - **When does "until a date" end?** The engineer gives a time as well, and the order has expired from that moment on.
 - **Does an order stay expired if the server's clock is set back?** No. Expiry goes by the clock, so the order applies again, and the next briefing says so.
 - **Should a reading that's dated in the future be warned of?** No. One that was logged while the server's clock ran fast still counts. It's shown as logged "now", and isn't charted or called overdue until the clock has passed its date.
-- **Should a briefing say how old its water level is?** No. It gives the level that counted, and only the board and the level's screen call that overdue.
 - **Is an order with both a level and a deadline temporary?** No. The order book's filter lists it only under Conditional.
 
 ## Who may see and do what
@@ -39,6 +38,8 @@ Nobody joins without an invitation, and a visitor sees nothing.
 9. An order suspends or cancels only earlier orders.
 10. Orders and readings carry the name of whoever made them, and the server's time. Nothing is backdated.
 11. A reading is never edited or removed. It can only be struck out, once.
+12. A briefing warns about its water level exactly when the board did at the moment it was drawn up, and in the same words. Nothing that happens afterward adds or removes the warning. A briefing from a release that had no such warnings shows neither one nor who logged its reading, since its reader saw neither.
+13. No warning changes which orders are in force.
 
 ## Other rules that a user would notice
 - A suspension or a cancellation is an order too, with its own number and reason. To lift a suspension, cancel it.
@@ -53,4 +54,5 @@ Nobody joins without an invitation, and a visitor sees nothing.
 - Levels are in meters, to the centimeter, from -500 to 9,000. The newest reading that isn't struck out counts, however old it is. After 12 hours it's called overdue.
 - The page asks before logging a level that's over a meter from the last.
 - A first briefing has every order that hasn't ended.
+- A briefing says who logged its reading, with the date and time. A warning about the level is above its lists of orders. It isn't counted as a change, and doesn't stop anyone from acknowledging.
 - An operator has one briefing open at a time. Starting another replaces it, and the older one can no longer be acknowledged.

@@ -2,6 +2,7 @@
 // own copy of every order, so nothing that happens afterward can alter it.
 import json { Json }
 import ./changes { Change, are_changes_since }
+import ./freshness { Freshness }
 import ./order { Level }
 import ./snapshot { Reading, Snapshot }
 import ./standing { Entry }
@@ -13,6 +14,9 @@ pub data Briefing {
   earlier_level: Level?,
   snapshot: Snapshot,
   changes: List<Change>,
+
+  // It's none in one from a release that showed neither a warning nor who logged the reading.
+  freshness: Freshness? = none,
 }
 
 // Whoever may read one may see all of it.
@@ -39,6 +43,7 @@ pub fn draw_up(
   // every shift, and not only at the first.
   claim result.snapshot.shows(whole_book)
   claim result.snapshot.reading == reading and result.snapshot.at == now
+  claim result.freshness == Freshness.of(reading, now)
   claim result.id == id
     and result.since == seen?.at
     and result.earlier_level == seen?.reading?.level
@@ -49,5 +54,6 @@ pub fn draw_up(
     earlier_level: seen?.level(),
     snapshot: Snapshot.of(whole_book, reading, now),
     changes: changes.since(seen, whole_book),
+    freshness: Freshness.of(reading, now),
   }
 }

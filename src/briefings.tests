@@ -189,8 +189,14 @@ test "a briefing sorts out what has changed since the last one" with test_tabs {
     tab = room.olu.open_tab("/")
     expect tab.is_visible("4 changes to acknowledge")
     tab.click("Read my briefing")
-    expect tab.texts(css(".stats dd"))
-      == ["4", "Since Mar 1, 2027, 9:00 AM", "3", "212.80 m", "Was 212.00 m"]
+    expect tab.texts(css(".stats dd")) == [
+      "4",
+      "Since Mar 1, 2027, 9:00 AM",
+      "3",
+      "212.80 m",
+      "Logged by olu, Mar 1, 2027, 9:00 AM",
+      "Was 212.00 m",
+    ]
     expect tab.texts(css(".conflict li")) == ["#4 says Auto", "#3 says Off"]
     expect tab.texts(css("section h2, section .order-number")) == [
       "Came into force",

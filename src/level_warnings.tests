@@ -1,7 +1,9 @@
 // What the board, the level's screen and a briefing say about a level that can't be trusted.
 import test_tabs { BrowserTab, css }
 import server/scenarios { kill, move_clock, wait }
+import ../share/briefing { Briefing }
 import ../share/proposal { Proposal }
+import ./briefings
 import ./fixtures { Room }
 import ./levels
 import ./main { play }
@@ -9,6 +11,8 @@ import ./main { play }
 with scenarios, test_tabs
 
 const overdue = "A new reading is overdue. Conditional orders still go by this one."
+const not_logged = "No level has been logged, so no conditional order is in force."
+const first_level: List<Text> = ["212.40 m", "Logged by olu, Mar 1, 2027, 9:00 AM"]
 
 // #1 is permanent, and #2 takes its place above 212.50 m.
 fn flood_room() -> Room {
@@ -16,6 +20,10 @@ fn flood_room() -> Room {
   room.post(room.gate_at("10"))
   room.post(Proposal { ..room.gate_at("60"), suspends: [1], above: 212.5 })
   room
+}
+
+fn logged_at(room: Room) -> Moment {
+  room.present().reading?.logged.at else panic("no level has been logged")
 }
 
 fn read_briefing(room: Room) -> BrowserTab {
@@ -42,8 +50,7 @@ test "a briefing says that its level is three days old, and so does the acknowle
     room.log(212.4)
     wait(72h)
     tab = read_briefing(room)
-    as_read: List<Text> = ["212.40 m", "Logged by olu, Mar 1, 2027, 9:00 AM"]
-    expect level_lines(tab) == as_read and warnings(tab) == [overdue]
+    expect level_lines(tab) == first_level and warnings(tab) == [overdue]
     expect change_count(tab) == "2" and statuses(tab) == ["#1", "In force", "#2", "On standby"]
     expect tab.count(css(".contents > .alert ~ section")) == tab.count(css(".contents section"))
 
@@ -52,7 +59,62 @@ test "a briefing says that its level is three days old, and so does the acknowle
     kill()
     scenarios.start([])
     record = room.eve.open_tab(address)
-    expect level_lines(record) == as_read and warnings(record) == [overdue]
+    expect level_lines(record) == first_level and warnings(record) == [overdue]
+  })
+}
+
+// Calls take a few milliseconds, so this times a rehearsal and sets the clock that much early.
+fn start_briefing_at(room: Room, moment: Moment) -> BrowserTab {
+  began = room.present().at
+  lag = start_briefing(room).snapshot.at - began
+  move_clock(moment - lag - room.present().at)
+  briefing = start_briefing(room)
+  expect briefing.snapshot.at == moment
+  room.olu.open_tab("/shifts/{briefing.id}")
+}
+
+fn start_briefing(room: Room) -> Briefing {
+  room.olu.send(Server.briefings.file(room.olu.send(Server.briefings.start()))).briefing
+}
+
+test "a briefing that's drawn up exactly 12 hours after its reading never gains a warning" {
+  play(() => {
+    room = flood_room()
+    room.log(212.4)
+    tab = start_briefing_at(room, logged_at(room) + 12h)
+    expect warnings(tab) == [] and level_lines(tab) == first_level
+    move_clock(2h)
+    wait(5s)
+    expect warnings(tab) == []
+    address = acknowledge(tab)
+    expect warnings(tab) == [overdue]
+
+    tab.click("Read my briefing")
+    expect warnings(tab) == [overdue] and change_count(tab) == "0"
+    for later in [0h, 168h] {
+      move_clock(later)
+      tab.visit(address)
+      expect warnings(tab) == [] and level_lines(tab) == first_level
+    }
+  })
+}
+
+test "a briefing warns of the reading that counts, and striking that out doesn't alter it" {
+  play(() => {
+    room = flood_room()
+    room.log(212.4)
+    wait(24h)
+    room.log(212.9)
+    room.olu.send(Server.levels.strike_out(2))
+    tab = read_briefing(room)
+    expect level_lines(tab) == first_level and warnings(tab) == [overdue]
+
+    address = acknowledge(tab)
+    room.olu.send(Server.levels.strike_out(1))
+    next = read_briefing(room)
+    expect level_lines(next) == ["Not logged", "Was 212.40 m"] and warnings(next) == [not_logged]
+    tab.visit(address)
+    expect level_lines(tab) == first_level and warnings(tab) == [overdue]
   })
 }
 
@@ -81,6 +143,7 @@ test "a briefing warns as the board did when it was drawn up, and reads the same
         :set_clock_back => move_clock(-7h)
         :read_briefing => {
           tab.visit("/")
+          wait(3s)  // The board follows the server's clock every two seconds.
           on_board = warnings(tab)
           tab.click("Read my briefing")
           expect warnings(tab) == on_board

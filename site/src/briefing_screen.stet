@@ -7,6 +7,7 @@ import ../../share/briefing { Briefing }
 import ../../share/changes { Change, ChangeKind }
 import ../../src/account
 import ../../src/briefings
+import ./gauge { LevelWarning }
 import ./layout { Shell }
 import ./order_parts { ConflictAlert, OrderList, OrderSummary, StatusChange, meters, signed }
 
@@ -39,6 +40,7 @@ view Contents(briefing: Briefing) {
 
   <div class="stack contents">
     <Figures briefing={briefing}/>
+    if briefing.freshness is some(freshness) { <LevelWarning freshness={freshness}/> }
     for conflict in briefing.snapshot.conflicts { <ConflictAlert conflict={conflict}/> }
     for kind in ChangeKind.all {
       <ChangeList kind={kind} changes={briefing.changes.filter(it => it.kind() == kind)}/>
@@ -71,6 +73,9 @@ view Figures(briefing: Briefing) {
     <div>
       <dt>"Water level"</dt>
       <dd>{briefing.snapshot.level().map(meters) else "Not logged"}</dd>
+      if briefing.freshness is not none and briefing.snapshot.reading is some(reading) {
+        <dd>"Logged by {signed(reading.logged)}"</dd>
+      }
       if briefing.earlier_level is some(level) { <dd>"Was {meters(level)}"</dd> }
     </div>
   </dl>

@@ -2,18 +2,18 @@
 import widgets/dialog
 import widgets/relative_time { RelativeTime }
 import widgets/toasts
+import ../../share/freshness { Freshness }
 import ../../share/order { Level, Meters, Order }
 import ../../share/snapshot { Reading, Snapshot }
 import ../../src/levels
 import ./order_parts { OrderLink, meters }
 
-// A reading is overdue once a whole shift has gone by without one.
-const overdue_after = 12h
-
 // A reservoir seldom moves this far between readings, so more is probably a slip of the finger.
 const suspicious_jump: Meters = 1
 
 pub view GaugeCard(snapshot: Snapshot, may_log: Bool) {
+  live freshness = Freshness.of(snapshot.reading, snapshot.at)
+
   <article class="card stack gauge">
     <h2>"Water level"</h2>
     if snapshot.reading is some(reading) {
@@ -23,17 +23,15 @@ pub view GaugeCard(snapshot: Snapshot, may_log: Bool) {
           "{reading.logged.name}, "<RelativeTime at={reading.logged.at} is_past={true}/>
         </small>
       </div>
-      if snapshot.at - reading.logged.at > overdue_after {
-        <p class="alert warning">
-          "A new reading is overdue. Conditional orders still go by this one."
-        </p>
-      }
-      <Staff snapshot={snapshot} level={reading.level}/>
-    } else {
-      <p class="alert warning">"No level has been logged, so no conditional order is in force."</p>
     }
+    <LevelWarning freshness={@freshness}/>
+    if snapshot.level() is some(level) { <Staff snapshot={snapshot} level={level}/> }
     if may_log { <LevelForm latest={snapshot.reading}/> }
   </article>
+}
+
+pub view LevelWarning(freshness: Freshness) {
+  if freshness.warning is some(words) { <p class="alert warning">{words}</p> }
 }
 
 // The levels that orders name, highest first. Those that the water is above are drawn under it.

@@ -1,0 +1,20 @@
+// Whether the water level can be trusted. It only brings a warning, and decides no order's status.
+import ./snapshot { Reading }
+
+// A reading is overdue once a whole shift has gone by without one.
+const overdue_after = 12h
+
+// Briefings save these, so rewording a warning would change what acknowledgments show. Add a case.
+pub table Freshness | warning: Str? {
+  fresh | none
+  overdue | "A new reading is overdue. Conditional orders still go by this one."
+  not_logged | "No level has been logged, so no conditional order is in force."
+}
+
+pub fn Freshness.of(reading: Reading?, now: Moment) -> Freshness {
+  claim (result == :not_logged) == (reading is none)
+  claim if reading is some(counted) { (result == :overdue) == (now - counted.logged.at > 12h) }
+
+  logged_at = reading?.logged.at else return :not_logged
+  if now - logged_at > overdue_after { :overdue } else { :fresh }
+}
