@@ -12,6 +12,7 @@ with scenarios, test_tabs
 
 const overdue = "A new reading is overdue. Conditional orders still go by this one."
 const not_logged = "No level has been logged, so no conditional order is in force."
+const future = "This reading is dated in the future, so its age is unknown. Log a new one. Conditional orders still go by this one."
 const first_level: List<Text> = ["212.40 m", "Logged by olu, Mar 1, 2027, 9:00 AM"]
 
 // #1 is permanent, and #2 takes its place above 212.50 m.
@@ -40,6 +41,7 @@ fn acknowledge(tab: BrowserTab) -> Text {
 }
 
 fn warnings(tab: BrowserTab) -> List<Text> { tab.texts(css(".gauge .alert, .contents .alert")) }
+fn dateline(tab: BrowserTab) -> List<Text> { tab.texts(css(".level + small")) }
 fn change_count(tab: BrowserTab) -> Text { tab.texts(css(".stats dd"))[0] }
 fn level_lines(tab: BrowserTab) -> List<Text> { tab.texts(css(".stats > :last-child dd")) }
 fn statuses(tab: BrowserTab) -> List<Text> { tab.texts(css("li .order-number, li .badge")) }
@@ -115,6 +117,37 @@ test "a briefing warns of the reading that counts, and striking that out doesn't
     expect level_lines(next) == ["Not logged", "Was 212.40 m"] and warnings(next) == [not_logged]
     tab.visit(address)
     expect level_lines(tab) == first_level and warnings(tab) == [overdue]
+  })
+}
+
+test "a reading that's dated in the future is shown with its date and a warning, and still counts" {
+  play(() => {
+    room = flood_room()
+    move_clock(240h)
+    room.log(212.6)
+    move_clock(-240h)
+    wait(72h)
+    tab = room.olu.open_tab("/")
+    for path in ["/level", "/"] {
+      tab.visit(path)
+      expect dateline(tab) == ["olu, Mar 11, 2027, 9:00 AM"] and warnings(tab) == [future]
+    }
+
+    expect tab.texts(css(".setting .value")) == ["60 %", "No order in force"]
+    tab.click("Read my briefing")
+    as_read: List<Text> = ["212.60 m", "Logged by olu, Mar 11, 2027, 9:00 AM"]
+    expect level_lines(tab) == as_read and warnings(tab) == [future]
+    expect statuses(tab) == ["#2", "In force", "#1", "Suspended by #2"]
+
+    address = acknowledge(tab)
+    tab.type("New reading", "212.4")
+    tab.click("Log")
+    expect warnings(tab) == []
+    expect tab.texts(css(".setting .value")) == ["10 %", "No order in force"]
+
+    move_clock(192h)
+    tab.visit(address)
+    expect level_lines(tab) == as_read and warnings(tab) == [future]
   })
 }
 
