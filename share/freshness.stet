@@ -12,6 +12,10 @@ pub table Freshness | warning: Str? {
 }
 
 pub fn Freshness.of(reading: Reading?, now: Moment) -> Freshness {
+  // A level goes without a warning only if it's known to be recent.
+  claim (result.warning is none)
+    == (reading is some(counted) and -5m <= now - counted.logged.at <= 12h)
+
   claim (result == :not_logged) == (reading is none)
   claim if reading is some(counted) { (result == :overdue) == (now - counted.logged.at > 12h) }
 
