@@ -11,7 +11,6 @@ Each has the answer that the app uses today.
 - **Is an acknowledgment refused if the book changed while the operator was reading?** No. It records what they read, and what they missed is offered to them straight away.
 - **When does "until a date" end?** The engineer gives a time as well, and the order has expired from that moment on.
 - **Does an order stay expired if the server's clock is set back?** No. Expiry goes by the clock, so the order applies again, and the next briefing says so.
-- **Should a reading that's dated in the future be warned of?** No. One that was logged while the server's clock ran fast still counts. It's shown as logged "now", and isn't charted or called overdue until the clock has passed its date.
 - **Is an order with both a level and a deadline temporary?** No. The order book's filter lists it only under Conditional.
 
 ## Who may see and do what
@@ -52,6 +51,7 @@ Nobody joins without an invitation, and a visitor sees nothing.
 - A setting's values can be changed, so long as it keeps each one that an order which hasn't ended gives.
 - A setting that's removed and listed again is the same setting. If the clock reopens an order for one that's been removed, that has a card on the board until the order ends.
 - Levels are in meters, to the centimeter, from -500 to 9,000. The newest reading that isn't struck out counts, however old it is. After 12 hours it's called overdue.
+- If the reading that counts is dated more than five minutes after the server's time, the board and the level's screen give its date and time, and warn that its age is unknown. It still counts, and isn't charted until the clock has reached its date. From then on it's like any other.
 - The page asks before logging a level that's over a meter from the last.
 - A first briefing has every order that hasn't ended.
 - A briefing says who logged its reading, with the date and time. A warning about the level is above its lists of orders. It isn't counted as a change, and doesn't stop anyone from acknowledging.

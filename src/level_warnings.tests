@@ -151,6 +151,35 @@ test "a reading that's dated in the future is shown with its date and a warning,
   })
 }
 
+test "a reading may be dated five minutes ahead, but not six" {
+  play(() => {
+    room = flood_room()
+    room.log(212.4)
+    ahead = each(5m, 6m)
+    expected: List<Text> = if ahead == 5m { [] } else { [future] }
+    tab = start_briefing_at(room, logged_at(room) - ahead)
+    expect warnings(tab) == expected
+    tab.visit("/")
+    expect warnings(tab) == expected
+  })
+}
+
+test "once the clock has caught up with a reading, an open board treats it like any other" {
+  play(() => {
+    room = flood_room()
+    move_clock(6m)
+    room.log(212.4)
+    move_clock(-6m)
+    tab = room.olu.open_tab("/")
+    expect warnings(tab) == [future]
+    wait(8m + 10s)
+    expect warnings(tab) == [] and dateline(tab) == ["olu, 2 minutes ago"]
+    move_clock(12h)
+    wait(3s)
+    expect warnings(tab) == [overdue]
+  })
+}
+
 // ## Drawn histories
 
 type Step = log | strike_out | set_clock_on | set_clock_back | read_briefing | acknowledge

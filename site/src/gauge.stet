@@ -1,4 +1,5 @@
 // The water level: the latest reading, how it lies among the orders' levels, and a form to log one.
+import locale
 import widgets/dialog
 import widgets/relative_time { RelativeTime }
 import widgets/toasts
@@ -20,7 +21,12 @@ pub view GaugeCard(snapshot: Snapshot, may_log: Bool) {
       <div>
         <p class="level">{meters(reading.level)}</p>
         <small class="muted">
-          "{reading.logged.name}, "<RelativeTime at={reading.logged.at} is_past={true}/>
+          "{reading.logged.name}, "
+          if @freshness is :future_dated {
+            <time>{locale.date_time(reading.logged.at)}</time>
+          } else {
+            <RelativeTime at={reading.logged.at} is_past={true}/>
+          }
         </small>
       </div>
     }
