@@ -3,6 +3,7 @@ import test_tabs { BrowserTab, css }
 import server/scenarios { kill, move_clock, wait }
 import ../share/briefing { Briefing }
 import ../share/proposal { Proposal }
+import ./account { signed_in }
 import ./briefings
 import ./fixtures { Room }
 import ./levels
@@ -177,6 +178,35 @@ test "once the clock has caught up with a reading, an open board treats it like 
     move_clock(12h)
     wait(3s)
     expect warnings(tab) == [overdue]
+  })
+}
+
+// The data folder from a scene on the last release whose briefings had no warnings. In the flood
+// room, Olu logged 212.40 m, and three days later acknowledged one briefing and left another open.
+const old_data = embed "before_warnings/"
+const old_acknowledgment = "/shifts/0668dd979407d02572a186b855da1210"
+const old_open_briefing = "/shifts/0668dd979442682d2cf7b1f650e7a1f3"
+
+test "an earlier release's briefings gain neither a warning nor their reading's time" {
+  play(() => {
+    kill()
+    for (name, bytes) in old_data { scenarios.write_file("data/{name}", bytes) }
+    move_clock(73h)
+    scenarios.start([])
+
+    tab = signed_in("olu").open_tab(old_open_briefing)
+    expect level_lines(tab) == ["212.40 m", "Was 212.40 m"] and warnings(tab) == []
+    if each(false, true) {
+      tab.visit(acknowledge(tab))
+      expect level_lines(tab) == ["212.40 m", "Was 212.40 m"] and warnings(tab) == []
+    }
+
+    tab.visit(old_acknowledgment)
+    expect level_lines(tab) == ["212.40 m"] and warnings(tab) == []
+    tab.visit("/")
+    tab.click("Read my briefing")
+    expect level_lines(tab) == first_level + ["Was 212.40 m"]
+    expect warnings(tab) == [overdue] and change_count(tab) == "0"
   })
 }
 

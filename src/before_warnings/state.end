@@ -1,0 +1,2 @@
+
+689191372 11996 8 4 8230
