@@ -326,7 +326,7 @@ fn Run.check_backlogs(self) {
     if desk.open is some(reading) {
       file = desk.client.send(Server.briefings.file(reading.briefing.id))
       expect file.briefing == reading.briefing
-      expect file.stage == :open(@binder.differences(reading.binder).size)
+      expect file.sign_off == :open(@binder.differences(reading.binder).size)
     }
   }
 }
@@ -340,7 +340,7 @@ fn Run.check_records(self) {
     for reading in desk.acknowledged {
       file = @room.eve.send(Server.briefings.file(reading.briefing.id))
       expect file.briefing == reading.briefing
-      expect file.stage is :acknowledged(signed) and signed.name == who.name
+      expect file.sign_off is :acknowledged(signed) and signed.name == who.name
     }
   }
 }

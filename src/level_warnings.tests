@@ -210,6 +210,14 @@ test "an earlier release's briefings gain neither a warning nor their reading's 
   })
 }
 
+test "a briefing isn't sent in the shape that a page with no warnings can read" {
+  play(() => {
+    room = Room()
+    reply = room.olu.post_call(Server.briefings.file(room.acknowledge()))
+    expect reply.contains(`"sign_off":`) and not reply.contains(`"stage":`)
+  })
+}
+
 // ## Drawn histories
 
 type Step = log | strike_out | set_clock_on | set_clock_back | read_briefing | acknowledge
