@@ -119,6 +119,25 @@ test "the book lists every order, and each links to those that act on it" with t
   })
 }
 
+test "an order with a deadline and a level is both temporary and conditional" with test_tabs {
+  play(() => {
+    room = Room()
+    room.post(Proposal { ..room.gate_at("20"), until: after(5h), above: 212.5 })
+    room.post(Proposal { ..room.gate_at("20"), until: after(5h) })
+    room.post(Proposal { ..room.gate_at("20"), above: 212.5 })
+    room.post(room.gate_at("20"))
+    tab = room.olu.open_tab("/orders?sort=kind")
+    expect column(tab, 1) == ["#3", "#1", "#4", "#2"]
+
+    tab.visit("/orders?filter=kind:Temporary")
+    expect column(tab, 1) == ["#2", "#1"]
+    tab.visit("/orders?filter=kind:Conditional")
+    expect column(tab, 1) == ["#3", "#1"]
+    tab.visit("/orders?filter=kind:Permanent")
+    expect column(tab, 1) == ["#4"]
+  })
+}
+
 test "an engineer sees a conflict before posting, and avoids it by suspending" with test_tabs {
   play(() => {
     room = Room()
