@@ -138,6 +138,36 @@ test "an order with a deadline and a level is both temporary and conditional" wi
   })
 }
 
+test "any choice of kinds lists just the orders that are of one of them, once each" with test_tabs {
+  play(() => {
+    room = Room()
+    for proposal in [room.gate_at("20"), Proposal { suspends: [1] }] {
+      for until in [none, some(after(5h))] {
+        room.post(Proposal { ..proposal, until })
+        room.post(Proposal { ..proposal, until, above: 212.5 })
+      }
+    }
+
+    tab = room.olu.open_tab("/orders")
+    tab.click("Filter by Applies")
+    var chosen = List<Text>()
+    for kind in ["Permanent", "Temporary", "Conditional"] {
+      if each(false, true) { continue }
+      tab.click(css("label", showing: kind))
+      chosen.push(kind)
+    }
+
+    wanted = room.present().orders().filter(order => {
+      chosen.is_empty()
+        or (chosen.has("Temporary") and order.until is not none)
+        or (chosen.has("Conditional") and order.above is not none)
+        or (chosen.has("Permanent") and order.until is none and order.above is none)
+    })
+
+    expect column(tab, 1) == wanted.map(order => "#{order.number}")
+  })
+}
+
 test "an engineer sees a conflict before posting, and avoids it by suspending" with test_tabs {
   play(() => {
     room = Room()
