@@ -11,7 +11,6 @@ Each has the answer that the app uses today.
 - **Is an acknowledgment refused if the book changed while the operator was reading?** No. It records what they read, and what they missed is offered to them straight away.
 - **When does "until a date" end?** The engineer gives a time as well, and the order has expired from that moment on.
 - **Does an order stay expired if the server's clock is set back?** No. Expiry goes by the clock, so the order applies again, and the next briefing says so.
-- **Is an order with both a level and a deadline temporary?** No. The order book's filter lists it only under Conditional.
 
 ## Who may see and do what
 | | Operator | Engineer | Supervisor |
@@ -45,6 +44,7 @@ Nobody joins without an invitation, and a visitor sees nothing.
 - An order cancels others as soon as it's posted, even if it's temporary or conditional itself. An order that has ended can't be suspended or canceled.
 - Replacing an order cancels it and posts a new one, which the old one's suspensions don't hold. The form warns of that.
 - An order can't be posted with a deadline that has passed. Times are typed and shown in the reader's own time zone.
+- An order with both a deadline and a level is temporary and conditional. The order book's filter lists it under each, and once if both are chosen.
 - An order that conflicts can still be posted, after the form has shown the conflict.
 - If another order is posted while an engineer is writing, their first press is stopped, so that they can look again. For an order that gives a value, it's also stopped if the equipment changes.
 - An order picks a listed setting, and a value in its range or among its positions. 40 and 40.0 are the same value. Names that differ only in case, spacing or characters that can't be seen are the same name.

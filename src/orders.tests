@@ -135,6 +135,8 @@ test "an order with a deadline and a level is both temporary and conditional" wi
     expect column(tab, 1) == ["#3", "#1"]
     tab.visit("/orders?filter=kind:Permanent")
     expect column(tab, 1) == ["#4"]
+    tab.visit("/orders?filter=kind:Temporary,kind:Conditional")
+    expect column(tab, 1) == ["#3", "#2", "#1"]
   })
 }
 

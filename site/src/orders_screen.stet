@@ -13,7 +13,7 @@ data OrderRow {
   number: Int,
   title: Text,
   wording: Text,
-  kind: Text,
+  kind: List<Text>,
   terms: Text,
   status: Text,
   author: Text,
@@ -28,7 +28,7 @@ fn OrderRow.new(entry: Entry) -> OrderRow {
     number: order.number,
     title: order.title(),
     wording: order.wording,
-    kind: kind_of(order),
+    kind: kinds_of(order),
     terms: terms(order),
     status: entry.status.label,
     author: order.posted.name,
@@ -36,9 +36,14 @@ fn OrderRow.new(entry: Entry) -> OrderRow {
   }
 }
 
-fn kind_of(order: Order) -> Text {
-  if order.above is not none { return "Conditional" }
-  if order.until is none { "Permanent" } else { "Temporary" }
+// The table's filter finds a row under each of these, and it sorts by the first.
+fn kinds_of(order: Order) -> List<Text> {
+  match (order.above, order.until) {
+    (none, none) => ["Permanent"]
+    (none, some(_)) => ["Temporary"]
+    (some(_), none) => ["Conditional"]
+    (some(_), some(_)) => ["Conditional", "Temporary"]
+  }
 }
 
 view OrdersScreen(
