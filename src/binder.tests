@@ -1,5 +1,6 @@
 // A slow, plain model of the order book, written from NOTES.md for histories.tests. It shares no
 // code with the server. Times are whole hours since nine o'clock, and levels are whole meters.
+import ../share/freshness { Freshness }
 import ../share/standing { Status }
 
 // An order. Its number is its place in the binder, from 1.
@@ -12,7 +13,7 @@ pub data Notice {
   above: Int?,
 }
 
-pub data Logged { level: Int, is_struck: Bool = false }
+pub data Logged { level: Int, hour: Int, is_struck: Bool = false }
 pub data Binder { notices: List<Notice> = [], readings: List<Logged> = [], hour: Int = 0 }
 
 pub fn has_ended(status: Status) -> Bool { status is :expired | :canceled | :carried_out }
@@ -26,6 +27,13 @@ pub fn Binder.open_numbers(self) -> List<Int> {
 
 pub fn Binder.notice(self, number: Int) -> Notice { @notices[number - 1] }
 pub fn Binder.level(self) -> Int? { @readings.last_where(it => not it.is_struck)?.level }
+
+// Every step takes a moment, so a reading from 12 hours ago is just over 12 hours old.
+pub fn Binder.freshness(self) -> Freshness {
+  reading = @readings.last_where(it => not it.is_struck) else return :not_logged
+  if reading.hour > @hour { return :future_dated }
+  if reading.hour + 12 <= @hour { :overdue } else { :fresh }
+}
 
 pub fn Binder.status(self, number: Int) -> Status {
   notice = @notice(number)

@@ -48,6 +48,7 @@ type Step =
   | acknowledge(Operator)
   | work_shift(Operator)
   | wait_an_hour
+  | wait_a_shift
   | set_clock_back
   | restart
 
@@ -160,7 +161,7 @@ fn Run.take_step(edit self, step: Step) {
     :remove_setting_of(value) => @remove(value.setting)
     :log(who, level) => {
       @desks[Int(who)].client.send(Server.levels.log(height(level)))
-      @binder.readings.push(Logged { level })
+      @binder.readings.push(Logged { level, hour: @binder.hour })
     }
     :strike_out(who, back) => @strike_out(who, @binder.readings.size - back)
     :start_reading(who) => @start_reading(who)
@@ -172,6 +173,10 @@ fn Run.take_step(edit self, step: Step) {
     :wait_an_hour => {
       wait(1h, jumps: 1)
       @binder.hour += 1
+    }
+    :wait_a_shift => {
+      wait(12h, jumps: 1)
+      @binder.hour += 12
     }
     :set_clock_back => {
       move_clock(-1h)
@@ -264,6 +269,7 @@ fn Run.start_reading(edit self, who: Operator) {
   expect listed == @binder.differences(last?.binder)
   expect briefing.since == last?.briefing.snapshot.at
   expect briefing.earlier_level == last?.binder.level().map(height)
+  expect briefing.freshness == @binder.freshness()
   check_snapshot(briefing.snapshot, @binder, @room)
   if desk.open is some(replaced) {
     expect desk.client.send(Server.briefings.acknowledge(replaced.briefing.id)) fails e
