@@ -1,16 +1,7 @@
 # Notes
 
 ## Open questions about the spec
-Each has the answer that the app uses today.
-
-- **Should a briefing list an order that came into force and went back on standby since the last one?** No, as rule 7 says.
-- **Does a newer order override an older one by itself?** No. It has to suspend or cancel it. Otherwise both are in force, and they're flagged if their values differ.
-- **If a suspension is itself suspended, does the original come back?** Yes. An order suspends others only while it's in force.
-- **Is the water "above" a level that it exactly equals?** No.
-- **What applies before any level has been logged?** No conditional order does, and the board warns of that.
-- **Is an acknowledgment refused if the book changed while the operator was reading?** No. It records what they read, and what they missed is offered to them straight away.
-- **When does "until a date" end?** The engineer gives a time as well, and the order has expired from that moment on.
-- **Does an order stay expired if the server's clock is set back?** No. Expiry goes by the clock, so the order applies again, and the next briefing says so.
+None.
 
 ## Who may see and do what
 | | Operator | Engineer | Supervisor |
@@ -40,19 +31,25 @@ Nobody joins without an invitation, and a visitor sees nothing.
 13. No warning changes which orders are in force.
 
 ## Other rules that a user would notice
+- A newer order doesn't override an older one unless it suspends or cancels it. Otherwise both are in force, and they're flagged if their values differ.
+- An order suspends others only while it's in force. So if a suspension is itself suspended, the original comes back.
 - A suspension or a cancellation is an order too, with its own number and reason. To lift a suspension, cancel it.
 - An order cancels others as soon as it's posted, even if it's temporary or conditional itself. An order that has ended can't be suspended or canceled.
 - Replacing an order cancels it and posts a new one, which the old one's suspensions don't hold. The form warns of that.
+- A deadline has a time as well as a date, and the order has expired from that moment on. If the server's clock is set back before it, the order applies again, and the next briefing says so.
 - An order can't be posted with a deadline that has passed. Times are typed and shown in the reader's own time zone.
 - An order with both a deadline and a level is temporary and conditional. The order book's filter lists it under each, and once if both are chosen.
 - An order that conflicts can still be posted, after the form has shown the conflict.
 - If another order is posted while an engineer is writing, their first press is stopped, so that they can look again. For an order that gives a value, it's also stopped if the equipment changes.
-- An order picks a listed setting, and a value in its range or among its positions. 40 and 40.0 are the same value. Names that differ only in case, spacing or characters that can't be seen are the same name.
+- An order picks a listed setting, and a value in its range or among its positions. 40 and 40.0 are the same value. Names that differ only in case, spacing or characters that can't be seen are the same name. Settings that an earlier release listed twice aren't merged.
 - A setting's values can be changed, so long as it keeps each one that an order which hasn't ended gives.
 - A setting that's removed and listed again is the same setting. If the clock reopens an order for one that's been removed, that has a card on the board until the order ends.
 - Levels are in meters, to the centimeter, from -500 to 9,000. The newest reading that isn't struck out counts, however old it is. After 12 hours it's called overdue.
+- The water isn't "above" a level that it exactly equals.
+- While no reading counts, no conditional order applies, and the board warns that no level has been logged.
 - If the reading that counts is dated more than five minutes after the server's time, the board and the level's screen give its date and time, and warn that its age is unknown. It still counts, and isn't charted until the clock has reached its date. From then on it's like any other.
 - The page asks before logging a level that's over a meter from the last.
 - A first briefing has every order that hasn't ended.
 - A briefing says who logged its reading, with the date and time. A warning about the level is above its lists of orders. It isn't counted as a change, and doesn't stop anyone from acknowledging.
+- An acknowledgment isn't refused if the book changed while the operator was reading. It records what they read, and what they missed is offered to them straight away.
 - An operator has one briefing open at a time. Starting another replaces it, and the older one can no longer be acknowledged.
