@@ -43,6 +43,7 @@ section.order-list { padding: 1rem 1.25rem .5rem; border: 1px solid var(--border
 /* Briefings */
 .briefing { max-width: 58rem; --gap: 1.5rem }
 .contents { --gap: 1rem }
+.contents > .alert { max-width: none }
 .sign-off { border-color: var(--primary); --gap: 1rem }
 .shift-banner { --tone: var(--success); display: flex; flex-wrap: wrap; align-items: center; gap: .75rem 1rem; padding: .75rem 1rem; border-inline-start: 4px solid var(--tone) }
 .shift-banner.behind { --tone: var(--warning); background: color-mix(in srgb, var(--tone) 8%, var(--card)) }

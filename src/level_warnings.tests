@@ -66,6 +66,16 @@ test "a briefing says that its level is three days old, and so does the acknowle
   })
 }
 
+test "a briefing's warning lines up with the lists under it" {
+  play(() => {
+    tab = read_briefing(flood_room())
+    tab.resize(1400, 900)
+    (warning, list) =
+      (tab.bounding_box(css(".contents > .alert")), tab.bounding_box(css(".into_force")))
+    expect (warning.x, warning.width) == (list.x, list.width)
+  })
+}
+
 // Calls take a few milliseconds, so this times a rehearsal and sets the clock that much early.
 fn start_briefing_at(room: Room, moment: Moment) -> BrowserTab {
   began = room.present().at
