@@ -21,6 +21,7 @@ pub data Order {
   directive: Directive? = none,
   suspends: List<Int> = [],
   cancels: List<Int> = [],
+  from: Moment? = none,
   until: Moment? = none,
   above: Level? = none,
   wording: Text,
@@ -36,6 +37,12 @@ pub fn Order.sets(self, setting_id: Str) -> Bool {
   claim result == (@directive?.setting_id == setting_id)
 
   @directive is some(directive) and directive.setting_id == setting_id
+}
+
+pub fn Order.starts_after(self, moment: Moment) -> Bool {
+  claim result == (@from is some(start) and moment < start)
+
+  @from is some(start) and start > moment
 }
 
 pub fn Order.only_cancels(self) -> Bool { @directive is none and @suspends.is_empty() }

@@ -9,6 +9,7 @@ pub data Proposal {
   value: Text = "",
   suspends: Targets = [],
   cancels: Targets = [],
+  from: Moment? = none,
   until: Moment? = none,
   above: Level? = none,
 }
@@ -34,6 +35,7 @@ pub fn Proposal.to_order(
     directive,
     suspends: @suspends,
     cancels: @cancels,
+    from: @from,
     until: @until,
     above: @above,
     wording,

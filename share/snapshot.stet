@@ -22,8 +22,8 @@ pub data Snapshot {
 
 // Whether it's a true picture of that book.
 pub spec fn Snapshot.shows(self, whole_book: [Entry]) -> Bool {
-  has_open_orders =
-    @entries == whole_book.filter(entry => entry.status is :in_force | :on_standby | :suspended)
+  has_open_orders = @entries
+    == whole_book.filter(entry => entry.status is :in_force | :on_standby | :suspended | :scheduled)
   knows_newest = if whole_book.size == 0 {
     @last_order == 0
   } else if is_newest_first(whole_book) {

@@ -9,10 +9,11 @@ pub table Status | label: Str {
   expired        | "Expired"
   canceled       | "Canceled"
   carried_out    | "Carried out"  // All that it did was cancel others.
+  scheduled      | "Scheduled"    // Its start is still to come.
 }
 
 // An order is open if it's in force, or may yet be.
-pub fn Status.is_open(self) -> Bool { self is :in_force | :on_standby | :suspended }
+pub fn Status.is_open(self) -> Bool { self is :in_force | :on_standby | :suspended | :scheduled }
 
 // `level` is none until one has been logged.
 pub data Conditions { at: Moment, level: Level? }
@@ -35,16 +36,19 @@ pub spec fn follows_rules(entry: Entry, later: [Entry], conditions: Conditions) 
   }
 
   has_effect = order.directive is not none or order.suspends.size > 0
+  is_scheduled = not is_canceled and order.from is some(start) and conditions.at < start
+  has_started = not is_canceled and not is_scheduled
   is_current =
-    not is_canceled and (if order.until is some(until) { conditions.at < until }) and has_effect
+    has_started and (if order.until is some(until) { conditions.at < until }) and has_effect
   is_high_enough = if order.above is some(mark) { conditions.level is some(level) and mark < level }
 
   (status == :in_force) == (is_current and not is_suspended and is_high_enough)
     and (status == :suspended) == (is_current and is_suspended)
     and (status == :on_standby) == (is_current and not is_suspended and not is_high_enough)
     and (status == :canceled) == is_canceled
-    and (status == :carried_out) == (not is_canceled and not has_effect)
-    and status.is_open() == is_current
+    and (status == :scheduled) == is_scheduled
+    and (status == :carried_out) == (has_started and not has_effect)
+    and status.is_open() == (is_current or is_scheduled)
 }
 
 // Whether `by` has just the orders that are the reason for its status.
@@ -124,6 +128,7 @@ fn status_of(
   is_suspended: Bool,
 ) -> Status {
   if is_canceled { return :canceled }
+  if order.starts_after(conditions.at) { return :scheduled }
   if order.only_cancels() { return :carried_out }
   if order.until is some(until) and until <= conditions.at { return :expired }
   if is_suspended { return :suspended }

@@ -10,6 +10,7 @@ pub fn gate(
   cancels: [Int] = [],
   until: Int? = none,
   above: Level? = none,
+  from: Int? = none,
 ) -> Order {
   directive = Directive { setting_id: "gate", equipment: "Gate", setting: "Opening", value }
   Order {
@@ -17,6 +18,7 @@ pub fn gate(
     directive: if value.is_empty() { none } else { directive },
     suspends,
     cancels,
+    from: from.map(hour),
     until: until.map(hour),
     above,
     wording: "Because.",
@@ -77,4 +79,12 @@ test "a cancellation outlasts the order that made it" {
   (original, replacement) = (gate(1, "20"), gate(2, "40", cancels: [1], until: 5, above: 300))
   expect statuses([original, replacement], at: each(0, 5))[0] == :canceled
   expect statuses([original, replacement, gate(3, cancels: [2])])[0] == :canceled
+}
+
+test "until its start, an order is Scheduled whatever the water or a suspension, and suspends nothing" {
+  orders = [gate(1, "20"), gate(2, "80", suspends: [1], above: 212.5, from: 5)]
+  expect statuses(orders, at: 4, level: each(212, 213)) == [:in_force, :scheduled]
+  expect statuses(orders + [gate(3, suspends: [2])], at: 4) == [:in_force, :scheduled, :in_force]
+  expect statuses(orders, at: 5, level: 213) == [:suspended, :in_force]
+  expect statuses(orders, at: 5, level: 212) == [:in_force, :on_standby]
 }

@@ -2,9 +2,10 @@
 import calls { Edit, Seen }
 import test_tabs { BrowserTab, css }
 import time
-import server/scenarios { TestClient }
+import server/scenarios { TestClient, move_clock }
 import ../share/order { Level }
 import ../share/snapshot { Snapshot }
+import ../share/standing { Status }
 import ../share/proposal { Basis, Proposal }
 import ../share/setting { Range, Scale }
 import ./book
@@ -48,6 +49,38 @@ pub fn Room.acknowledge(self) -> Text {
 }
 
 pub fn Room.present(self) -> Snapshot { @olu.send(Server.book.present()) }
+
+// Every order's status and the orders that it names, oldest first.
+pub fn Room.standings(self) -> List<(Status, List<Int>)> {
+  @olu.send(Server.orders.list()).reversed().map(entry => (entry.status, entry.by))
+}
+
+pub fn Room.statuses(self) -> List<Status> { @standings().map(it => it.0) }
+
+// The server's clock is a few milliseconds past this by the time that a call arrives.
+pub fn Room.set_clock(self, moment: Moment) { move_clock(moment - @present().at) }
+
+// Where planned work begins. #1 gives the gate 10 % for good, and the water is at 212.40 m.
+pub fn planning_room() -> Room {
+  room = Room()
+  modes: Scale = :positions(["Auto", "Manual"])
+  _ = room.eve.send(
+    Server.equipment.change_scale(room.pump, Edit.of(:positions(["Auto", "Off"]), modes))
+  )
+  room.post(room.gate_at("10"))
+  room.log(212.4)
+  room
+}
+
+// The divers need the gate shut on March 2, from 10:00 to 16:00.
+pub fn Room.divers(self) -> Proposal {
+  Proposal { ..@gate_at("0"), suspends: [1], from: on("03-02 10:00"), until: on("03-02 16:00") }
+}
+
+// A time in 2027, such as "03-02 10:00".
+pub fn on(day_and_time: Str) -> Moment {
+  time.parse("2027-{day_and_time.replace(" ", "T")}:00Z") else panic("that isn't a time")
+}
 
 // Each scene starts just after 9:00 on March 1, 2027.
 pub fn after(time_since_nine: Duration) -> Moment {

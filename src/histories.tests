@@ -105,9 +105,10 @@ test "a long history meets every change that a briefing can report" {
 
 fn possible_changes() -> List<(Status?, Status)> {
   var found = List<(Status?, Status)>()
-  for status in Status.all {
+  statuses = Status.all.filter(it => it is not :scheduled)  // No order here has a start.
+  for status in statuses {
     found.push((none, status))
-    for was in Status.all {
+    for was in statuses {
       if has_ended(was) or was == status or status is :carried_out { continue }
       found.push((was, status))
     }

@@ -46,7 +46,7 @@ export mutation post(
     db.orders.row(result) is some(order)
       and result == (old db).orders.size() + 1
       and (order.suspends, order.cancels) == (proposal.suspends, proposal.cancels)
-      and (order.until, order.above) == (proposal.until, proposal.above)
+      and (order.from, order.until, order.above) == (proposal.from, proposal.until, proposal.above)
       and order.wording == wording.trim()
       and gives_as_proposed(order, proposal, old db)
   }
@@ -82,10 +82,15 @@ spec fn is_sound(proposal: Proposal, db: State, now: Moment) -> Bool {
   }
 
   is_in_time = if proposal.until is some(until) { now < until }
+  starts_in_time = if proposal.from is some(start) {
+    now < start and (if proposal.until is some(until) { start < until })
+  }
+
   has_effect = proposal.setting_id is not none or proposal.suspends.size > 0
   cancels_for_good = proposal.cancels.size > 0 and proposal.until is none and proposal.above is none
   has_listed_value
     and is_in_time
+    and starts_in_time
     and (has_effect or cancels_for_good)
     and are_open_and_distinct(proposal.suspends + proposal.cancels, book.entries(db, now))
 }
@@ -136,6 +141,16 @@ fn check_limits(proposal: Proposal, now: Moment) {
     fail calls.invalid("That time has already passed.", field: "until")
   }
 
+  if proposal.from is some(start) {
+    if start <= now {
+      fail calls.invalid("That time has already passed.", field: "from")
+    }
+
+    if proposal.until is some(until) and until <= start {
+      fail calls.invalid("An order has to start before its deadline.", field: "from")
+    }
+  }
+
   if proposal.setting_id is not none or not proposal.suspends.is_empty() { return }
   if proposal.cancels.is_empty() {
     fail calls.invalid("An order has to give a setting, or suspend or cancel another.")
@@ -164,7 +179,7 @@ fn check_targets(proposal: Proposal, entries: [Entry]) {
       :expired => fail calls.invalid("Order #{number} has already expired.")
       :canceled => fail calls.invalid("Order #{number} has already been canceled.")
       :carried_out => fail calls.invalid("A cancellation can't be undone. Post the order afresh.")
-      :in_force | :on_standby | :suspended => {}
+      :in_force | :on_standby | :suspended | :scheduled => {}
     }
   }
 }

@@ -97,6 +97,15 @@ pub State is saved_state.Stored {
     kept_posting = tx.keeps_rule("an order is signed by someone who gives orders", posted_in_person)
     proved require kept_posting
 
+    starts_in_time = orders.all_changes(before.orders, (_, _, order) => {
+      start = order?.from else return true
+      tx.now < start and (if order?.until is some(until) { start < until } else { true })
+    })
+
+    kept_starts =
+      tx.keeps_rule("an order starts after it's posted, and before its deadline", starts_in_time)
+    proved require kept_starts
+
     acts_on_earlier = orders.all_new_values(
       before.orders,
       order => order.suspends + order.cancels,

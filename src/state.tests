@@ -93,6 +93,15 @@ test "an order is signed by someone who gives orders" {
   expect not is_allowed(:engineer, db => db.orders.put(2, order(2, by(:engineer, at: noon - 1h))))
 }
 
+fn may_start(from: Moment, until: Moment? = none) -> Bool {
+  is_allowed(:engineer, db => db.orders.put(2, Order { ..giving(2, "gate"), from, until }))
+}
+
+test "an order starts after it's posted, and before its deadline" {
+  expect may_start(noon + 1ms) and may_start(noon + 1h, until: noon + 1h + 1ms)
+  expect not may_start(noon) and not may_start(noon + 1h, until: noon + 1h)
+}
+
 test "an order suspends or cancels only earlier orders" {
   expect is_allowed(:engineer, db => db.orders.put(2, order(2, by(:engineer), cancels: [1])))
   expect not is_allowed(:engineer, db => db.orders.put(2, order(2, by(:engineer), cancels: [2])))

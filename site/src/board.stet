@@ -97,7 +97,11 @@ view WaitingOrder(entry: Entry, snapshot: Snapshot) {
   live suspensions = snapshot.entries
     .filter(it => entry.by.has(it.order.number) and it.order.directive is none)
     .map(it => it.order)
-  live reason = if entry.status is :on_standby { terms(entry.order) } else { status_text(entry) }
+  live reason = match entry.status {
+    :on_standby => terms(entry.order)
+    :scheduled => "{status_text(entry)} · {terms(entry.order)}"
+    else => status_text(entry)
+  }
 
   <li>
     <OrderLink number={entry.order.number}/>

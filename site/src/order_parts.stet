@@ -12,6 +12,7 @@ pub fn signed(signature: Signature) -> Text { "{signature.name}, {locale.date_ti
 
 // When an order applies.
 pub fn terms(order: Order) -> Text {
+  if order.from is some(start) { return terms_from(order, locale.date_time(start)) }
   match (order.above, order.until) {
     (none, none) => if order.directive is none and not order.only_cancels() {
       "Until further notice"
@@ -24,15 +25,29 @@ pub fn terms(order: Order) -> Text {
   }
 }
 
+fn terms_from(order: Order, start: Str) -> Text {
+  match (order.above, order.until) {
+    (none, none) => if order.directive is none and not order.only_cancels() {
+      "From {start} until further notice"
+    } else {
+      "Permanent, from {start}"
+    }
+    (none, some(until)) => "From {start} until {locale.date_time(until)}"
+    (some(level), none) => "Above {meters(level)}, from {start}"
+    (some(level), some(until)) =>
+      "Above {meters(level)}, from {start} until {locale.date_time(until)}"
+  }
+}
+
 pub fn status_text(entry: Entry) -> Text {
   if entry.by.is_empty() { entry.status.label } else { "{entry.status.label} by {cite(entry.by)}" }
 }
 
 table tone(status: Status) -> Literal {
-  :in_force   => "success"
-  :on_standby => "primary"
-  :suspended  => "warning"
-  else        => "ended"
+  :in_force                 => "success"
+  :on_standby or :scheduled => "primary"
+  :suspended                => "warning"
+  else                      => "ended"
 }
 
 pub view StatusBadge(entry: Entry) {

@@ -43,6 +43,7 @@ fn what_happens(change: Change) -> Literal {
     :expired => "expires"
     :canceled => "is canceled for good"
     :carried_out => "is carried out"
+    :scheduled => "is scheduled"
   }
 }
 

@@ -1,0 +1,119 @@
+// Orders that start later.
+import test_tabs { becomes_true, css }
+import server/scenarios { kill, move_clock, wait }
+import ../share/proposal { Proposal }
+import ./equipment
+import ./fixtures { column, on, planning_room }
+import ./main { play }
+
+with scenarios, test_tabs
+
+test "the divers' order is Scheduled, comes into force on an open board, and expires" {
+  play(() => {
+    room = planning_room()
+    room.post(room.divers())
+    room.set_clock(on("03-02 09:59"))
+    tab = room.olu.open_tab("/")
+    expect room.statuses() == [:in_force, :scheduled] and tab.count(css(".conflict")) == 0
+    expect tab.texts(css(".setting .value")) == ["10 %", "No order in force"]
+    expect tab.texts(css(".waiting li"))
+      == ["#2 0 % · Scheduled · From Mar 2, 2027, 10:00 AM until Mar 2, 2027, 4:00 PM"]
+
+    wait(on("03-02 10:00") - room.present().at)
+    expect room.standings() == [(:suspended, [2]), (:in_force, [])]
+    expect becomes_true(3s, () => tab.texts(css(".setting .value"))[0] == "0 %")
+    expect tab.texts(css(".waiting li")) == ["#1 10 % · Suspended by #2"]
+    room.set_clock(on("03-02 16:00"))
+    expect room.statuses() == [:in_force, :expired]
+  })
+}
+
+test "an order starts while the server is down, and is Scheduled again if the clock is set back" {
+  play(() => {
+    room = planning_room()
+    room.post(room.divers())
+    room.set_clock(on("03-02 09:59"))
+    kill()
+    wait(1m)
+    scenarios.start([])
+    expect room.standings() == [(:suspended, [2]), (:in_force, [])]
+    move_clock(-1m)
+    expect room.statuses() == [:in_force, :scheduled]
+  })
+}
+
+test "from its start, an order goes by its suspensions and the water like any other" {
+  play(() => {
+    room = planning_room()
+    room.post(Proposal {
+      ..room.gate_at("60"),
+      suspends: [1],
+      above: 212.5,
+      from: on("03-02 10:00"),
+    })
+
+    room.post(Proposal { suspends: [2], until: on("03-02 12:00") })
+    room.set_clock(on("03-02 09:00"))
+    room.log(212.6)
+    expect room.statuses() == [:in_force, :scheduled, :in_force]
+    room.set_clock(on("03-02 10:00"))
+    expect room.standings() == [(:in_force, []), (:suspended, [3]), (:in_force, [])]
+    room.set_clock(on("03-02 12:00"))
+    expect room.statuses() == [:suspended, :in_force, :expired]
+    room.log(212.5)
+    expect room.statuses() == [:in_force, :on_standby, :expired]
+  })
+}
+
+test "a start has to be after the present and before the deadline, or no number is used" {
+  play(() => {
+    room = planning_room()
+    expect room.post(Proposal { ..room.divers(), from: on("03-01 09:00") }) fails e
+      and e.message == "That time has already passed."
+    expect room.post(Proposal {
+      ..room.divers(),
+      from: on(each("03-02 16:00", "03-02 16:01")),
+    }) fails e and e.message == "An order has to start before its deadline."
+
+    room.post(room.divers())
+    expect room.present().last_order == 2
+  })
+}
+
+test "a Scheduled order keeps its setting listed" {
+  play(() => {
+    room = planning_room()
+    room.post(Proposal { ..room.pump_at("Manual"), from: on("04-01 08:00") })
+    expect room.eve.send(Server.equipment.remove(room.pump)) fails e
+      and e.message.contains("#2 still gives this setting")
+  })
+}
+
+test "a start is shown with an order's terms, and doesn't alter its kind" {
+  play(() => {
+    room = planning_room()
+    from = on("03-02 10:00")
+    room.post(room.divers())
+    room.post(Proposal { ..room.gate_at("10"), from })
+    room.post(Proposal { ..room.gate_at("10"), from, above: 213 })
+    room.post(Proposal { ..room.divers(), above: 213 })
+    room.post(Proposal { suspends: [1], from })
+    tab = room.olu.open_tab("/orders")
+    expect column(tab, 3) == List<Text>.filled(5, "Scheduled") + ["In force"]
+    expect column(tab, 4).reversed() == [
+      "Permanent",
+      "From Mar 2, 2027, 10:00 AM until Mar 2, 2027, 4:00 PM",
+      "Permanent, from Mar 2, 2027, 10:00 AM",
+      "Above 213.00 m, from Mar 2, 2027, 10:00 AM",
+      "Above 213.00 m, from Mar 2, 2027, 10:00 AM until Mar 2, 2027, 4:00 PM",
+      "From Mar 2, 2027, 10:00 AM until further notice",
+    ]
+
+    tab.visit("/orders?filter=kind:Temporary")
+    expect column(tab, 1) == ["#5", "#2"]
+    tab.visit("/orders?filter=kind:Conditional")
+    expect column(tab, 1) == ["#5", "#4"]
+    tab.visit("/orders?filter=kind:Permanent")
+    expect column(tab, 1) == ["#6", "#3", "#1"]
+  })
+}
