@@ -15,7 +15,8 @@ pub data Signature { user_id: Text, name: Text, at: Moment }
 // A value for a setting. Each value has only one spelling, which `Scale.read` gives.
 pub data Directive { setting_id: Text, equipment: Text, setting: Text, value: Text }
 
-// An order suspends others only while it's in force, but cancels them at once and for good.
+// An order suspends others only while it's in force, but cancels them for good. `from` is its
+// start.
 pub data Order {
   key number: Int,
   directive: Directive? = none,

@@ -1,5 +1,6 @@
 // Works out which orders are in force. The server uses this for the present, and the page uses it
 // to look ahead. Every list of orders or entries has the newest first.
+import ./cancellation { Cancellation, Plan, are_cancellations_of, first_of, makes, plans_for }
 import ./order { Level, Order }
 
 pub table Status | label: Str {
@@ -19,7 +20,14 @@ pub fn Status.is_open(self) -> Bool { self is :in_force | :on_standby | :suspend
 pub data Conditions { at: Moment, level: Level? }
 
 // `by` has the orders that suspend or canceled this one, if that's its status.
-pub data Entry { order: Order, status: Status, by: List<Int> }
+pub data Entry {
+  order: Order,
+  status: Status,
+  by: List<Int>,
+
+  // While the order is open, these are all still waiting. An earlier release's briefings have none.
+  cancellations: List<Cancellation> = [],
+}
 
 pub spec fn is_newest_first(entries: [Entry]) -> Bool {
   every i in 0..entries.size {
@@ -30,7 +38,7 @@ pub spec fn is_newest_first(entries: [Entry]) -> Bool {
 // The rules, as NOTES.md words them. `later` has the orders that were posted after this one.
 pub spec fn follows_rules(entry: Entry, later: [Entry], conditions: Conditions) -> Bool {
   (order, status) = (entry.order, entry.status)
-  is_canceled = any other in later { other.order.cancels.has(order.number) }
+  is_canceled = any made in entry.cancellations { not made.waits or made.at <= conditions.at }
   is_suspended = any other in later {
     other.status == :in_force and other.order.suspends.has(order.number)
   }
@@ -56,7 +64,7 @@ pub spec fn names_its_causes(entry: Entry, later: [Entry]) -> Bool {
   every by: Int {
     entry.by.has(by) == match entry.status {
       :suspended => is_suspended_by(entry.order.number, by, later)
-      :canceled => is_canceled_by(entry.order.number, by, later)
+      :canceled => is_canceled_by(by, entry.cancellations)
       else => false
     }
   }
@@ -68,35 +76,48 @@ pub spec fn is_suspended_by(number: Int, by: Int, later: [Entry]) -> Bool {
   }
 }
 
-pub spec fn is_canceled_by(number: Int, by: Int, later: [Entry]) -> Bool {
-  any other in later { other.order.number == by and other.order.cancels.has(number) }
+// A cancellation that waits doesn't count if the order has been canceled by then.
+pub spec fn is_canceled_by(by: Int, cancellations: [Cancellation]) -> Bool {
+  any made in cancellations {
+    made.by == by
+      and (if made.waits {
+        every other in cancellations { other.waits and made.at <= other.at }
+      })
+  }
 }
 
-// An order can only act on earlier ones, so one pass from the newest settles them all.
 pub fn work_out(orders: [Order], conditions: Conditions) -> List<Entry> {
   claim result.size == orders.size
   claim every i in 0..orders.size { result[i].order == orders[i] }
+  claim every i in 0..orders.size { are_cancellations_of(result[i].cancellations, orders, i) }
   claim every i in 0..orders.size { follows_rules(result[i], result[..i], conditions) }
   claim every i in 0..orders.size { names_its_causes(result[i], result[..i]) }
 
-  var entries = List<Entry>()
-  var canceled = Map<Int, List<Int>>(), suspended = Map<Int, List<Int>>()
-  for done, order in orders {
+  settle(plans_for(orders), conditions)
+}
+
+// An order can only act on earlier ones, so one pass from the newest settles them all.
+pub fn settle(plans: [Plan], conditions: Conditions) -> List<Entry> {
+  claim result.size == plans.size
+  claim every i in 0..plans.size {
+    result[i].order == plans[i].order and result[i].cancellations == plans[i].cancellations
+  }
+
+  claim every i in 0..plans.size { follows_rules(result[i], result[..i], conditions) }
+  claim every i in 0..plans.size { names_its_causes(result[i], result[..i]) }
+
+  var entries = List<Entry>(), suspended = Map<Int, List<Int>>()
+  for done, plan in plans {
     invariant entries.size == done
-    invariant every i in 0..done { entries[i].order == orders[i] }
+    invariant every i in 0..done {
+      entries[i].order == plans[i].order and entries[i].cancellations == plans[i].cancellations
+    }
+
     invariant every i in 0..done { follows_rules(entries[i], entries[..i], conditions) }
     invariant every i in 0..done { names_its_causes(entries[i], entries[..i]) }
     invariant every n: Int {
-      canceled.has(n) == (any entry in entries { entry.order.cancels.has(n) })
-    }
-
-    invariant every n: Int {
       suspended.has(n)
         == (any entry in entries { entry.status == :in_force and entry.order.suspends.has(n) })
-    }
-
-    invariant every n: Int {
-      every by: Int { is_marked(canceled, n, by) == is_canceled_by(n, by, entries) }
     }
 
     invariant every n: Int {
@@ -105,16 +126,21 @@ pub fn work_out(orders: [Order], conditions: Conditions) -> List<Entry> {
       }
     }
 
+    Plan { order, cancellations } = plan
     number = order.number
     status = status_of(
       order,
       conditions,
-      is_canceled: canceled.has(number),
+      is_canceled: cancellations.any(it => it.has_happened(conditions.at)),
       is_suspended: suspended.has(number),
     )
-    by = if status is :suspended { suspended.get(number) } else { canceled.get(number) }
-    entries.push(Entry { order, status, by: by else [] })
-    mark(edit canceled, order.cancels, by: number)
+    by: List<Int> = match status {
+      :suspended => suspended.get(number) else []
+      :canceled => first_of(cancellations).map(it => it.by)
+      else => []
+    }
+
+    entries.push(Entry { order, status, by, cancellations })
     if status is :in_force { mark(edit suspended, order.suspends, by: number) }
   }
 
@@ -157,7 +183,7 @@ spec fn is_marked(marks: Map<Int, List<Int>>, number: Int, by: Int) -> Bool {
 }
 
 // The spec's own promise: once each suspension of an order has run out or been canceled, the order
-// is back, unless it has been canceled or has expired.
+// is back, unless it has been canceled, has expired or has yet to start.
 pub proof fn returns_after_suspension(orders: [Order], conditions: Conditions, i: Size) {
   require i < orders.size and orders[i].directive is not none and orders[i].above is none
   require every j in 0..i {
@@ -165,7 +191,7 @@ pub proof fn returns_after_suspension(orders: [Order], conditions: Conditions, i
   }
 
   claim (work_out(orders, conditions)[i].status == :in_force)
-    == (not has_ended(orders, i, conditions.at))
+    == (not has_ended(orders, i, conditions.at) and not orders[i].starts_after(conditions.at))
 }
 
 // Nobody is ever told to follow an order that has ended, whatever else is in the book.
@@ -177,6 +203,8 @@ pub proof fn ended_orders_never_apply(orders: [Order], conditions: Conditions, i
 pub spec fn has_ended(orders: [Order], i: Int, at: Moment) -> Bool {
   require 0 <= i < orders.size
 
-  (orders[i].until is some(until) and until <= at)
-    or (any j in 0..i { orders[j].cancels.has(orders[i].number) })
+  (orders[i].until is some(until) and until <= at and not orders[i].starts_after(at))
+    or (any j in 0..i {
+      any made: Cancellation { makes(orders, j, orders[i], made) and made.has_happened(at) }
+    })
 }

@@ -11,6 +11,7 @@ pub fn gate(
   until: Int? = none,
   above: Level? = none,
   from: Int? = none,
+  posted: Int = 0,
 ) -> Order {
   directive = Directive { setting_id: "gate", equipment: "Gate", setting: "Opening", value }
   Order {
@@ -22,7 +23,7 @@ pub fn gate(
     until: until.map(hour),
     above,
     wording: "Because.",
-    posted: Signature { user_id: "eve", name: "Eve", at: hour(0) },
+    posted: Signature { user_id: "eve", name: "Eve", at: hour(posted) },
   }
 }
 
@@ -84,7 +85,8 @@ test "a cancellation outlasts the order that made it" {
 test "until its start, an order is Scheduled whatever the water or a suspension, and suspends nothing" {
   orders = [gate(1, "20"), gate(2, "80", suspends: [1], above: 212.5, from: 5)]
   expect statuses(orders, at: 4, level: each(212, 213)) == [:in_force, :scheduled]
-  expect statuses(orders + [gate(3, suspends: [2])], at: 4) == [:in_force, :scheduled, :in_force]
+  expect statuses(orders[..] + [gate(3, suspends: [2])], at: 4)
+    == [:in_force, :scheduled, :in_force]
   expect statuses(orders, at: 5, level: 213) == [:suspended, :in_force]
   expect statuses(orders, at: 5, level: 212) == [:in_force, :on_standby]
 }

@@ -1,6 +1,7 @@
 // The saved orders, as they stand at a moment. Nothing here is stored, so an order expires on time
 // even if the server was down.
 import server/backend { Now, User }
+import ../share/cancellation { are_cancellations_of }
 import ../share/order { Order }
 import ../share/snapshot { Reading, Snapshot }
 import ../share/standing { Conditions, Entry, follows_rules, is_newest_first, names_its_causes }
@@ -30,6 +31,7 @@ pub fn entries(db: State, now: Moment) -> List<Entry> {
   claim every i in 0..result.size {
     follows_rules(result[i], result[..i], Conditions { at: now, level: latest_reading(db)?.level })
       and names_its_causes(result[i], result[..i])
+      and are_cancellations_of(result[i].cancellations, result.map(entry => entry.order), i)
   }
 
   conditions = Conditions { at: now, level: latest_reading(db)?.level }

@@ -8,6 +8,7 @@ import ../share/snapshot { Snapshot }
 import ../share/standing { Status }
 import ../share/proposal { Basis, Proposal }
 import ../share/setting { Range, Scale }
+import ./account { signed_in }
 import ./book
 import ./briefings
 import ./equipment
@@ -58,7 +59,11 @@ pub fn Room.standings(self) -> List<(Status, List<Int>)> {
 pub fn Room.statuses(self) -> List<Status> { @standings().map(it => it.0) }
 
 // The server's clock is a few milliseconds past this by the time that a call arrives.
-pub fn Room.set_clock(self, moment: Moment) { move_clock(moment - @present().at) }
+// They both sign in again, since a session only lasts for 30 days.
+pub fn Room.set_clock(edit self, moment: Moment) {
+  move_clock(moment - @present().at)
+  (@eve, @olu) = (signed_in("eve"), signed_in("olu"))
+}
 
 // Where planned work begins. #1 gives the gate 10 % for good, and the water is at 212.40 m.
 pub fn planning_room() -> Room {
@@ -75,6 +80,11 @@ pub fn planning_room() -> Room {
 // The divers need the gate shut on March 2, from 10:00 to 16:00.
 pub fn Room.divers(self) -> Proposal {
   Proposal { ..@gate_at("0"), suspends: [1], from: on("03-02 10:00"), until: on("03-02 16:00") }
+}
+
+// The summer opening takes the place of #1 on April 1 at 08:00.
+pub fn Room.summer(self) -> Proposal {
+  Proposal { ..@gate_at("20"), cancels: [1], from: on("04-01 08:00") }
 }
 
 // A time in 2027, such as "03-02 10:00".

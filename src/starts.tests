@@ -10,7 +10,7 @@ with scenarios, test_tabs
 
 test "the divers' order is Scheduled, comes into force on an open board, and expires" {
   play(() => {
-    room = planning_room()
+    var room = planning_room()
     room.post(room.divers())
     room.set_clock(on("03-02 09:59"))
     tab = room.olu.open_tab("/")
@@ -30,7 +30,7 @@ test "the divers' order is Scheduled, comes into force on an open board, and exp
 
 test "an order starts while the server is down, and is Scheduled again if the clock is set back" {
   play(() => {
-    room = planning_room()
+    var room = planning_room()
     room.post(room.divers())
     room.set_clock(on("03-02 09:59"))
     kill()
@@ -44,7 +44,7 @@ test "an order starts while the server is down, and is Scheduled again if the cl
 
 test "from its start, an order goes by its suspensions and the water like any other" {
   play(() => {
-    room = planning_room()
+    var room = planning_room()
     room.post(Proposal {
       ..room.gate_at("60"),
       suspends: [1],
@@ -115,5 +115,72 @@ test "a start is shown with an order's terms, and doesn't alter its kind" {
     expect column(tab, 1) == ["#5", "#4"]
     tab.visit("/orders?filter=kind:Permanent")
     expect column(tab, 1) == ["#6", "#3", "#1"]
+  })
+}
+
+// ## Canceling
+
+test "an order carries on until the start of the one that cancels it, and its screen says so" {
+  play(() => {
+    var room = planning_room()
+    room.post(room.summer())
+    room.set_clock(on("04-01 07:59"))
+    tab = room.olu.open_tab("/orders/1")
+    expect tab.texts(css(".order-sheet .badge, .order-sheet .alert"))
+      == ["In force", "#2 will cancel this order on Apr 1, 2027, 8:00 AM."]
+    tab.click("#2")
+    expect tab.texts(css("section h2")) == ["At its start, it will cancel"]
+
+    room.set_clock(on("04-01 08:00"))
+    expect room.standings() == [(:canceled, [2]), (:in_force, [])]
+    expect becomes_true(3s, () => tab.texts(css("section h2")) == ["It canceled"])
+    tab.click("#1")
+    expect tab.texts(css(".order-sheet .badge, .order-sheet .alert")) == ["Canceled by #2"]
+
+    room.set_clock(on("04-02 08:00"))
+    room.post(Proposal { cancels: [2] })
+    expect room.statuses() == [:canceled, :canceled, :carried_out]
+  })
+}
+
+test "an order that's canceled while Scheduled never starts, and cancels nothing" {
+  play(() => {
+    var room = planning_room()
+    room.post(room.summer())
+    room.set_clock(on("03-20 09:00"))
+    room.post(Proposal { cancels: [2] })
+    tab = room.olu.open_tab("/orders/1")
+    expect tab.texts(css(".order-sheet .badge, .order-sheet .alert")) == ["In force"]
+    room.set_clock(on("04-02 08:00"))
+    expect room.statuses() == [:in_force, :canceled, :carried_out]
+    tab.visit("/orders/2")
+    expect tab.texts(css("section h2"))[0] == "It was to cancel these, but doesn't"
+  })
+}
+
+test "a plain cancellation is Scheduled and then carried out, and leaves an expiry alone" {
+  play(() => {
+    var room = planning_room()
+    room.post(Proposal { ..room.pump_at("Manual"), until: on("03-05 09:00") })
+    room.post(Proposal { cancels: [1, 2], from: on("03-05 09:00") })
+    room.set_clock(on("03-05 08:59"))
+    expect room.statuses() == [:in_force, :in_force, :scheduled]
+    expect room.olu.open_tab("/orders/2").count(css(".order-sheet .alert")) == 0
+    room.set_clock(on("03-05 09:00"))
+    expect room.standings() == [(:canceled, [3]), (:expired, []), (:carried_out, [])]
+  })
+}
+
+test "if the clock is set back before a start, what was canceled then waits again" {
+  play(() => {
+    var room = planning_room()
+    room.post(room.summer())
+    room.set_clock(on("04-01 09:00"))
+    is_canceled_too = each(false, true)
+    if is_canceled_too { room.post(Proposal { cancels: [2] }) }
+    room.set_clock(on("04-01 07:00"))
+    expect room.statuses()[..2] == [:in_force, if is_canceled_too { :canceled } else { :scheduled }]
+    room.set_clock(on("04-01 08:00"))
+    expect room.standings()[0] == (:canceled, [2])
   })
 }

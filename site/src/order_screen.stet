@@ -1,5 +1,7 @@
 // One order, with those that it acts on and those that act on it.
 import locale
+import ../../share/cancellation { first_of }
+import ../../share/order { cite }
 import ../../share/standing { Entry }
 import ../../src/account
 import ../../src/book
@@ -32,13 +34,38 @@ view OrderScreen(number: Int) at "/orders/{number}" in Shell {
     </div>
     <h2>{@order.title()}</h2>
     <p class="wording">{@order.wording}</p>
+    <WaitingCancellation entry={@file.entry}/>
     if @file.entry.status.is_open() and not @crew.is_empty() {
       <Readers crew={@crew} number={number}/>
     }
   </article>
   <OrderList heading="While it's in force, it suspends" entries={@file.suspends}/>
-  <OrderList heading="It canceled" entries={@file.cancels}/>
+  <Canceled targets={@file.cancels} by={number}/>
   <OrderList heading="Later orders that suspend or cancel it" entries={@file.later}/>
+}
+
+view WaitingCancellation(entry: Entry) {
+  live waiting = first_of(entry.cancellations)
+
+  if entry.status.is_open() and @waiting.first() is some(first) {
+    <p class="alert warning">
+      "{cite(@waiting.map(it => it.by))} will cancel this order on {locale.date_time(first.at)}."
+    </p>
+  }
+}
+
+view Canceled(targets: List<Entry>, by: Int) {
+  live ended_by_it = targets.filter(entry => first_of(entry.cancellations).any(it => it.by == by))
+
+  <OrderList heading="It canceled" entries={@ended_by_it.filter(it => not it.status.is_open())}/>
+  <OrderList
+    heading="At its start, it will cancel"
+    entries={@ended_by_it.filter(it => it.status.is_open())}
+  />
+  <OrderList
+    heading="It was to cancel these, but doesn't"
+    entries={targets.filter(it => not @ended_by_it.has(it))}
+  />
 }
 
 view Readers(crew: List<CrewMember>, number: Int) {
