@@ -9,8 +9,13 @@ pub data Notice {
   value: Text,
   suspends: List<Int>,
   cancels: List<Int>,
+  from: Int?,
   until: Int?,
   above: Int?,
+
+  // These are written on it when another order is posted.
+  canceled_at_once_by: Int? = none,
+  never_starts: Bool = false,
 }
 
 pub data Logged { level: Int, hour: Int, is_struck: Bool = false }
@@ -38,6 +43,7 @@ pub fn Binder.freshness(self) -> Freshness {
 pub fn Binder.status(self, number: Int) -> Status {
   notice = @notice(number)
   if not @cancelers(number).is_empty() { return :canceled }
+  if notice.from is some(from) and @hour < from { return :scheduled }
   if notice.setting is none and notice.suspends.is_empty() { return :carried_out }
   if notice.until is some(until) and @hour >= until { return :expired }
   if not @suspenders(number).is_empty() { return :suspended }
@@ -51,7 +57,13 @@ pub fn Binder.causes(self, number: Int) -> List<Int> {
 }
 
 fn Binder.cancelers(self, number: Int) -> List<Int> {
-  @numbers().filter(other => @notice(other).cancels.has(number))
+  target = @notice(number)
+  if target.canceled_at_once_by is some(other) { return [other] }
+
+  waiting = @numbers().filter(it => @notice(it).cancels.has(number) and not @notice(it).never_starts)
+  start = waiting.filter_map(it => @notice(it).from).min() else return []
+  if @hour < start or (target.until is some(until) and until <= start) { return [] }
+  waiting.filter(it => @notice(it).from == start)
 }
 
 fn Binder.suspenders(self, number: Int) -> List<Int> {
@@ -73,9 +85,25 @@ pub fn Binder.accepts(self, notice: Notice) -> Bool {
   if Set.of(targets).size < targets.size { return false }
   if targets.any(it => not @numbers().has(it) or has_ended(@status(it))) { return false }
   if notice.until is some(until) and until <= @hour { return false }
+  if notice.from is some(from) {
+    if from <= @hour or (notice.until is some(until) and until <= from) { return false }
+  }
+
   notice.setting is not none
     or not notice.suspends.is_empty()
     or (not notice.cancels.is_empty() and notice.until is none and notice.above is none)
+}
+
+pub fn Binder.post(edit self, notice: Notice) {
+  for target in notice.cancels {
+    is_scheduled = @status(target) is :scheduled
+    if is_scheduled or notice.from is none {
+      @notices[target - 1].canceled_at_once_by = @notices.size + 1
+      @notices[target - 1].never_starts = is_scheduled
+    }
+  }
+
+  @notices.push(notice)
 }
 
 // `was` is none for an order that wasn't open in the last briefing.

@@ -32,14 +32,14 @@ table Value | setting: Str | typed: Str | saved: Str {
   pump_off  | "Pump"       | "Off"      | "Off"
 }
 
-// `hours` is how long an order lasts, and `above` is its level.
-data Terms { hours: Few?, above: Few? }
+// `hours` is how long an order lasts once it has started, and `above` is its level.
+data Terms { hours: Few?, above: Few?, starts_in: Few? = none }
 
 // An order or a reading to act on is counted back from the newest.
 type Step =
   | give(Value, Terms)
   | suspend(back: Few, Value?, Terms)
-  | cancel(back: Few)
+  | cancel(back: Few, starts_in: Few?)
   | replace(back: Few, Value, Terms)
   | remove_setting_of(Value)
   | log(Operator, level: Few)
@@ -90,22 +90,71 @@ fn draw_unsteady_step(edit rng: random.Rng) -> Step {
 }
 
 // Generated histories are too short for some changes, such as an order that's seen suspended and
-// then expires. So this one is long, and has to meet them all.
+// then expires. So this one is long, and has to meet all those that need no start.
 test "a long history meets every change that a briefing can report" {
   set_time_limit(3m)
   play(() => {
     var rng = random.new(3)  // About half of all seeds meet every change.
     run = play_through(List.filled_by(400, _ => draw_step(edit rng)))
-    reported = run.desks.flat_map(desk => desk.acknowledged).flat_map(it => it.briefing.changes)
-    expect possible_changes().filter(
-      ((was, status)) => not reported.any(it => it.was == was and it.entry.status == status)
-    ) == []
+    expect possible_changes().filter(change => not run.has_reported(change)) == []
   })
+}
+
+test "a long history of planned work meets every change to and from Scheduled" {
+  set_time_limit(3m)
+  play(() => {
+    var rng = random.new(1)
+    run = play_through(List.filled_by(300, _ => draw_planned_step(edit rng)))
+    for status in Status.all.filter(it => it is not :scheduled) {
+      expect run.has_reported((:scheduled, status))
+      if not has_ended(status) { expect run.has_reported((status, :scheduled)) }
+    }
+
+    expect run.has_reported((none, :scheduled))
+  })
+}
+
+test "the server agrees with the binder when work is planned, postponed and called off" (
+  seed: u32,
+) {
+  set_time_limit(3m)
+  play(() => {
+    var rng = random.new(seed)
+    _ = play_through(List.filled_by(40, _ => draw_planned_step(edit rng)))
+  })
+}
+
+fn draw_planned_step(edit rng: random.Rng) -> Step {
+  value = Value.all[rng.below(Value.all.size)]
+  back: Few = rng.below(3)
+  terms = Terms {
+    hours: Few.of(1 + rng.below(5)),
+    above: Few.of(rng.below(9)),
+    starts_in: Few.of(1 + rng.below(4)),
+  }
+
+  match rng.below(20) {
+    0..=2 => :give(value, terms)
+    3 => :suspend(back, none, terms)
+    4 => :suspend(back, value, terms)
+    5 => :cancel(back, terms.starts_in)
+    6 | 7 => :replace(back, value, terms)
+    8 => :log(:olu, rng.below(4))
+    9..=12 => :wait_an_hour
+    13..=15 => :set_clock_back
+    else => :work_shift(Operator.all[rng.below(3)])
+  }
+}
+
+fn Run.has_reported(self, change: (Status?, Status)) -> Bool {
+  @desks
+    .flat_map(desk => desk.acknowledged)
+    .any(reading => reading.briefing.changes.any(it => (it.was, it.entry.status) == change))
 }
 
 fn possible_changes() -> List<(Status?, Status)> {
   var found = List<(Status?, Status)>()
-  statuses = Status.all.filter(it => it is not :scheduled)  // No order here has a start.
+  statuses = Status.all.filter(it => it is not :scheduled)
   for status in statuses {
     found.push((none, status))
     for was in statuses {
@@ -125,7 +174,7 @@ fn draw_step(edit rng: random.Rng) -> Step {
     0..=2 => :give(value, terms)
     3..=5 => :suspend(rng.below(2), none, terms)
     6 => :suspend(few, value, terms)
-    7 | 8 => :cancel(few)
+    7 | 8 => :cancel(few, none)
     9 => :replace(few, value, terms)
     10..=13 => :log(who, few)
     14 => :strike_out(who, few)
@@ -157,7 +206,8 @@ fn Run.take_step(edit self, step: Step) {
   match step {
     :give(value, terms) => @post(value, terms)
     :suspend(back, value, terms) => @post(value, terms, suspends: [newest - back])
-    :cancel(back) => @post(none, Terms { hours: none, above: none }, cancels: [newest - back])
+    :cancel(back, starts_in) =>
+      @post(none, Terms { hours: none, above: none, starts_in }, cancels: [newest - back])
     :replace(back, value, terms) => @post(value, terms, cancels: [newest - back])
     :remove_setting_of(value) => @remove(value.setting)
     :log(who, level) => {
@@ -194,12 +244,14 @@ fn height(meters: Int) -> Level { Meters(meters) }
 
 fn Run.post(edit self, value: Value?, terms: Terms, suspends: [Int] = [], cancels: [Int] = []) {
   if value is some(given) { @list_again(given.setting) }
+  from = terms.starts_in.map(hours => @binder.hour + hours)
   notice = Notice {
     setting: value?.setting,
     value: value?.saved else "",
     suspends,
     cancels,
-    until: terms.hours.map(hours => @binder.hour + hours),
+    from,
+    until: terms.hours.map(hours => (from else @binder.hour) + hours),
     above: terms.above.map(level => Int(level)),
   }
 
@@ -208,13 +260,14 @@ fn Run.post(edit self, value: Value?, terms: Terms, suspends: [Int] = [], cancel
     value: value?.typed else "",
     suspends,
     cancels,
+    from: from.map(hour => after(1h * hour)),
     until: notice.until.map(hour => after(1h * hour)),
     above: notice.above.map(height),
   }
 
   posting = Server.orders.post(@room.seen(), proposal, "As agreed.")
   if @binder.accepts(notice) {
-    @binder.notices.push(notice)
+    @binder.post(notice)
     expect @room.eve.send(posting) == @binder.notices.size
   } else {
     expect @room.eve.send(posting) fails e and e.kind is :invalid
