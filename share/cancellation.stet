@@ -65,8 +65,28 @@ pub fn plans_for(orders: [Order]) -> List<Plan> {
   plans
 }
 
+// The plans once this order has been posted too. Those of orders that have ended may be left out.
+pub fn plans_with(plans: [Plan], order: Order) -> List<Plan> {
+  newest = Plan { order, cancellations: [] }
+  called_off = plans
+    .filter(it => order.cancels.has(it.order.number) and it.order.starts_after(order.posted.at))
+    .map(it => it.order.number)
+
+  var found: List<Plan> = [newest]
+  for plan in plans {
+    var cancellations = plan.cancellations.filter(it => not (it.waits and called_off.has(it.by)))
+    if order.cancels.has(plan.order.number) and newest.cancellation_of(plan.order) is some(made) {
+      cancellations.insert(0, made)
+    }
+
+    found.push(Plan { order: plan.order, cancellations })
+  }
+
+  found
+}
+
 // What comes of this order's naming the target among those that it cancels.
-pub fn Plan.cancellation_of(self, target: Order) -> Cancellation? {
+fn Plan.cancellation_of(self, target: Order) -> Cancellation? {
   at_once = Cancellation { by: @order.number, at: @order.posted.at, waits: false }
   start = @order.from else return at_once
   if target.starts_after(@order.posted.at) { return at_once }

@@ -1,5 +1,6 @@
-// What the open orders will come to if nobody posts another. An order that has ended can't affect
-// any other, so a snapshot is enough to look ahead from.
+// What the open orders will come to if nobody posts another. An order that has ended suspends
+// nothing, and each entry has its own cancellations, so a snapshot is enough to look ahead from.
+import ./cancellation
 import ./changes { Change }
 import ./conflicts { Conflict }
 import ./order { Level, Order }
@@ -7,30 +8,45 @@ import ./snapshot { Snapshot }
 import ./standing { Conditions, Entry }
 
 pub fn entries_at(present: Snapshot, at: Moment, level: Level?) -> List<Entry> {
-  standing.work_out(present.orders(), Conditions { at, level })
+  standing.settle(present.plans(), Conditions { at, level })
 }
 
 // How the open orders would stand if this one were posted now.
 pub fn entries_with(present: Snapshot, order: Order) -> List<Entry> {
-  var orders: List<Order> = [order]
-  orders.append(present.orders())
-  standing.work_out(orders, Conditions { at: present.at, level: present.level() })
+  plans = cancellation.plans_with(present.plans(), order)
+  standing.settle(plans, Conditions { at: present.at, level: present.level() })
 }
 
-// A time at which orders expire, and all that changes then.
+// A time at which statuses change, and all that changes then.
 pub data Milestone { at: Moment, changes: List<Change> }
 
 // The next few milestones, if the water stays where it is.
 pub fn milestones(present: Snapshot, limit: Size) -> List<Milestone> {
-  var found = List<Milestone>(), previous = copy present
-  for at in present.deadlines() {
+  plans = present.plans()
+  var found = List<Milestone>(), before = copy present.entries
+  for at in present.turning_points() {
     if found.size == limit { break }
-    entries = entries_at(previous, at, present.level())
-    found.push(Milestone { at, changes: changes.since(previous, entries) })
-    previous = Snapshot.of(entries, present.reading, at)
+    after = standing.settle(plans, Conditions { at, level: present.level() })
+    milestone = Milestone.between(before, after, at)
+
+    // Nothing happens at the deadline of an order that has been canceled by then.
+    if not milestone.changes.is_empty() { found.push(milestone) }
+    before = after
   }
 
   found
+}
+
+// The two lists have the same orders, in the same places.
+fn Milestone.between(before: [Entry], after: [Entry], at: Moment) -> Milestone {
+  require before.size == after.size
+
+  var changes = List<Change>()
+  for i, entry in after {
+    if entry.status != before[i].status { changes.push(Change { entry, was: before[i].status }) }
+  }
+
+  Milestone { at, changes }
 }
 
 pub type Water = stays | rises_above(Level) | falls_to(Level)
@@ -69,11 +85,11 @@ fn part_that_decides(present: Snapshot, setting_id: Str) -> Snapshot {
   Snapshot.of(part.reversed(), present.reading, present.at)
 }
 
-// Statuses only change at a deadline or at a mark, so trying each pair of those finds every risk.
+// Statuses only change at a turning point or a mark, so trying each pair of those finds every risk.
 fn risks_to(setting_id: Str, part: Snapshot) -> List<Risk> {
   var found = List<Risk>(), known = copy part.conflicts
   var times: List<Moment?> = [none]
-  times.append(part.deadlines().map(at => some(at)))
+  times.append(part.turning_points().map(at => some(at)))
   for water in water_moves(part) {
     for from in times {
       entries = entries_at(part, from else part.at, water.level_from(part))

@@ -74,6 +74,65 @@ test "looking ahead agrees with the whole book, and no conflict comes unforeseen
   }
 }
 
+// An order that could be posted at that hour, after these.
+fn draw_order(edit rng: random.Rng, earlier: [Order], posted: Int) -> Order {
+  open = book(earlier, posted).filter(it => it.status.is_open()).map(it => it.order.number)
+  var suspends = List<Int>(), cancels = List<Int>()
+  for number in open {
+    match rng.below(6) {
+      0 => suspends.push(number)
+      1 => cancels.push(number)
+      else => {}
+    }
+  }
+
+  value = ["", "20", "40"][rng.below(3)]
+  from = if rng.below(3) > 0 { some(posted + 1 + rng.below(4)) } else { none }
+  order = gate(earlier.size + 1, value, suspends, cancels, from: from, posted: posted)
+  if order.only_cancels() { return order }
+  until = Small.of(rng.below(9)).map(it => hour((from else posted) + 1 + it))
+  Order { ..order, until, above: Small.of(rng.below(18)).map(it => height(it)) }
+}
+
+// The hours are in no order, as if the clock were often set back.
+fn draw_book(edit rng: random.Rng) -> List<Order> {
+  var orders = List<Order>()
+  for _ in 0..8 {
+    posted = rng.below(5)
+    orders.push(draw_order(edit rng, orders, posted))
+  }
+
+  orders
+}
+
+fn snapshot_at(orders: [Order], at: Int) -> Snapshot {
+  Snapshot.of(
+    book(orders, at, 3),
+    Reading { number: 1, level: 3, logged: gate(1).posted },
+    hour(at),
+  )
+}
+
+test "the milestones are just what the whole book does, hour by hour" (seed: u32, now: Small) {
+  var rng = random.new(seed)
+  orders = draw_book(edit rng)
+  var expected = List<(Moment, List<Change>)>()
+  for at in now + 1..20 {
+    found = changes.since(snapshot_at(orders, at - 1), book(orders, at, 3))
+    if not found.is_empty() { expected.push((hour(at), found)) }
+  }
+
+  expect milestones(snapshot_at(orders, now), 99).map(it => (it.at, copy it.changes)) == expected
+}
+
+test "a preview agrees with the whole book once the order is in it" (seed: u32, now: Small) {
+  var rng = random.new(seed)
+  orders = draw_book(edit rng)
+  (present, order) = (snapshot_at(orders, now), draw_order(edit rng, orders, now))
+  previewed = Snapshot.of(entries_with(present, order), present.reading, present.at)
+  expect previewed == snapshot_at(orders + [order], now)
+}
+
 fn setting(order: Order, setting_id: Str) -> Order {
   Order { ..order, directive: order.directive.map(it => Directive { ..it, setting_id }) }
 }
@@ -82,7 +141,8 @@ fn setting(order: Order, setting_id: Str) -> Order {
 fn risks_by_trying_all(present: Snapshot) -> List<Risk> {
   var found = List<Risk>(), known = copy present.conflicts
   var times: List<Moment?> = [none]
-  times.append(present.deadlines().map(at => some(at)))
+  named = present.orders().flat_map(it => [it.from, it.until].filter_map(at => at))
+  times.append(named.filter(at => at > present.at).sorted().map(at => some(at)))
   for water in water_moves(present) {
     for from in times {
       entries = entries_at(present, from else present.at, water.level_from(present))
@@ -99,6 +159,7 @@ fn risks_by_trying_all(present: Snapshot) -> List<Risk> {
 
 test "the risks are those that trying everything finds, when orders suspend across settings" (
   seed: u32,
+  has_starts: Bool,
 ) {
   var rng = random.new(seed)
   orders = List.filled_by(14, i => {
@@ -106,7 +167,10 @@ test "the risks are those that trying everything finds, when orders suspend acro
     suspends = List.filled_by(min(i, rng.below(3)), _ => 1 + rng.below(i))
     until = Small.of(rng.below(10)).map(it => it + 1)
     above = Small.of(rng.below(10)).map(it => height(it))
-    setting(gate(i + 1, value, suspends, until: until, above: above), "{rng.below(3)}")
+    from = if has_starts { Small.of(rng.below(10)).map(it => it + 1) } else { none }
+    cancels =
+      List.filled_by(if from is none { 0 } else { min(i, rng.below(2)) }, _ => 1 + rng.below(i))
+    setting(gate(i + 1, value, suspends, cancels, until, above, from), "{rng.below(3)}")
   })
 
   present = if rng.below(6) == 0 {

@@ -1,6 +1,7 @@
 // How the book stands at one moment. The board shows the present one, and a briefing keeps one.
 import fields
 import json { Json }
+import ./cancellation { Plan }
 import ./conflicts { Conflict, are_conflicts_of }
 import ./order { Level, Order, Signature }
 import ./standing { Entry, is_newest_first }
@@ -46,6 +47,10 @@ pub fn Snapshot.of(whole_book: [Entry], reading: Reading?, at: Moment) -> Snapsh
 pub fn Snapshot.level(self) -> Level? { @reading?.level }
 pub fn Snapshot.orders(self) -> List<Order> { @entries.map(entry => entry.order) }
 
+pub fn Snapshot.plans(self) -> List<Plan> {
+  @entries.map(entry => Plan { order: entry.order, cancellations: entry.cancellations })
+}
+
 pub fn Snapshot.has_open(self, number: Int) -> Bool {
   claim result == (any entry in @entries { entry.order.number == number })
 
@@ -59,9 +64,12 @@ pub fn Snapshot.marks(self) -> List<Level> {
   in_order_once(@entries.filter_map(entry => entry.order.above))
 }
 
-// The times at which open orders expire, soonest first.
-pub fn Snapshot.deadlines(self) -> List<Moment> {
-  in_order_once(@entries.filter_map(entry => entry.order.until))
+// The later times at which open orders start, expire or are to be canceled, soonest first.
+pub fn Snapshot.turning_points(self) -> List<Moment> {
+  starts = @entries.filter_map(entry => entry.order.from)
+  deadlines = @entries.filter_map(entry => entry.order.until)
+  cancellations = @entries.flat_map(entry => entry.cancellations.map(it => it.at))
+  in_order_once((starts + deadlines + cancellations).filter(at => at > @at))
 }
 
 fn in_order_once<T: Ordered + Equal + Copy + Owned>(values: [T]) -> List<T> {

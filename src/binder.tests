@@ -60,7 +60,8 @@ fn Binder.cancelers(self, number: Int) -> List<Int> {
   target = @notice(number)
   if target.canceled_at_once_by is some(other) { return [other] }
 
-  waiting = @numbers().filter(it => @notice(it).cancels.has(number) and not @notice(it).never_starts)
+  waiting =
+    @numbers().filter(it => @notice(it).cancels.has(number) and not @notice(it).never_starts)
   start = waiting.filter_map(it => @notice(it).from).min() else return []
   if @hour < start or (target.until is some(until) and until <= start) { return [] }
   waiting.filter(it => @notice(it).from == start)

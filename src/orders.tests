@@ -346,7 +346,7 @@ test "a deadline is read in the engineer's time zone, however far off it is" wit
     tab.type("Until", "9999-12-31T12:00")
     tab.type("Reason", "Mothballed.")
     tab.click("Post the order")
-    expect room.present().deadlines().map(at => "{at}") == ["9999-12-31T03:00:00.000Z"]
+    expect room.present().turning_points().map(at => "{at}") == ["9999-12-31T03:00:00.000Z"]
     tab.visit("/")
     expect tab.texts(css(".setting .terms")) == ["#1 Until Dec 31, 9999, 12:00 PM"]
   })

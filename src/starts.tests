@@ -184,3 +184,52 @@ test "if the clock is set back before a start, what was canceled then waits agai
     expect room.standings()[0] == (:canceled, [2])
   })
 }
+
+// ## Looking ahead
+
+test "Coming up and Look ahead take in starts and waiting cancellations" {
+  play(() => {
+    room = planning_room()
+    room.post(room.divers())
+    tab = room.olu.open_tab("/")
+    expect tab.texts(css(".milestone h3, .effects li")) == [
+      "Mar 2, 2027, 10:00 AM",
+      "#2 comes into force Gate · Opening: 0 %",
+      "#1 is suspended Gate · Opening: 10 %",
+      "Mar 2, 2027, 4:00 PM",
+      "#2 expires Gate · Opening: 0 %",
+      "#1 returns Gate · Opening: 10 %",
+    ]
+
+    room.post(room.summer())
+    tab.reload()
+    expect tab.texts(css(".milestone:last-of-type li")) == [
+      "#3 comes into force Gate · Opening: 20 %",
+      "#1 is canceled for good Gate · Opening: 10 %",
+    ]
+    expect not tab.is_visible("See what comes later")
+
+    room.post(Proposal {
+      ..room.pump_at("Auto"),
+      from: on("05-01 08:00"),
+      until: on("06-01 08:00"),
+    })
+
+    tab.reload()
+    expect tab.count(css(".milestone")) == 3
+    tab.click("See what comes later")
+    expect tab.count(css(".milestone")) == 5
+  })
+}
+
+test "Look ahead shows the board as it will be on either side of a start" {
+  play(() => {
+    room = planning_room()
+    room.post(room.summer())
+    tab = room.olu.open_tab("/ahead")
+    tab.type("On", "2027-04-01T07:59")
+    expect tab.texts(css(".setting .value"))[0] == "10 %" and tab.count(css(".waiting li")) == 1
+    tab.type("On", "2027-04-01T08:00")
+    expect tab.texts(css(".setting .value"))[0] == "20 %" and tab.count(css(".waiting li")) == 0
+  })
+}

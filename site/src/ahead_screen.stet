@@ -43,6 +43,6 @@ view AheadScreen() at "/ahead" in Shell {
       </p>
       <Board settings={@settings} snapshot={@forecast}/>
     </div>
-    <ComingUp present={@present} limit={@present.entries.size}/>
+    <ComingUp present={@present} limit={@present.turning_points().size}/>
   </div>
 }

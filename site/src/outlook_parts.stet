@@ -1,4 +1,4 @@
-// What's coming: expiries, and conflicts that are waiting to happen.
+// What's coming: starts, expiries, cancellations, and conflicts that are waiting to happen.
 import locale
 import ../../share/changes { Change }
 import ../../share/outlook { Risk }
@@ -6,20 +6,20 @@ import ../../share/snapshot { Snapshot }
 import ./order_parts { OrderLink, meters }
 
 pub view ComingUp(present: Snapshot, limit: Size) {
-  live milestones = outlook.milestones(present, limit)
+  live milestones = outlook.milestones(present, limit + 1)
   live risks = outlook.risks(present)
 
   <article class="card stack coming-up">
     <h2>"Coming up"</h2>
     <Risks risks={@risks}/>
-    if @milestones.is_empty() { <p class="muted">"No order is due to expire."</p> }
-    for i, milestone in @milestones key i {
+    if @milestones.is_empty() { <p class="muted">"No order is due to start or end."</p> }
+    for i, milestone in @milestones[..min(limit, @milestones.size)] key i {
       <div class="milestone">
         <h3>{locale.date_time(milestone.at)}</h3>
         <Effects changes={milestone.changes}/>
       </div>
     }
-    if present.deadlines().size > limit { <a href="/ahead">"See what comes later"</a> }
+    if @milestones.size > limit { <a href="/ahead">"See what comes later"</a> }
   </article>
 }
 
