@@ -17,8 +17,8 @@ pub fn entries_with(present: Snapshot, order: Order) -> List<Entry> {
   standing.settle(plans, Conditions { at: present.at, level: present.level() })
 }
 
-// A time at which statuses change, and all that changes then.
-pub data Milestone { at: Moment, changes: List<Change> }
+// A time at which statuses change, with all that changes then, and the conflicts that begin.
+pub data Milestone { at: Moment, changes: List<Change>, conflicts: List<Conflict> }
 
 // The next few milestones, if the water stays where it is.
 pub fn milestones(present: Snapshot, limit: Size) -> List<Milestone> {
@@ -37,6 +37,13 @@ pub fn milestones(present: Snapshot, limit: Size) -> List<Milestone> {
   found
 }
 
+// What will change at one later time, if the water stays where it is.
+pub fn milestone_at(present: Snapshot, at: Moment) -> Milestone {
+  earlier = present.turning_points().last_where(it => it < at) else present.at
+  level = present.level()
+  Milestone.between(entries_at(present, earlier, level), entries_at(present, at, level), at)
+}
+
 // The two lists have the same orders, in the same places.
 fn Milestone.between(before: [Entry], after: [Entry], at: Moment) -> Milestone {
   require before.size == after.size
@@ -46,7 +53,16 @@ fn Milestone.between(before: [Entry], after: [Entry], at: Moment) -> Milestone {
     if entry.status != before[i].status { changes.push(Change { entry, was: before[i].status }) }
   }
 
-  Milestone { at, changes }
+  Milestone { at, changes, conflicts: conflicts_begun(changes, after) }
+}
+
+// A conflict begins when an order comes into force, so only those orders' settings can have one.
+fn conflicts_begun(found: [Change], after: [Entry]) -> List<Conflict> {
+  arrivals = found.filter(it => it.entry.status is :in_force)
+  settings = Set.of(arrivals.filter_map(it => it.entry.order.directive?.setting_id))
+  conflicts.find(
+    after.filter(it => it.order.directive is some(given) and settings.has(given.setting_id))
+  )
 }
 
 pub type Water = stays | rises_above(Level) | falls_to(Level)

@@ -116,13 +116,19 @@ fn snapshot_at(orders: [Order], at: Int) -> Snapshot {
 test "the milestones are just what the whole book does, hour by hour" (seed: u32, now: Small) {
   var rng = random.new(seed)
   orders = draw_book(edit rng)
-  var expected = List<(Moment, List<Change>)>()
+  var expected = List<Milestone>()
   for at in now + 1..20 {
-    found = changes.since(snapshot_at(orders, at - 1), book(orders, at, 3))
-    if not found.is_empty() { expected.push((hour(at), found)) }
+    (before, after) = (snapshot_at(orders, at - 1), book(orders, at, 3))
+    begun = conflicts.find(after).filter(
+      conflict => not before.conflicts.any(it => conflict.orders.all(order => it.orders.has(order)))
+    )
+
+    milestone = Milestone { at: hour(at), changes: changes.since(before, after), conflicts: begun }
+    expect milestone_at(snapshot_at(orders, now), hour(at)) == milestone
+    if not milestone.changes.is_empty() { expected.push(milestone) }
   }
 
-  expect milestones(snapshot_at(orders, now), 99).map(it => (it.at, copy it.changes)) == expected
+  expect milestones(snapshot_at(orders, now), 99) == expected
 }
 
 test "a preview agrees with the whole book once the order is in it" (seed: u32, now: Small) {

@@ -54,6 +54,7 @@ section.order-list { padding: 1rem 1.25rem .5rem; border: 1px solid var(--border
 /* Forms */
 .short-form { max-width: 26rem }
 form.with-aside { max-width: 62rem }
+.preview h4 { margin: 0; font-size: .8125rem }
 .side-by-side { display: grid; grid-template-columns: repeat(auto-fit, minmax(var(--least, 6rem), 1fr)); gap: .75rem }
 .side-by-side.roomy { --least: 14rem }
 

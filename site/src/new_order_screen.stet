@@ -11,7 +11,7 @@ import ../../src/book
 import ../../src/equipment
 import ../../src/orders
 import ./layout { Shell }
-import ./order_form { LimitFields, Preview, ReasonField }
+import ./order_form { LimitFields, Preview, ReasonField, StartField }
 import ./order_parts { status_text, terms }
 
 view NewOrderScreen(replaces: Int? = none) at "/orders/new" in Shell {
@@ -96,6 +96,7 @@ view OrderForm(present: Snapshot, settings: List<Setting>, start: Proposal) {
         </label>
       </div>
       if @setting is some(setting) { <ValueField scale={setting.scale} draft={edit @draft}/> }
+      <StartField draft={edit @draft}/>
       <LimitFields draft={edit @draft}/>
       if not @related.is_empty() { <EarlierOrders entries={@related} draft={edit @draft}/> }
       <ReasonField/>
@@ -180,7 +181,12 @@ view EarlierOrders(entries: List<Entry>, edit draft: Draft<Proposal>) {
       }
     </ul>
     <small class="muted">
-      "Suspending sets one aside only while this order is in force. Canceling ends it now, for good."
+      "Suspending sets one aside only while this order is in force. "
+      if @draft.from.text().is_empty() {
+        "Canceling ends it now, for good."
+      } else {
+        "Canceling ends it for good when this order starts, or now if it's still Scheduled."
+      }
     </small>
   </fieldset>
 }

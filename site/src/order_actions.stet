@@ -7,7 +7,7 @@ import ../../share/order { Order }
 import ../../share/proposal { Basis, Proposal }
 import ../../share/snapshot { Snapshot }
 import ../../src/orders
-import ./order_form { LimitFields, Preview, ReasonField }
+import ./order_form { LimitFields, Preview, ReasonField, StartField }
 
 table Act | verb: Str | noun: Str {
   suspend | "Suspend" | "suspension"
@@ -48,6 +48,7 @@ view ActDialog(act: Act, order: Order, present: Snapshot, on.close) {
       }
     >
       <hgroup><h2>"{act.verb} order #{order.number}"</h2><p>{order.title()}</p></hgroup>
+      <StartField draft={edit @draft}/>
       if act is :suspend { <LimitFields draft={edit @draft}/> }
       <ReasonField/>
       if @draft.value() is some(proposal) {

@@ -1,12 +1,23 @@
 // What the forms that post an order have in common.
 import editing { Draft }
+import locale
 import ../../share/changes
 import ../../share/order { Directive, Signature }
-import ../../share/outlook
+import ../../share/outlook { Milestone, Risk }
 import ../../share/proposal { Proposal }
 import ../../share/snapshot { Snapshot }
 import ./order_parts { ConflictAlert }
 import ./outlook_parts { Effects, Risks }
+
+pub view StartField(edit draft: Draft<Proposal>) {
+  <div>
+    <label>
+      "From"
+      <input type="datetime-local" aria-label="From" value={edit @draft.from}/>
+      <small>"In your own time zone. Leave it blank to start now."</small>
+    </label>
+  </div>
+}
 
 pub view LimitFields(edit draft: Draft<Proposal>) {
   <div class="side-by-side roomy">
@@ -41,29 +52,48 @@ pub view ReasonField() {
   </div>
 }
 
+pub view Preview(present: Snapshot, proposal: Proposal, directive: Directive? = none) {
+  if proposal.from is some(start)
+      and (start <= present.at or (proposal.until is some(until) and until <= start)) {
+    <p class="muted">"Choose a start that's after the present time, and before any deadline."</p>
+  } else {
+    <Outcome present={present} proposal={proposal} directive={directive}/>
+  }
+}
+
 // Works the book out with the order in it, by the same code that the server will use. It has no
 // links, since the order has no screen yet.
-pub view Preview(present: Snapshot, proposal: Proposal, directive: Directive? = none) {
+view Outcome(present: Snapshot, proposal: Proposal, directive: Directive?) {
   live unsigned = Signature { user_id: "", name: "", at: present.at }
   live order = proposal.to_order(present.last_order + 1, directive, "", @unsigned)
   live entries = outlook.entries_with(present, @order)
   live effects = changes.since(copy present, @entries)
   live afterward = Snapshot.of(@entries, present.reading, present.at)
   live known_risks = outlook.risks(present)
+  live new_risks = outlook.risks(@afterward).filter(risk => not @known_risks.has(risk))
+  live start = proposal.from.map(at => outlook.milestone_at(@afterward, at))
 
   <div class="stack preview">
+    if @start is not none { <h4>"On posting"</h4> }
     <Effects has_links={false} changes={@effects}/>
     for conflict in @afterward.conflicts if not present.conflicts.has(conflict) {
       <ConflictAlert has_links={false} conflict={conflict}/>
     }
+    if @start is some(start) { <AtTheStart start={start} warned={@new_risks}/> }
     if directive is not none {
       <SlippedSuspensions present={present} canceled={proposal.cancels}/>
     }
-    <Risks
-      has_links={false}
-      risks={outlook.risks(@afterward).filter(risk => not @known_risks.has(risk))}
-    />
+    <Risks has_links={false} risks={@new_risks}/>
   </div>
+}
+
+// A risk is only found for a conflict's first time, so this gives any that comes back at the start.
+view AtTheStart(start: Milestone, warned: List<Risk>) {
+  live risks = start.conflicts.map(conflict => Risk { conflict, from: start.at, water: :stays })
+
+  <h4>"At its start on {locale.date_time(start.at)}, if the water stays where it is"</h4>
+  <Effects has_links={false} changes={start.changes}/>
+  <Risks has_links={false} risks={@risks.filter(risk => not warned.has(risk))}/>
 }
 
 // A suspension only holds the orders that it names, so a replacement would slip out from under it.
