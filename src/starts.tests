@@ -315,3 +315,88 @@ test "the form previews nothing for a start that will be refused, and says why i
     expect tab.texts(css(".field-error")) == [reason] and room.statuses() == [:in_force]
   })
 }
+
+// ## Replacing
+
+test "replacing a Scheduled order postpones it, along with its waiting cancellation" {
+  play(() => {
+    var room = planning_room()
+    room.post(room.summer())
+    room.set_clock(on("03-20 09:00"))
+    tab = room.eve.open_tab("/orders/2")
+    tab.click("Replace…")
+    expect tab.value("From") == "2027-04-01T08:00"
+    expect ["Cancel #1", "Cancel #2"].all(it => tab.attribute(it, "aria-pressed") == "true")
+    tab.type("From", "2027-04-03T08:00")
+    tab.type("Reason", "The thaw is late.")
+    expect preview(tab) == [
+      "On posting",
+      "#3 is scheduled Gate · Opening: 20 %",
+      "#2 is canceled for good Gate · Opening: 20 %",
+      "At its start on Apr 3, 2027, 8:00 AM, if the water stays where it is",
+      "#3 comes into force Gate · Opening: 20 %",
+      "#1 is canceled for good Gate · Opening: 10 %",
+    ]
+
+    tab.click("Post the order")
+    expect room.statuses() == [:in_force, :canceled, :scheduled]
+    room.set_clock(on("04-02 08:00"))
+    expect room.statuses() == [:in_force, :canceled, :scheduled]
+    room.set_clock(on("04-03 08:00"))
+    expect room.standings() == [(:canceled, [3]), (:canceled, [3]), (:in_force, [])]
+  })
+}
+
+test "replacing an order that has started leaves the start blank" {
+  play(() => {
+    var room = planning_room()
+    room.post(room.divers())
+    room.set_clock(on("03-02 11:00"))
+    tab = room.eve.open_tab("/orders/new?replaces=2")
+    expect tab.value("From") == "" and tab.value("Until") == "2027-03-02T16:00"
+    tab.type("Reason", "Another team takes over.")
+    tab.click("Post the order")
+    expect room.standings() == [(:suspended, [3]), (:canceled, [3]), (:in_force, [])]
+  })
+}
+
+test "a plain suspension or cancellation can be replaced while it's Scheduled" {
+  play(() => {
+    var room = planning_room()
+    room.post(Proposal { ..room.pump_at("Manual"), until: on("03-01 09:01") })
+    (from, until) = (on("03-05 09:00"), on("03-09 09:00"))
+    original = each(Proposal { suspends: [1, 2], from, until }, Proposal { cancels: [1, 2], from })
+    room.post(original)
+    tab = room.eve.open_tab("/orders/3")
+    tab.click("Replace…")
+    expect tab.value("From") == "2027-03-05T09:00"
+    tab.type("From", "2027-03-06T09:00")
+    tab.type("Reason", "The crane is late.")
+    wait(70s)  // #2 expires while the form is open.
+    tab.click("Post the replacement")
+    expect room.present().entries[0].order.until == original.until
+
+    room.set_clock(on("03-05 09:00"))
+    expect room.statuses() == [:in_force, :expired, :canceled, :scheduled]
+    room.set_clock(on("03-06 09:00"))
+    expect room.standings()[0]
+      == (if original.cancels.is_empty() { :suspended } else { :canceled }, [4])
+    expect not room.eve.open_tab("/orders/4").is_visible("Replace…")
+  })
+}
+
+test "a replacement that would cancel too many orders says so, and drops none by itself" {
+  set_time_limit(3m)
+  play(() => {
+    room = planning_room()
+    for _ in 1..100 { room.post(room.gate_at("10")) }
+    room.post(Proposal { ..room.summer(), cancels: List.filled_by(100, i => i + 1) })
+    tab = room.eve.open_tab("/orders/new?replaces=101")
+    tab.type("Reason", "The thaw is late.")
+    tab.click("Post the order")
+    expect tab.has_text(css("form"), "One order can act on up to 100 others.")
+    tab.click("Leave #1")
+    tab.click("Post the order")
+    expect room.present().entries[0].order.cancels.sorted() == List.filled_by(100, i => i + 2)
+  })
+}

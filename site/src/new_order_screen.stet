@@ -11,8 +11,9 @@ import ../../src/book
 import ../../src/equipment
 import ../../src/orders
 import ./layout { Shell }
-import ./order_form { LimitFields, Preview, ReasonField, StartField }
+import ./order_form { LimitFields, Preview, ReasonField, StartField, keep_targets }
 import ./order_parts { status_text, terms }
+import ./replacing
 
 view NewOrderScreen(replaces: Int? = none) at "/orders/new" in Shell {
   live me = await Server.account.me()
@@ -26,36 +27,13 @@ view NewOrderScreen(replaces: Int? = none) at "/orders/new" in Shell {
   } else if @settings.is_empty() {
     <p class="empty"><a href="/equipment">"List some equipment first."</a></p>
   } else {
-    <OrderForm present={@present} settings={@settings} start={starting_point(@present, replaces)}/>
+    <OrderForm present={@present} settings={@settings} replaces={replaces}/>
   }
 }
 
-// A replacement starts as a copy of the order that it cancels.
-fn starting_point(present: Snapshot, replaces: Int?) -> Proposal {
-  // The form only lists open orders, so the engineer couldn't take any other off it.
-  claim every number in result.suspends + result.cancels { present.has_open(number) }
-
-  // It goes on holding whatever the original holds, and nothing else.
-  claim if present.orders().first_where(it => it.number == replaces) is some(original) {
-    result.cancels == [original.number]
-      and (every number: Int {
-        result.suspends.has(number) == (original.suspends.has(number) and present.has_open(number))
-      })
-  }
-
-  order = present.orders().first_where(it => it.number == replaces) else return Proposal {}
-  Proposal {
-    setting_id: order.directive?.setting_id,
-    value: order.directive?.value else "",
-    suspends: order.suspends.filter(number => present.has_open(number)),
-    cancels: [order.number],
-    until: order.until,
-    above: order.above,
-  }
-}
-
-view OrderForm(present: Snapshot, settings: List<Setting>, start: Proposal) {
-  var draft = Draft.of(Proposal {}).preset((edit new) => new.set(start))
+view OrderForm(present: Snapshot, settings: List<Setting>, replaces: Int?) {
+  var draft =
+    Draft.of(Proposal {}).preset((edit new) => replacing.fill(edit new, present, replaces))
   live decision = calls.deciding_on(Basis { last_order: present.last_order, settings })
   live setting = settings.first_where(it => it.id == @draft.setting_id.text())
   live targets = (@draft.suspends.value() else []) + (@draft.cancels.value() else [])
@@ -113,11 +91,6 @@ view OrderForm(present: Snapshot, settings: List<Setting>, start: Proposal) {
       <button class="primary">"Post the order"</button>
     </div>
   </form>
-}
-
-fn keep_targets(edit draft: Draft<Proposal>, is_kept: fn(Int) -> Bool) {
-  draft.suspends.retain(target => target.value() is some(number) and is_kept(number))
-  draft.cancels.retain(target => target.value() is some(number) and is_kept(number))
 }
 
 view ValueField(scale: Scale, edit draft: Draft<Proposal>) {

@@ -7,26 +7,35 @@ import ../../share/order { Order }
 import ../../share/proposal { Basis, Proposal }
 import ../../share/snapshot { Snapshot }
 import ../../src/orders
-import ./order_form { LimitFields, Preview, ReasonField, StartField }
+import ./order_form { LimitFields, Preview, ReasonField, StartField, keep_targets }
+import ./replacing
 
 table Act | verb: Str | noun: Str {
+  replace | "Replace" | "replacement"
   suspend | "Suspend" | "suspension"
   cancel  | "Cancel"  | "cancellation"
 }
 
-table Act.proposal(self, number: Int) -> Proposal {
-  :suspend | _ => Proposal { suspends: [number] }
-  :cancel  | _ => Proposal { cancels: [number] }
+fn Act.fill(self, edit draft: Draft<Proposal>, present: Snapshot, number: Int) {
+  match self {
+    :replace => replacing.fill(edit draft, present, number)
+    :suspend => draft.set(Proposal { suspends: [number] })
+    :cancel => draft.set(Proposal { cancels: [number] })
+  }
 }
 
-pub view OrderActions(order: Order, present: Snapshot) {
+pub view OrderActions(order: Order, is_scheduled: Bool, present: Snapshot) {
   var act: Act? = none
 
   <div class="row">
     if order.directive is not none {
       <a class="button" href="/orders/new?replaces={order.number}">"Replace…"</a>
+    } else if is_scheduled {
+      <button on.click={@act = :replace}>"Replace…"</button>
     }
-    for choice in Act.all { <button on.click={@act = choice}>"{choice.verb}…"</button> }
+    for choice in [Act.suspend, Act.cancel] {
+      <button on.click={@act = choice}>"{choice.verb}…"</button>
+    }
   </div>
   if @act is some(act) {
     <ActDialog act={act} order={order} present={present} on.close={@act = none}/>
@@ -34,8 +43,16 @@ pub view OrderActions(order: Order, present: Snapshot) {
 }
 
 view ActDialog(act: Act, order: Order, present: Snapshot, on.close) {
-  var draft = Draft.of(Proposal {}).preset((edit new) => new.set(act.proposal(order.number)))
+  var draft = Draft.of(Proposal {}).preset((edit new) => act.fill(edit new, present, order.number))
   live decision = calls.deciding_on(Basis { last_order: present.last_order })
+  live open_numbers = present.entries.map(entry => entry.order.number)
+
+  // A replacement has its original's targets, and nothing here could take off one that has ended.
+  task forget_ended {
+    restart on @open_numbers
+
+    keep_targets(edit @draft, number => number == order.number or @open_numbers.has(number))
+  }
 
   <dialog.Dialog aria-label="{act.verb} order #{order.number}" on.close={on.close()}>
     <form
@@ -49,7 +66,9 @@ view ActDialog(act: Act, order: Order, present: Snapshot, on.close) {
     >
       <hgroup><h2>"{act.verb} order #{order.number}"</h2><p>{order.title()}</p></hgroup>
       <StartField draft={edit @draft}/>
-      if act is :suspend { <LimitFields draft={edit @draft}/> }
+      if act is :suspend or (act is :replace and not order.only_cancels()) {
+        <LimitFields draft={edit @draft}/>
+      }
       <ReasonField/>
       if @draft.value() is some(proposal) {
         <h3>"What this will do"</h3>

@@ -9,6 +9,11 @@ import ../../share/snapshot { Snapshot }
 import ./order_parts { ConflictAlert }
 import ./outlook_parts { Effects, Risks }
 
+pub fn keep_targets(edit draft: Draft<Proposal>, is_kept: fn(Int) -> Bool) {
+  draft.suspends.retain(target => target.value() is some(number) and is_kept(number))
+  draft.cancels.retain(target => target.value() is some(number) and is_kept(number))
+}
+
 pub view StartField(edit draft: Draft<Proposal>) {
   <div>
     <label>

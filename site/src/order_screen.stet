@@ -22,7 +22,11 @@ view OrderScreen(number: Int) at "/orders/{number}" in Shell {
   <header>
     <hgroup><h1>"Order #{number}"</h1><p>"Posted by {signed(@order.posted)}"</p></hgroup>
     if @me.duties.has(:give_orders) and @file.entry.status.is_open() {
-      <OrderActions order={@order} present={@present}/>
+      <OrderActions
+        order={@order}
+        is_scheduled={@file.entry.status is :scheduled}
+        present={@present}
+      />
     }
   </header>
   for conflict in @present.conflicts if conflict.orders.has(@order) {
