@@ -4,6 +4,7 @@ import json { Json }
 import ./changes { Change, are_changes_since }
 import ./freshness { Freshness }
 import ./order { Level }
+import ./outlook { Milestone }
 import ./snapshot { Reading, Snapshot }
 import ./standing { Entry }
 
@@ -17,6 +18,9 @@ pub data Briefing {
 
   // It's none in one from a release that showed neither a warning nor who logged the reading.
   freshness: Freshness? = none,
+
+  // It's none in one from a release that didn't say what was due in the next 12 hours.
+  due: List<Milestone>? = none,
 }
 
 // Whoever may read one may see all of it.
@@ -44,16 +48,20 @@ pub fn draw_up(
   claim result.snapshot.shows(whole_book)
   claim result.snapshot.reading == reading and result.snapshot.at == now
   claim result.freshness == Freshness.of(reading, now)
+  claim result.due == outlook.due(result.snapshot)
   claim result.id == id
     and result.since == seen?.at
     and result.earlier_level == seen?.reading?.level
 
+  snapshot = Snapshot.of(whole_book, reading, now)
+  due = outlook.due(snapshot)
   Briefing {
     id,
     since: seen?.at,
     earlier_level: seen?.level(),
-    snapshot: Snapshot.of(whole_book, reading, now),
+    snapshot,
     changes: changes.since(seen, whole_book),
     freshness: Freshness.of(reading, now),
+    due,
   }
 }

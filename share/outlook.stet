@@ -22,9 +22,19 @@ pub data Milestone { at: Moment, changes: List<Change>, conflicts: List<Conflict
 
 // The next few milestones, if the water stays where it is.
 pub fn milestones(present: Snapshot, limit: Size) -> List<Milestone> {
+  milestones_among(present, present.turning_points(), limit)
+}
+
+// Every milestone in the next 12 hours, if the water stays where it is.
+pub fn due(present: Snapshot) -> List<Milestone> {
+  times = present.turning_points().filter(at => at - present.at <= 12h)
+  milestones_among(present, times, times.size)
+}
+
+fn milestones_among(present: Snapshot, times: [Moment], limit: Size) -> List<Milestone> {
   plans = present.plans()
   var found = List<Milestone>(), before = copy present.entries
-  for at in present.turning_points() {
+  for at in times {
     if found.size == limit { break }
     after = standing.settle(plans, Conditions { at, level: present.level() })
     milestone = Milestone.between(before, after, at)

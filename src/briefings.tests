@@ -199,6 +199,7 @@ test "a briefing sorts out what has changed since the last one" with test_tabs {
     ]
     expect tab.texts(css(".conflict li")) == ["#4 says Auto", "#3 says Off"]
     expect tab.texts(css("section h2, section .order-number")) == [
+      "Due in the next 12 hours",
       "Came into force",
       "#4",
       "#1",
@@ -230,6 +231,7 @@ test "a briefing with no changes still spells out each open order" with test_tab
     tab = room.olu.open_tab("/shifts")
     tab.click("Read my briefing")
     expect tab.texts(css("section h2, .order-summary > *")) == [
+      "Due in the next 12 hours",
       "Still in force",
       "#1 Gate · Opening: 20 %",
       "As agreed.",

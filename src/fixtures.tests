@@ -3,6 +3,7 @@ import calls { Edit, Seen }
 import test_tabs { BrowserTab, css }
 import time
 import server/scenarios { TestClient, move_clock }
+import ../share/briefing { Briefing }
 import ../share/order { Level }
 import ../share/snapshot { Snapshot }
 import ../share/standing { Status }
@@ -63,6 +64,26 @@ pub fn Room.statuses(self) -> List<Status> { @standings().map(it => it.0) }
 pub fn Room.set_clock(edit self, moment: Moment) {
   move_clock(moment - @present().at)
   (@eve, @olu) = (signed_in("eve"), signed_in("olu"))
+}
+
+// Calls take a few milliseconds, so this times a rehearsal and sets the clock that much early. The
+// lag varies, so it tries until a briefing is drawn up at just that moment.
+pub fn start_briefing_at(room: Room, moment: Moment) -> BrowserTab {
+  for _ in 0..20 {
+    // A mutation's time stands still through a step back of up to a minute.
+    move_clock(moment - 10m - room.present().at)
+    began = room.present().at
+    lag = start_briefing(room).snapshot.at - began
+    move_clock(moment - lag - room.present().at)
+    briefing = start_briefing(room)
+    if briefing.snapshot.at == moment { return room.olu.open_tab("/shifts/{briefing.id}") }
+  }
+
+  panic("no briefing was drawn up at {moment}")
+}
+
+fn start_briefing(room: Room) -> Briefing {
+  room.olu.send(Server.briefings.file(room.olu.send(Server.briefings.start()))).briefing
 }
 
 // Where planned work begins. #1 gives the gate 10 % for good, and the water is at 212.40 m.

@@ -1,11 +1,10 @@
 // What the board, the level's screen and a briefing say about a level that can't be trusted.
 import test_tabs { BrowserTab, css }
 import server/scenarios { kill, move_clock, wait }
-import ../share/briefing { Briefing }
 import ../share/proposal { Proposal }
 import ./account { signed_in }
 import ./briefings
-import ./fixtures { Room }
+import ./fixtures { Room, start_briefing_at }
 import ./levels
 import ./main { play }
 
@@ -74,20 +73,6 @@ test "a briefing's warning lines up with the lists under it" {
       (tab.bounding_box(css(".contents > .alert")), tab.bounding_box(css(".into_force")))
     expect (warning.x, warning.width) == (list.x, list.width)
   })
-}
-
-// Calls take a few milliseconds, so this times a rehearsal and sets the clock that much early.
-fn start_briefing_at(room: Room, moment: Moment) -> BrowserTab {
-  began = room.present().at
-  lag = start_briefing(room).snapshot.at - began
-  move_clock(moment - lag - room.present().at)
-  briefing = start_briefing(room)
-  expect briefing.snapshot.at == moment
-  room.olu.open_tab("/shifts/{briefing.id}")
-}
-
-fn start_briefing(room: Room) -> Briefing {
-  room.olu.send(Server.briefings.file(room.olu.send(Server.briefings.start()))).briefing
 }
 
 test "a briefing that's drawn up exactly 12 hours after its reading never gains a warning" {

@@ -10,6 +10,7 @@ import ../../src/briefings
 import ./gauge { LevelWarning }
 import ./layout { Shell }
 import ./order_parts { ConflictAlert, OrderList, OrderSummary, StatusChange, meters, signed }
+import ./outlook_parts { Due }
 
 view BriefingScreen(id: Text) at "/shifts/{id}" in Shell {
   live me = await Server.account.me()
@@ -42,6 +43,7 @@ view Contents(briefing: Briefing) {
     <Figures briefing={briefing}/>
     if briefing.freshness is some(freshness) { <LevelWarning freshness={freshness}/> }
     for conflict in briefing.snapshot.conflicts { <ConflictAlert conflict={conflict}/> }
+    if briefing.due is some(due) { <Due milestones={due}/> }
     for kind in ChangeKind.all {
       <ChangeList kind={kind} changes={briefing.changes.filter(it => it.kind() == kind)}/>
     }

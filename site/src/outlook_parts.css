@@ -5,3 +5,6 @@
 .effects li { margin: 0 }
 .effects small { display: block; color: var(--muted-foreground) }
 .risk { padding: .5rem .75rem; font-size: .875rem; border-inline-start: 3px solid var(--warning); border-radius: var(--radius); background: color-mix(in srgb, var(--warning) 12%, var(--card)) }
+.due { --gap: .75rem; --edge: var(--primary) }
+section.due { padding-bottom: 1rem }
+.due .risk { max-width: none; margin: .5rem 0 0 }

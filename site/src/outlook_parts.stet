@@ -1,7 +1,8 @@
 // What's coming: starts, expiries, cancellations, and conflicts that are waiting to happen.
 import locale
 import ../../share/changes { Change }
-import ../../share/outlook { Risk }
+import ../../share/conflicts { Conflict }
+import ../../share/outlook { Milestone, Risk }
 import ../../share/snapshot { Snapshot }
 import ./order_parts { OrderLink, meters }
 
@@ -23,6 +24,25 @@ pub view ComingUp(present: Snapshot, limit: Size) {
   </article>
 }
 
+pub view Due(milestones: List<Milestone>) {
+  <section class="order-list stack due">
+    <hgroup>
+      <h2>"Due in the next 12 hours"</h2>
+      <p>"This assumes that the water stays where it is."</p>
+    </hgroup>
+    if milestones.is_empty() { <p>"Nothing is due."</p> }
+    for i, milestone in milestones key i {
+      <div class="milestone">
+        <h3>{locale.date_time(milestone.at)}</h3>
+        <Effects changes={milestone.changes}/>
+        for conflict in milestone.conflicts {
+          <p class="risk"><WillConflict conflict={conflict}/></p>
+        }
+      </div>
+    }
+  </section>
+}
+
 pub view Effects(changes: List<Change>, has_links: Bool = true) {
   <ul class="effects">
     for change in changes key change.entry.order.number {
@@ -35,6 +55,7 @@ pub view Effects(changes: List<Change>, has_links: Bool = true) {
   </ul>
 }
 
+// Briefings use these words too, so rewording them would change what acknowledgments show.
 fn what_happens(change: Change) -> Literal {
   match change.entry.status {
     :in_force => if change.was is some(:suspended) { "returns" } else { "comes into force" }
@@ -51,13 +72,17 @@ pub view Risks(risks: List<Risk>, has_links: Bool = true) {
   for i, risk in risks key i {
     <p class="risk">
       <b>"{trigger(risk)}, "</b>
-      for place, order in risk.conflict.orders {
-        if place > 0 { " and " }
-        <OrderLink number={order.number} is_link={has_links}/>
-      }
-      " will conflict over {risk.conflict.title}."
+      <WillConflict conflict={risk.conflict} has_links={has_links}/>
     </p>
   }
+}
+
+view WillConflict(conflict: Conflict, has_links: Bool = true) {
+  for place, order in conflict.orders {
+    if place > 0 { " and " }
+    <OrderLink number={order.number} is_link={has_links}/>
+  }
+  " will conflict over {conflict.title}."
 }
 
 fn trigger(risk: Risk) -> Text {

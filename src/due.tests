@@ -1,0 +1,95 @@
+// What a briefing says is due in the next 12 hours.
+import test_tabs { BrowserTab, css }
+import server/scenarios { kill }
+import ../share/proposal { Proposal }
+import ./fixtures { Room, on, planning_room, start_briefing_at }
+import ./main { play }
+
+with scenarios, test_tabs
+
+const heading: List<Text> = [
+  "Due in the next 12 hours",
+  "This assumes that the water stays where it is.",
+]
+
+const nothing_due = heading + ["Nothing is due."]
+
+const divers_arrive: List<Text> = [
+  "Mar 2, 2027, 10:00 AM",
+  "#2 comes into force Gate · Opening: 0 %",
+  "#1 is suspended Gate · Opening: 10 %",
+]
+
+const divers_leave: List<Text> = [
+  "Mar 2, 2027, 4:00 PM",
+  "#2 expires Gate · Opening: 0 %",
+  "#1 returns Gate · Opening: 10 %",
+]
+
+fn due(tab: BrowserTab) -> List<Text> { tab.texts(css(".due h2, .due h3, .due li, .due p")) }
+fn change_count(tab: BrowserTab) -> Text { tab.texts(css(".stats dd"))[0] }
+
+fn read_briefing(room: Room) -> BrowserTab {
+  tab = room.olu.open_tab("/")
+  tab.click("Read my briefing")
+  tab
+}
+
+test "a briefing says what's due up to exactly 12 hours on, and its acknowledgment keeps that" {
+  play(() => {
+    var room = planning_room()
+    room.post(room.divers())
+    first = read_briefing(room)
+    expect change_count(first) == "2" and due(first) == nothing_due
+    expect first.texts(css(".status-change")) == ["New → In force", "New → Scheduled"]
+    first.click("Acknowledge")
+
+    for too_soon in [1m, 1ms] {
+      expect due(start_briefing_at(room, on("03-01 22:00") - too_soon)) == nothing_due
+    }
+
+    expect due(start_briefing_at(room, on("03-01 22:00"))) == heading + divers_arrive
+    morning = start_briefing_at(room, on("03-02 08:00"))
+    expect change_count(morning) == "0" and due(morning) == heading + divers_arrive + divers_leave
+    expect morning.texts(css("section h2, .order-title .order-number"))
+      == ["Due in the next 12 hours", "Still in force", "#1", "Still waiting", "#2"]
+    address = morning.address()
+    morning.click("Acknowledge")
+
+    room.set_clock(on("03-02 09:00"))
+    room.post(Proposal { cancels: [2] })
+    kill()
+    scenarios.start([])
+    expect due(room.eve.open_tab(address)) == heading + divers_arrive + divers_leave
+    next = read_briefing(room)
+    expect change_count(next) == "2" and due(next) == nothing_due
+    expect next.texts(css(".status-change")) == ["New → Carried out", "Scheduled → Canceled by #3"]
+  })
+}
+
+test "what happens at the very moment of a briefing is a change, and is no longer due" {
+  play(() => {
+    room = planning_room()
+    room.post(room.divers())
+    _ = room.acknowledge()
+    tab = start_briefing_at(room, on("03-02 10:00"))
+    expect change_count(tab) == "2" and due(tab) == heading + divers_leave
+  })
+}
+
+test "a briefing gives a conflict under the time that it begins, and not as a present one" {
+  play(() => {
+    room = planning_room()
+    room.post(Proposal { ..room.gate_at("30"), from: on("03-02 10:00"), until: on("03-02 16:00") })
+    tab = start_briefing_at(room, on("03-02 08:00"))
+    expect tab.count(css(".conflict")) == 0
+    expect due(tab)
+      == heading + [
+        "Mar 2, 2027, 10:00 AM",
+        "#2 comes into force Gate · Opening: 30 %",
+        "#2 and #1 will conflict over Gate · Opening.",
+        "Mar 2, 2027, 4:00 PM",
+        "#2 expires Gate · Opening: 30 %",
+      ]
+  })
+}
