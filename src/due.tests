@@ -1,7 +1,8 @@
 // What a briefing says is due in the next 12 hours.
 import test_tabs { BrowserTab, css }
-import server/scenarios { kill }
+import server/scenarios { kill, move_clock }
 import ../share/proposal { Proposal }
+import ./account { signed_in }
 import ./fixtures { Room, on, planning_room, start_briefing_at }
 import ./main { play }
 
@@ -91,5 +92,27 @@ test "a briefing gives a conflict under the time that it begins, and not as a pr
         "Mar 2, 2027, 4:00 PM",
         "#2 expires Gate · Opening: 30 %",
       ]
+  })
+}
+
+// The data folder from a scene on the last release whose orders had no starts. In the planning
+// room, #2 set the pump to Manual until 15:00, and Olu acknowledged a briefing.
+const old_data = embed "before_starts/"
+const old_acknowledgment = "/shifts/0668a13e0de7d0f884ede2e8ab7d8168"
+const as_olu_saw_it = "Changes 2 First briefing Orders in force 2 Water level 212.40 m Logged by olu, Mar 1, 2027, 9:00 AM Came into force #2 Pump · Mode: Manual As agreed. Until Mar 1, 2027, 3:00 PM · Posted by eve, Mar 1, 2027, 9:00 AM New → In force #1 Gate · Opening: 10 % As agreed. Permanent · Posted by eve, Mar 1, 2027, 9:00 AM New → In force"
+
+test "an earlier release's acknowledgment reads as it did, and the next briefing says what's due" {
+  play(() => {
+    kill()
+    for (name, bytes) in old_data { scenarios.write_file("data/{name}", bytes) }
+    move_clock(1h)
+    scenarios.start([])
+
+    tab = signed_in("olu").open_tab(old_acknowledgment)
+    expect due(tab) == [] and tab.texts(css(".contents")) == [as_olu_saw_it]
+    tab.visit("/")
+    tab.click("Read my briefing")
+    expect change_count(tab) == "0"
+    expect due(tab) == heading + ["Mar 1, 2027, 3:00 PM", "#2 expires Pump · Mode: Manual"]
   })
 }
