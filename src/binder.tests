@@ -130,3 +130,22 @@ pub fn Binder.differences(self, earlier: Binder?) -> List<Difference> {
 
   found
 }
+
+// `conflicts` has the orders in force for each setting where two have begun to disagree.
+pub data Turn { hour: Int, differences: List<Difference>, conflicts: List<List<Int>> }
+
+// Lets each of the next 12 hours pass, and notes what it brings.
+pub fn Binder.due(self) -> List<Turn> {
+  var turns = List<Turn>()
+  for hour in @hour + 1..=@hour + 12 {
+    (before, after) = (Binder { ..self, hour: hour - 1 }, Binder { ..self, hour })
+    differences = after.differences(before)
+    if differences.is_empty() { continue }
+    conflicts = ["Gate", "Pump"]
+      .filter(setting => after.conflict(setting).any(it => not before.conflict(setting).has(it)))
+      .map(setting => after.conflict(setting))
+    turns.push(Turn { hour, differences, conflicts: conflicts.sorted() })
+  }
+
+  turns
+}

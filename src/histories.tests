@@ -4,6 +4,7 @@ import random
 import extra/data_table { Query }
 import server/scenarios { TestClient, kill, move_clock, wait }
 import ../share/briefing { Briefing }
+import ../share/changes { Change }
 import ../share/order { Level, Meters }
 import ../share/proposal { Proposal }
 import ../share/snapshot { Snapshot }
@@ -121,6 +122,30 @@ test "the server agrees with the binder when work is planned, postponed and call
   play(() => {
     var rng = random.new(seed)
     _ = play_through(List.filled_by(40, _ => draw_planned_step(edit rng)))
+  })
+}
+
+// This asks the server itself what happens, so a mistake in the binder couldn't hide one of its
+// own.
+test "if nobody posts or logs, the next 12 hours go just as the briefing said" (seed: u32) {
+  set_time_limit(3m)
+  play(() => {
+    var rng = random.new(seed)
+    run = play_through(List.filled_by(20, _ => draw_planned_step(edit rng)))
+    room = run.room
+    briefing = room.olu.send(Server.briefings.file(room.acknowledge())).briefing
+    var promised = room.statuses()
+    for hour in 1..=12 {
+      move_clock(1h)
+      for milestone in briefing.due else [] {
+        if milestone.at != after(1h * (run.binder.hour + hour)) { continue }
+        for change in milestone.changes {
+          promised[change.entry.order.number - 1] = change.entry.status
+        }
+      }
+
+      expect room.statuses() == promised
+    }
   })
 }
 
@@ -314,16 +339,11 @@ fn Run.start_reading(edit self, who: Operator) {
   id = desk.client.send(Server.briefings.start())
   briefing = desk.client.send(Server.briefings.file(id)).briefing
   last = desk.acknowledged.last()
-  listed = briefing.changes.map(it => Difference {
-    number: it.entry.order.number,
-    was: it.was,
-    status: it.entry.status,
-  })
-
-  expect listed == @binder.differences(last?.binder)
+  expect briefing.changes.map(difference) == @binder.differences(last?.binder)
   expect briefing.since == last?.briefing.snapshot.at
   expect briefing.earlier_level == last?.binder.level().map(height)
   expect briefing.freshness == @binder.freshness()
+  check_due(briefing, @binder)
   check_snapshot(briefing.snapshot, @binder, @room)
   if desk.open is some(replaced) {
     expect desk.client.send(Server.briefings.acknowledge(replaced.briefing.id)) fails e
@@ -331,6 +351,20 @@ fn Run.start_reading(edit self, who: Operator) {
   }
 
   desk.open = Reading { briefing, binder: @binder }
+}
+
+fn difference(change: Change) -> Difference {
+  Difference { number: change.entry.order.number, was: change.was, status: change.entry.status }
+}
+
+fn check_due(briefing: Briefing, binder: Binder) {
+  due = briefing.due else panic("a new briefing says what's due")
+  expected = binder.due()
+  expect due.map(it => it.at) == expected.map(it => after(1h * it.hour))
+  expect due.map(it => it.changes.map(difference)) == expected.map(it => copy it.differences)
+  expect due.map(
+    it => it.conflicts.map(conflict => conflict.orders.map(order => order.number)).sorted()
+  ) == expected.map(it => copy it.conflicts)
 }
 
 // With no briefing open, they press Acknowledge on an old one, which does nothing.
