@@ -52,29 +52,29 @@ pub type Stage = open(later_changes: Int) | acknowledged(Signature)
 
 // A tab that was opened before a release ignores new fields, so its reader could sign for something
 // that it didn't show. When a briefing gains one, give a field here a name that it has never had.
-// Stet then has such a tab reload.
-pub data BriefingFile { briefing: Briefing, sign_off: Stage }
+// Stet then has such a tab reload. `signing` has been `stage` and `sign_off`.
+pub data BriefingFile { briefing: Briefing, signing: Stage }
 
 export query file(user: User, db: State, now: Now, id: Text) -> BriefingFile {
   // What's sent to the page is the saved copy, whatever the book says now.
   claim if access.acknowledgment(db, access.viewer(user), id) is some(record) {
     succeeds
       and result
-        == BriefingFile { briefing: record.briefing, sign_off: :acknowledged(record.signed) }
+        == BriefingFile { briefing: record.briefing, signing: :acknowledged(record.signed) }
   } else if succeeds {
-    result.sign_off is :open(_)
+    result.signing is :open(_)
       and result.briefing.id == id
       and db.open_briefings.row(user.id) == Private(user.id, result.briefing)
   }
 
   viewer = access.viewer(user)
   if access.acknowledgment(db, viewer, id) is some(record) {
-    return BriefingFile { briefing: record.briefing, sign_off: :acknowledged(record.signed) }
+    return BriefingFile { briefing: record.briefing, signing: :acknowledged(record.signed) }
   }
 
   briefing = access.open_briefing(db, viewer, id)
   later = changes.since(briefing.snapshot, book.entries(db, now))
-  BriefingFile { briefing, sign_off: :open(later.size) }
+  BriefingFile { briefing, signing: :open(later.size) }
 }
 
 // This doesn't look at the book at all. What's signed is the briefing that was read.

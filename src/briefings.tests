@@ -130,7 +130,7 @@ test "an engineer can read an operator's acknowledgment, but another operator ca
   play(() => {
     (room, (pat, _)) = (Room(), invited("pat"))
     id = room.acknowledge()
-    expect room.eve.send(Server.briefings.file(id)).sign_off is :acknowledged(signed)
+    expect room.eve.send(Server.briefings.file(id)).signing is :acknowledged(signed)
       and signed.name == "olu"
     expect pat.send(Server.briefings.file(id)) fails e and e.kind is :not_found
   })

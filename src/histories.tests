@@ -420,7 +420,7 @@ fn Run.check_backlogs(self) {
     if desk.open is some(reading) {
       file = desk.client.send(Server.briefings.file(reading.briefing.id))
       expect file.briefing == reading.briefing
-      expect file.sign_off == :open(@binder.differences(reading.binder).size)
+      expect file.signing == :open(@binder.differences(reading.binder).size)
     }
   }
 }
@@ -434,7 +434,7 @@ fn Run.check_records(self) {
     for reading in desk.acknowledged {
       file = @room.eve.send(Server.briefings.file(reading.briefing.id))
       expect file.briefing == reading.briefing
-      expect file.sign_off is :acknowledged(signed) and signed.name == who.name
+      expect file.signing is :acknowledged(signed) and signed.name == who.name
     }
   }
 }

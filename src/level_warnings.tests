@@ -205,11 +205,13 @@ test "an earlier release's briefings gain neither a warning nor their reading's 
   })
 }
 
-test "a briefing isn't sent in the shape that a page with no warnings can read" {
+test "a briefing isn't sent in a shape that a page with no warnings, or nothing due, can read" {
   play(() => {
     room = Room()
     reply = room.olu.post_call(Server.briefings.file(room.acknowledge()))
-    expect reply.contains(`"sign_off":`) and not reply.contains(`"stage":`)
+    expect reply.contains(`"signing":`)
+      and not reply.contains(`"stage":`)
+      and not reply.contains(`"sign_off":`)
   })
 }
 

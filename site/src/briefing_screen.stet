@@ -22,13 +22,13 @@ view BriefingScreen(id: Text) at "/shifts/{id}" in Shell {
       <h1>"Shift briefing"</h1>
       <p>"The book as it stood on {locale.date_time(@file.briefing.snapshot.at)}"</p>
     </hgroup>
-    if @file.sign_off is :acknowledged(signature) {
+    if @file.signing is :acknowledged(signature) {
       <p class="alert success">
         "Acknowledged by {signed(signature)}. This is what they saw, and later orders don't alter it."
       </p>
     }
     <Contents briefing={@file.briefing}/>
-    if @file.sign_off is :open(later_changes) {
+    if @file.signing is :open(later_changes) {
       <SignOff id={id} name={@me.name} later_changes={later_changes}/>
     }
   </div>
