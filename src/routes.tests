@@ -53,6 +53,18 @@ pub fn busy_week() -> (TestClient, TestClient) {
     "The surface is turbid after the storm.",
   )
   room.post(Proposal { setting_id: scour, value: "Shut" }, "Keep it shut until the silt survey.")
+  room.post(
+    Proposal { ..room.gate_at("0"), suspends: [1], from: after(124h), until: after(130h) },
+    "Divers are inspecting the sill.",
+  )
+  room.post(
+    Proposal { ..room.pump_at("Manual"), from: after(124h) },
+    "The divers need the gallery dry.",
+  )
+  room.post(
+    Proposal { ..room.gate_at("20"), cancels: [1], from: after(743h) },
+    "The summer opening.",
+  )
   wendy.send(Server.briefings.acknowledge(wendy.send(Server.briefings.start())))
   (priya, tomas)
 }
@@ -64,7 +76,8 @@ test "every screen fits a phone, and a briefing cuts nothing off" with scenarios
     desk = engineer.open_tab("/")
     desk.resize(390, 800)
     for path in [
-      "", "orders", "orders/5", "orders/new?replaces=5", "level", "ahead", "shifts", "equipment",
+      "", "orders", "orders/5", "orders/new?replaces=5", "orders/1", "orders/new?replaces=13",
+      "level", "ahead", "shifts", "equipment",
     ] {
       desk.visit("/{path}")
       expect not desk.overflows_horizontally(css("main"))
