@@ -40,7 +40,7 @@ Nobody joins without an invitation, and a visitor sees nothing.
 - An order with a start cancels others at that start, even if it's then suspended or on standby. Until then their screens say which order will cancel them, and when. One that has ended by then, or expires at that moment, stays as it ended. If two orders cancel one at the same moment, both are named.
 - An order that's still Scheduled when its cancellation reaches the server is canceled at once, and for good. It never starts, and its waiting cancellations never happen.
 - If the server's clock is set back before a start, the order is Scheduled again, and the cancellations that it made at that start wait again.
-- Replacing an order cancels it and posts a new one, which the old one's suspensions don't hold. The form warns of that. If the order is Scheduled, the form also has its start and its waiting cancellations, and otherwise the start is blank.
+- Replacing an order cancels it and posts a new one, which the old one's suspensions don't hold, and which isn't canceled by an order that was waiting to cancel the old one. The form warns of that. If the order is Scheduled, the form also has its start and its waiting cancellations, and otherwise the start is blank.
 - A plain suspension or cancellation can be replaced only while it's Scheduled.
 - A deadline has a time as well as a date, and the order has expired from that moment on. If the server's clock is set back before it, the order applies again, and the next briefing says so.
 - An order can't be posted with a deadline that has passed. Times are typed and shown in the reader's own time zone.

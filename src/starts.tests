@@ -385,6 +385,22 @@ test "a plain suspension or cancellation can be replaced while it's Scheduled" {
   })
 }
 
+test "a replacement is warned of the planned work that it will slip out from under" {
+  play(() => {
+    room = planning_room()
+    room.post(room.divers())
+    room.post(Proposal { cancels: [1], from: on("04-01 08:00") })
+    suspension: Text = "#2 suspends #1 whenever it applies, but won't suspend this order."
+    cancellation: Text = "#3 is to cancel #1 on Apr 1, 2027, 8:00 AM, but won't cancel this order."
+    tab = room.eve.open_tab("/orders/new?replaces=1")
+    expect tab.texts(css(".preview .alert")) == [cancellation, suspension]
+    tab.type("From", "2027-03-02T16:00")
+    expect tab.texts(css(".preview .alert")) == [cancellation]
+    tab.type("From", "2027-04-01T08:00")
+    expect tab.texts(css(".preview .alert")) == []
+  })
+}
+
 test "a replacement that would cancel too many orders says so, and drops none by itself" {
   set_time_limit(3m)
   play(() => {

@@ -86,7 +86,7 @@ view Outcome(present: Snapshot, proposal: Proposal, directive: Directive?) {
     }
     if @start is some(start) { <AtTheStart start={start} warned={@new_risks}/> }
     if directive is not none {
-      <SlippedSuspensions present={present} canceled={proposal.cancels}/>
+      <Slipped present={present} canceled={proposal.cancels} from={proposal.from else present.at}/>
     }
     <Risks has_links={false} risks={@new_risks}/>
   </div>
@@ -101,9 +101,18 @@ view AtTheStart(start: Milestone, warned: List<Risk>) {
   <Risks has_links={false} risks={@risks.filter(risk => not warned.has(risk))}/>
 }
 
-// A suspension only holds the orders that it names, so a replacement would slip out from under it.
-view SlippedSuspensions(present: Snapshot, canceled: List<Int>) {
+// A suspension or a waiting cancellation only holds the orders that it names, so a replacement
+// would slip out from under it. One that's over by the replacement's start doesn't matter.
+view Slipped(present: Snapshot, canceled: List<Int>, from: Moment) {
+  for entry in present.entries if canceled.has(entry.order.number) key entry.order.number {
+    for waiting in entry.cancellations if waiting.at > from and not canceled.has(waiting.by) key waiting.by {
+      <p class="alert warning">
+        "#{waiting.by} is to cancel #{entry.order.number} on {locale.date_time(waiting.at)}, but won't cancel this order."
+      </p>
+    }
+  }
   for holder in present.orders() {
+    if holder.until is some(until) and until <= from { continue }
     for number in holder.suspends if canceled.has(number) and not canceled.has(holder.number) {
       <p class="alert warning">
         "#{holder.number} suspends #{number} whenever it applies, but won't suspend this order."
