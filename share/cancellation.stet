@@ -1,5 +1,6 @@
 // Works out when each order is canceled. That depends only on what has been posted, and not on the
 // time or the water. Every list of orders or plans has the newest first.
+import ./marks { is_marked, mark }
 import ./order { Order }
 
 // It's made at once, when order `by` is posted, unless it `waits` for that order's start.
@@ -46,6 +47,7 @@ pub spec fn is_called_off(orders: [Order], i: Int) -> Bool {
 }
 
 pub fn plans_for(orders: [Order]) -> List<Plan> {
+  claim never panics
   claim result.size == orders.size
   claim every i in 0..orders.size { result[i].order == orders[i] }
   claim every i in 0..orders.size { are_cancellations_of(result[i].cancellations, orders, i) }
@@ -53,13 +55,30 @@ pub fn plans_for(orders: [Order]) -> List<Plan> {
   var plans = List<Plan>()
   var cancelers = Map<Int, List<Int>>()  // The places of the orders that name each number.
   for done, order in orders {
-    var cancellations = List<Cancellation>()
-    if cancelers.get(order.number) is some(places) {
-      cancellations = places.filter_map(place => plans[place].cancellation_of(order))
+    invariant plans.size == done
+    invariant every i in 0..done { plans[i].order == orders[i] }
+    invariant every i in 0..done { are_cancellations_of(plans[i].cancellations, orders, i) }
+    invariant every i in 0..done { plans[i].never_starts() == is_called_off(orders, i) }
+    invariant every n: Int {
+      every j: Int {
+        is_marked(cancelers, n, j) == (0 <= j < done and orders[j].cancels.has(n))
+      }
     }
 
-    plans.push(Plan { order, cancellations })
-    for target in order.cancels { cancelers.get_or_insert(target, []).push(done) }
+    places = cancelers.get(order.number) else []
+    prove every j: Int { places.has(j) == is_marked(cancelers, order.number, j) }
+    prove every j in 0..done {
+      every made: Cancellation {
+        makes(orders, j, order, made) == (places.has(j) and plans[j].cancellation_of(order) == made)
+      }
+    }
+
+    cancellations = places.filter_map(place => plans[place].cancellation_of(order))
+    prove are_cancellations_of(cancellations, orders, done)
+    plan = Plan { order, cancellations }
+    prove plan.never_starts() == is_called_off(orders, done)
+    plans.push(plan)
+    mark(edit cancelers, order.cancels, by: done)
   }
 
   plans

@@ -1,6 +1,7 @@
 // Works out which orders are in force. The server uses this for the present, and the page uses it
 // to look ahead. Every list of orders or entries has the newest first.
 import ./cancellation { Cancellation, Plan, are_cancellations_of, first_of, makes, plans_for }
+import ./marks { is_marked, mark }
 import ./order { Level, Order }
 
 pub table Status | label: Str {
@@ -162,26 +163,6 @@ fn status_of(
   if conditions.level is some(level) and level > threshold { :in_force } else { :on_standby }
 }
 
-// Notes that the order numbered `by` acts on each of the targets.
-fn mark(edit marks: Map<Int, List<Int>>, targets: [Int], by: Int) {
-  claim every number: Int {
-    marks.has(number) == ((old marks).has(number) or targets.has(number))
-  }
-
-  claim every number: Int {
-    every other: Int {
-      is_marked(marks, number, other)
-        == (is_marked(old marks, number, other) or (other == by and targets.has(number)))
-    }
-  }
-
-  for target in targets { marks.get_or_insert(target, []).push(by) }
-}
-
-spec fn is_marked(marks: Map<Int, List<Int>>, number: Int, by: Int) -> Bool {
-  marks.get(number) is some(numbers) and numbers.has(by)
-}
-
 // The spec's own promise: once each suspension of an order has run out or been canceled, the order
 // is back, unless it has been canceled, has expired or has yet to start.
 pub proof fn returns_after_suspension(orders: [Order], conditions: Conditions, i: Size) {
@@ -198,6 +179,39 @@ pub proof fn returns_after_suspension(orders: [Order], conditions: Conditions, i
 pub proof fn ended_orders_never_apply(orders: [Order], conditions: Conditions, i: Size) {
   require i < orders.size and has_ended(orders, i, conditions.at)
   claim not work_out(orders, conditions)[i].status.is_open()
+}
+
+// Nobody is told to follow an order before its start, or to set another aside for it.
+pub proof fn nothing_applies_early(orders: [Order], conditions: Conditions, i: Size) {
+  require i < orders.size
+
+  spec entries = work_out(orders, conditions)
+  claim if orders[i].from is some(start) and conditions.at < start {
+    entries[i].status is :scheduled | :canceled
+  }
+
+  claim if entries[i].status == :suspended {
+    any j in 0..i {
+      orders[j].suspends.has(orders[i].number) and not orders[j].starts_after(conditions.at)
+    }
+  }
+}
+
+// Unless the clock is set back, a canceled order stays so, whatever is posted or the water does.
+// `newer` has the orders that were posted in between.
+pub proof fn canceled_orders_never_return(
+  orders: [Order],
+  then: Conditions,
+  newer: [Order],
+  now: Conditions,
+  i: Size,
+) {
+  require i < orders.size and work_out(orders, then)[i].status == :canceled
+  require then.at <= now.at and (every order in newer { then.at <= order.posted.at })
+
+  claim every all: List<Order> {
+    if all == newer + orders { work_out(all, now)[newer.size + i].status == :canceled }
+  }
 }
 
 pub spec fn has_ended(orders: [Order], i: Int, at: Moment) -> Bool {

@@ -105,7 +105,9 @@ view AtTheStart(start: Milestone, warned: List<Risk>) {
 // would slip out from under it. One that's over by the replacement's start doesn't matter.
 view Slipped(present: Snapshot, canceled: List<Int>, from: Moment) {
   for entry in present.entries if canceled.has(entry.order.number) key entry.order.number {
-    for waiting in entry.cancellations if waiting.at > from and not canceled.has(waiting.by) key waiting.by {
+    for waiting in entry.cancellations
+        if waiting.at > from and not canceled.has(waiting.by)
+        key waiting.by {
       <p class="alert warning">
         "#{waiting.by} is to cancel #{entry.order.number} on {locale.date_time(waiting.at)}, but won't cancel this order."
       </p>
