@@ -2,6 +2,7 @@
 // own copy of every order, so nothing that happens afterward can alter it.
 import json { Json }
 import ./changes { Change, are_changes_since }
+import ./foresight { foretells }
 import ./freshness { Freshness }
 import ./order { Level }
 import ./outlook { Milestone }
@@ -48,7 +49,7 @@ pub fn draw_up(
   claim result.snapshot.shows(whole_book)
   claim result.snapshot.reading == reading and result.snapshot.at == now
   claim result.freshness == Freshness.of(reading, now)
-  claim result.due == outlook.due(result.snapshot)
+  claim result.due is some(said) and foretells(said, result.snapshot, now + 12h)
   claim result.id == id
     and result.since == seen?.at
     and result.earlier_level == seen?.reading?.level

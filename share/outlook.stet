@@ -3,6 +3,9 @@
 import ./cancellation
 import ./changes { Change }
 import ./conflicts { Conflict }
+import ./foresight {
+  are_differences, foretells, last_time, statuses_at, still_stand, stays_until_turning_point,
+}
 import ./order { Level, Order }
 import ./snapshot { Snapshot }
 import ./standing { Conditions, Entry }
@@ -20,28 +23,61 @@ pub fn entries_with(present: Snapshot, order: Order) -> List<Entry> {
 // A time at which statuses change, with all that changes then, and the conflicts that begin.
 pub data Milestone { at: Moment, changes: List<Change>, conflicts: List<Conflict> }
 
-// The next few milestones, if the water stays where it is.
-pub fn milestones(present: Snapshot, limit: Size) -> List<Milestone> {
-  milestones_among(present, present.turning_points(), limit)
-}
-
 // Every milestone in the next 12 hours, if the water stays where it is.
 pub fn due(present: Snapshot) -> List<Milestone> {
-  times = present.turning_points().filter(at => at - present.at <= 12h)
-  milestones_among(present, times, times.size)
+  claim foretells(result, present, present.at + 12h)
+
+  milestones(present, through: present.at + 12h)
 }
 
-fn milestones_among(present: Snapshot, times: [Moment], limit: Size) -> List<Milestone> {
-  plans = present.plans()
-  var found = List<Milestone>(), before = copy present.entries
-  for at in times {
-    if found.size == limit { break }
+// The next milestones, if the water stays where it is.
+pub fn milestones(
+  present: Snapshot,
+  limit: Size? = none,
+  through: Moment? = none,
+) -> List<Milestone> {
+  claim if limit is none and through is some(end) { foretells(result, present, end) }
+
+  (plans, times) = (present.plans(), present.turning_points())
+  var found = List<Milestone>(), before = entries_at(present, present.at, present.level())
+  for done, at in times {
+    invariant before
+      == entries_at(present, if done == 0 { present.at } else { times[done - 1] }, present.level())
+    invariant foretells(found, present, if done == 0 { present.at } else { times[done - 1] })
+    invariant if done > 0 and through is some(end) { times[done - 1] <= end }
+
+    spec reached = if done == 0 { present.at } else { times[done - 1] }
+    prove every t in times { not (reached < t < at) }
+    prove every t: Moment {
+      if reached <= t < at { still_stand(before.map(it => it.status), present, t) }
+    } by {
+      if reached <= t < at { stays_until_turning_point(present, before, reached, t) }
+    }
+
+    if found.size == limit or (through is some(end) and at > end) { return found }
     after = standing.settle(plans, Conditions { at, level: present.level() })
     milestone = Milestone.between(before, after, at)
+    prove are_differences(
+      milestone.changes,
+      statuses_at(present, reached),
+      entries_at(present, at, present.level()),
+    )
+    prove statuses_at(present, reached) == statuses_at(present, last_time(found, present))
+    prove if milestone.changes.is_empty() {
+      statuses_at(present, at) == statuses_at(present, reached)
+    }
 
     // Nothing happens at the deadline of an order that has been canceled by then.
     if not milestone.changes.is_empty() { found.push(milestone) }
     before = after
+  }
+
+  spec last = times.last() else present.at
+  prove every t in times { t <= last }
+  prove every t: Moment {
+    if last <= t { still_stand(before.map(it => it.status), present, t) }
+  } by {
+    if last <= t { stays_until_turning_point(present, before, last, t) }
   }
 
   found
@@ -57,6 +93,8 @@ pub fn milestone_at(present: Snapshot, at: Moment) -> Milestone {
 // The two lists have the same orders, in the same places.
 fn Milestone.between(before: [Entry], after: [Entry], at: Moment) -> Milestone {
   require before.size == after.size
+  claim result.at == at
+    and are_differences(result.changes, before.map(entry => entry.status), after)
 
   var changes = List<Change>()
   for i, entry in after {

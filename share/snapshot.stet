@@ -66,6 +66,17 @@ pub fn Snapshot.marks(self) -> List<Level> {
 
 // The later times at which open orders start, expire or are to be canceled, soonest first.
 pub fn Snapshot.turning_points(self) -> List<Moment> {
+  claim every entry in @entries {
+    every at: Moment {
+      if entry.turns_at(at) and at > @at { result.has(at) }
+    }
+  }
+
+  claim every at in result { at > @at }
+  claim every i in 0..result.size {
+    every j in 0..i { result[j] < result[i] }
+  }
+
   starts = @entries.filter_map(entry => entry.order.from)
   deadlines = @entries.filter_map(entry => entry.order.until)
   cancellations = @entries.flat_map(entry => entry.cancellations.map(it => it.at))
@@ -73,8 +84,21 @@ pub fn Snapshot.turning_points(self) -> List<Moment> {
 }
 
 fn in_order_once<T: Ordered + Equal + Copy + Owned>(values: [T]) -> List<T> {
+  claim every value: T { result.has(value) == values.has(value) }
+  claim every i in 0..result.size {
+    every j in 0..i { result[j] < result[i] }
+  }
+
   var kept = List<T>()
-  for value in values.sorted() {
+  sorted = values.sorted()
+  for done, value in sorted {
+    invariant every other: T { kept.has(other) == sorted[..done].has(other) }
+    invariant every i in 0..kept.size {
+      every j in 0..i { kept[j] < kept[i] }
+    }
+
+    invariant kept.last() == sorted[..done].last()
+
     if kept.last() != value { kept.push(value) }
   }
 

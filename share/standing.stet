@@ -30,6 +30,10 @@ pub data Entry {
   cancellations: List<Cancellation> = [],
 }
 
+pub spec fn Entry.turns_at(self, at: Moment) -> Bool {
+  @order.from == at or @order.until == at or (any made in @cancellations { made.at == at })
+}
+
 pub spec fn is_newest_first(entries: [Entry]) -> Bool {
   every i in 0..entries.size {
     every j in 0..i { entries[i].order.number < entries[j].order.number }
