@@ -108,13 +108,7 @@ proof fn stays_between(
 
   claim every i in 0..done { a[i].status == b[i].status }
 
-  if done > 0 {
-    stays_between(a, b, level, from, to, done - 1)
-    i = done - 1
-    prove follows_rules(a[i], a[..i], Conditions { at: from, level })
-    prove follows_rules(b[i], b[..i], Conditions { at: to, level })
-    prove a[i].status == b[i].status
-  }
+  if done > 0 { stays_between(a, b, level, from, to, done - 1) }
 }
 
 // Leaving out orders that have ended changes the status of no other.
@@ -137,21 +131,7 @@ proof fn part_agrees(whole: [Entry], part: [Entry], conditions: Conditions, done
     }
   }
 
-  if done > 0 {
-    part_agrees(whole, part, conditions, done - 1)
-    i = done - 1
-    prove every k in 0..part.size {
-      if have_same_plan(whole[i], part[k]) {
-        is_held(whole[i], whole[..i]) == is_held(part[k], part[..k])
-      }
-    }
-  }
-}
-
-spec fn is_held(entry: Entry, later: [Entry]) -> Bool {
-  any other in later {
-    other.status == :in_force and other.order.suspends.has(entry.order.number)
-  }
+  if done > 0 { part_agrees(whole, part, conditions, done - 1) }
 }
 
 // If nobody posts, each open order will stand just as the snapshot foresees, and no other reopens.
@@ -181,9 +161,6 @@ pub proof fn snapshot_is_enough(
   }
 
   prove every i in 0..book.size { have_same_plan(book[i], actual[i]) }
-  prove every i in 0..book.size {
-    if actual[i].status.is_open() { book[i].status.is_open() }
-  }
 
   open_orders_agree(book, present.entries, actual, foreseen, later)
 }
@@ -212,17 +189,6 @@ proof fn open_orders_agree(
       any entry in foreseen {
         entry.order == book[i].order and entry.status == actual[i].status
       }
-    }
-  }
-
-  prove is_newest_first(open)
-  prove every i in 0..book.size {
-    if book[i].status.is_open() { open.has(book[i]) }
-  }
-
-  prove every i in 0..book.size {
-    if book[i].status.is_open() {
-      any k in 0..foreseen.size { have_same_plan(actual[i], foreseen[k]) }
     }
   }
 

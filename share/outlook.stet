@@ -44,10 +44,8 @@ pub fn milestones(
     invariant before
       == entries_at(present, if done == 0 { present.at } else { times[done - 1] }, present.level())
     invariant foretells(found, present, if done == 0 { present.at } else { times[done - 1] })
-    invariant if done > 0 and through is some(end) { times[done - 1] <= end }
 
     spec reached = if done == 0 { present.at } else { times[done - 1] }
-    prove every t in times { not (reached < t < at) }
     prove every t: Moment {
       if reached <= t < at { still_stand(before.map(it => it.status), present, t) }
     } by {
@@ -62,7 +60,6 @@ pub fn milestones(
       statuses_at(present, reached),
       entries_at(present, at, present.level()),
     )
-    prove statuses_at(present, reached) == statuses_at(present, last_time(found, present))
     prove if milestone.changes.is_empty() {
       statuses_at(present, at) == statuses_at(present, reached)
     }

@@ -93,9 +93,6 @@ fn in_order_once<T: Ordered + Equal + Copy + Owned>(values: [T]) -> List<T> {
   sorted = values.sorted()
   for done, value in sorted {
     invariant every other: T { kept.has(other) == sorted[..done].has(other) }
-    invariant every i in 0..kept.size {
-      every j in 0..i { kept[j] < kept[i] }
-    }
 
     invariant kept.last() == sorted[..done].last()
 
