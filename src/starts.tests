@@ -316,6 +316,22 @@ test "the form previews nothing for a start that will be refused, and says why i
   })
 }
 
+test "a start with a date and no time isn't taken for an order that starts now" {
+  play(() => {
+    room = planning_room()
+    tab = room.eve.open_tab("/orders/1")
+    tab.click("Cancel…")
+    tab.type("Reason", "The winter is over.")
+
+    // Only a real browser has a half-typed date, and asking for a size moves the test to one.
+    _ = tab.bounding_box("From")
+    tab.focus("From")
+    for digit in "04012027".chars { tab.press("{digit}") }
+    tab.click("Post the cancellation")
+    expect tab.count(css(".field-error")) == 1 and room.statuses() == [:in_force]
+  })
+}
+
 // ## Replacing
 
 test "replacing a Scheduled order postpones it, along with its waiting cancellation" {

@@ -1,5 +1,6 @@
 #!/usr/bin/env python3
 """Fills the built server with years of orders, kills it, and checks what it serves afterward."""
+import datetime
 import http.client
 import json
 import os
@@ -7,7 +8,7 @@ import subprocess
 import time
 import uuid
 
-SETTINGS, ORDERS = 50, 3000
+SETTINGS, ORDERS, PLANNED = 50, 3000, 600
 PORT = int(os.environ["PORT"])
 LOGIN = {"email": "boss@example.com", "password": "a-long-enough-password"}
 cookies = {}
@@ -85,5 +86,28 @@ def check(briefing):
     assert call("briefings/backlog")["change_count"] == 1
 
 
+def plan():
+    """An order starts in each of the next minutes, and cancels one. Returns the shift's briefing."""
+    settings = call("equipment/list")
+    soon = datetime.datetime.now(datetime.timezone.utc) + datetime.timedelta(hours=1)
+    for i in range(PLANNED):
+        post(ORDERS + 1 + i, settings, {
+            "setting_id": settings[i % SETTINGS]["id"],
+            "value": "Open",
+            "from": (soon + datetime.timedelta(minutes=i)).strftime("%Y-%m-%dT%H:%M:00Z"),
+            "cancels": [ORDERS - i] if i < SETTINGS else [],
+        })
+
+    began = time.monotonic()
+    briefing = call("briefings/file", id=call("briefings/start"))["briefing"]
+    print(f"A briefing with {PLANNED} starts took {1000 * (time.monotonic() - began):.0f} ms.")
+    changes = [len(milestone["changes"]) for milestone in briefing["due"]]
+    assert changes == [2] * SETTINGS + [1] * (PLANNED - SETTINGS)
+    call("briefings/acknowledge", id=briefing["id"])
+    return briefing
+
+
 as_read = with_server(fill)
 with_server(lambda: check(as_read))
+planned = with_server(plan)
+assert with_server(lambda: call("briefings/file", id=planned["id"]))["briefing"] == planned
