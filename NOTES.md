@@ -1,7 +1,7 @@
 # Notes
 
 ## Open questions about the spec
-- An order starts, cancels another, and is then canceled itself. If the clock is now set back before its start, should what it canceled return? For now it does, and is canceled again at that start, as with any other start. The order itself stays canceled, so it isn't Scheduled again.
+- A setting is renamed to the name of one that has been removed. Are they now one setting? For now they aren't, since the label may have moved to other plant. So if the clock is set back and reopens an order for the removed one, it isn't compared with the renamed one's orders. It has a card of its own, which says that its setting was removed.
 
 ## Who may see and do what
 | | Operator | Engineer | Supervisor |
@@ -9,7 +9,7 @@
 | Read the orders, the equipment and the water levels | yes | yes | yes |
 | Log a water level, or strike out a mistaken one | yes | | yes |
 | Start a shift, and acknowledge its briefing | yes | | yes |
-| Post, suspend and cancel orders, and list equipment | | yes | yes |
+| Post, suspend and cancel orders, and list or rename equipment | | yes | yes |
 | Read an acknowledgment | their own | anyone's | anyone's |
 | Invite people, give roles and see email addresses | | | yes |
 
@@ -30,6 +30,8 @@ Nobody joins without an invitation, and a visitor sees nothing.
 12. A briefing warns about its water level exactly when the board did at the moment it was drawn up, and in the same words. Nothing that happens afterward adds or removes the warning. A briefing from a release that had no such warnings shows neither one nor who logged its reading, since its reader saw neither.
 13. No warning changes which orders are in force.
 14. If nobody posts an order or changes the level, the 12 hours after a briefing is drawn up go exactly as it said, with no change of status left out. That part of it is settled when it's drawn up, and a briefing from a release that had no such part doesn't gain one.
+15. Renaming a setting never changes which orders are in force, or the values that they give.
+16. No two listed settings ever have the same name. The one exception is a pair that an earlier release listed, which stays until one of them is renamed or removed.
 
 ## Other rules that a user would notice
 - A newer order doesn't override an older one unless it suspends or cancels it. Otherwise both are in force, and they're flagged if their values differ.
@@ -39,7 +41,7 @@ Nobody joins without an invitation, and a visitor sees nothing.
 - An order with no start cancels others as soon as it's posted, even if it's temporary or conditional itself. An order that has ended can't be suspended or canceled.
 - An order with a start cancels others at that start, even if it's then suspended or on standby. Until then their screens say which order will cancel them, and when. One that has ended by then, or expires at that moment, stays as it ended. If two orders cancel one at the same moment, both are named.
 - An order that's still Scheduled when its cancellation reaches the server is canceled at once, and for good. It never starts, and its waiting cancellations never happen.
-- If the server's clock is set back before a start, the order is Scheduled again, and the cancellations that it made at that start wait again.
+- If the server's clock is set back before a start, the order is Scheduled again, and the cancellations that it made at that start wait again. What it canceled returns even if it has since been canceled itself, though it then stays canceled.
 - Replacing an order cancels it and posts a new one, which the old one's suspensions don't hold, and which isn't canceled by an order that was waiting to cancel the old one. The form warns of that. If the order is Scheduled, the form also has its start and its waiting cancellations, and otherwise the start is blank.
 - A plain suspension or cancellation can be replaced only while it's Scheduled.
 - A deadline has a time as well as a date, and the order has expired from that moment on. If the server's clock is set back before it, the order applies again, and the next briefing says so.
@@ -49,7 +51,12 @@ Nobody joins without an invitation, and a visitor sees nothing.
 - If another order is posted while an engineer is writing, their first press is stopped, so that they can look again. For an order that gives a value, it's also stopped if the equipment changes.
 - An order picks a listed setting, and a value in its range or among its positions. 40 and 40.0 are the same value. Names that differ only in case, spacing or characters that can't be seen are the same name. Settings that an earlier release listed twice aren't merged.
 - A setting's values can be changed, so long as it keeps each one that an order which hasn't ended gives.
-- A setting that's removed and listed again is the same setting. If the clock reopens an order for one that's been removed, that has a card on the board until the order ends.
+- Either or both of a setting's names can be changed, even while its orders are in force. That renames just the one setting, which keeps its values and its orders. A rename isn't an order, and isn't counted as a change.
+- A new name follows the rules for listing one, so it takes the spelling of equipment that has other settings. It can differ from the old name in just its case or spacing.
+- Every order of a renamed setting goes by its latest name, even one that has ended, and even once the setting is removed. A briefing keeps the names that it was drawn up with, whether or not it has been acknowledged yet.
+- A rename is stopped if the setting has been renamed or removed since the dialog was opened, even if it has been put back. The dialog has to be opened again. A change to its values doesn't stop it.
+- Listing a name that a rename has freed makes a new setting, with no orders.
+- A setting that's removed and listed again under its last name is the same setting, unless another has had that name in between. If the clock reopens an order for one that's been removed, that has a card on the board until the order ends.
 - Levels are in meters, to the centimeter, from -500 to 9,000. The newest reading that isn't struck out counts, however old it is. After 12 hours it's called overdue.
 - The water isn't "above" a level that it exactly equals.
 - While no reading counts, no conditional order applies, and the board warns that no level has been logged.
