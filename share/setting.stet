@@ -22,6 +22,11 @@ pub Setting is Json
 
 pub fn Setting.title(self) -> Text { "{@equipment} · {@name}" }
 
+// What a setting is called.
+pub data FullName { equipment: Label, name: Label }
+
+pub fn Setting.full_name(self) -> FullName { FullName { equipment: @equipment, name: @name } }
+
 pub fn Scale.describe(self) -> Text {
   match self {
     :range(range) => "{plain(range.low)} to {range.with_unit(range.high)}"

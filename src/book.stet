@@ -19,13 +19,16 @@ pub fn entries(db: State, now: Moment) -> List<Entry> {
   claim result.size == db.orders.size()
   claim every number: Int {
     if db.orders.row(number) is some(order) {
-      any entry in result { entry.order == order }
+      any entry in result { entry.order == under_last_name(db, order) }
     }
   }
 
   claim if db.is_valid() {
     is_newest_first(result)
-      and (every entry in result { db.orders.row(entry.order.number) == entry.order })
+      and (every entry in result {
+        db.orders.row(entry.order.number) is some(order)
+          and entry.order == under_last_name(db, order)
+      })
   }
 
   claim every i in 0..result.size {
@@ -35,7 +38,18 @@ pub fn entries(db: State, now: Moment) -> List<Entry> {
   }
 
   conditions = Conditions { at: now, level: latest_reading(db)?.level }
-  standing.work_out(saved_orders(db), conditions)
+  var orders = List<Order>()
+  for order in take saved_orders(db) { orders.push(under_last_name(db, order)) }
+  standing.work_out(orders, conditions)
+}
+
+// A saved order is never edited, so it has the names that it was posted under.
+pub fn under_last_name(db: State, take order: Order) -> Order {
+  if edit order.directive is some(given) and db.last_names.get(given.setting_id) is some(last) {
+    (given.equipment, given.setting) = (last.equipment, last.name)
+  }
+
+  order
 }
 
 fn saved_orders(db: State) -> List<Order> {

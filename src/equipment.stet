@@ -3,7 +3,7 @@
 import calls { Edit }
 import unicode
 import server/backend { Tx, User }
-import ../share/setting { Label, Scale, Setting }
+import ../share/setting { FullName, Label, Scale, Setting }
 import ./access
 import ./book
 import ./state { State }
@@ -20,18 +20,33 @@ export mutation add(
   scale: Scale,
 ) -> Text {
   access.permit(tx.role, :give_orders)
-  siblings = db.settings.all().values().filter(it => name_key(it.equipment) == name_key(equipment))
-  if siblings.any(it => name_key(it.name) == name_key(name)) {
+  spelled = spell_among(db.settings.all().values(), FullName { equipment, name })
+  check_positions(scale)
+
+  id = former_id(db, equipment, name) else tx.new_id()
+  db.settings.insert(id, Setting { id, equipment: spelled.equipment, name, scale })
+  if db.last_names.has(id) { db.last_names.put(id, spelled) }
+  id
+}
+
+export mutation rename(edit db: State, edit tx: Tx, id: Text, equipment: Label, name: Label) {
+  access.permit(tx.role, :give_orders)
+  setting = db.settings.get(id) else fail calls.not_found("That setting has been removed.")
+  others = db.settings.all().values().filter(it => it.id != id)
+  spelled = spell_among(others, FullName { equipment, name })
+  db.settings.put(id, Setting { ..setting, equipment: spelled.equipment, name })
+  db.last_names.put(id, spelled)
+}
+
+// Returns the name as it's to be listed, and fails if one of the others has it.
+fn spell_among(others: [Setting], wanted: FullName) -> FullName {
+  siblings = others.filter(it => name_key(it.equipment) == name_key(wanted.equipment))
+  if siblings.any(it => name_key(it.name) == name_key(wanted.name)) {
     fail calls.invalid("That equipment already has this setting.", field: "name")
   }
 
-  check_positions(scale)
-
   // The first spelling of the equipment's name is kept, so that its settings stay together.
-  spelling = siblings.first()?.equipment else equipment
-  id = former_id(db, equipment, name) else tx.new_id()
-  db.settings.insert(id, Setting { id, equipment: spelling, name, scale })
-  id
+  FullName { ..wanted, equipment: siblings.first()?.equipment else wanted.equipment }
 }
 
 // A setting that's listed again takes back its id. Its old orders reopen if the clock is set back,
@@ -39,7 +54,7 @@ export mutation add(
 fn former_id(db: State, equipment: Str, name: Str) -> Text? {
   wanted = (name_key(equipment), name_key(name))
   for row in db.orders.all().reversed() {
-    given = row.value().directive else continue
+    given = book.under_last_name(db, row.value()).directive else continue
     if (name_key(given.equipment), name_key(given.setting)) == wanted { return given.setting_id }
   }
 
@@ -61,7 +76,7 @@ export mutation change_scale(edit db: State, edit tx: Tx, id: Text, change: Edit
   scale
 }
 
-// Its past orders still read as they did, since each has its own copy of the names.
+// Its past orders still read as they did, from their own copy of the names or from `last_names`.
 export mutation remove(edit db: State, edit tx: Tx, id: Text) {
   access.permit(tx.role, :give_orders)
   if book.open_orders_for(db, id, tx.now).first() is some(order) {

@@ -8,7 +8,7 @@ import ../share/order { Level }
 import ../share/snapshot { Snapshot }
 import ../share/standing { Status }
 import ../share/proposal { Basis, Proposal }
-import ../share/setting { Range, Scale }
+import ../share/setting { Label, Range, Scale }
 import ./account { signed_in }
 import ./book
 import ./briefings
@@ -39,6 +39,11 @@ pub fn Room.seen(self) -> Seen<Basis> {
 // Eve posts the next order, from a page that's up to date.
 pub fn Room.post(self, proposal: Proposal, wording: Str = "As agreed.") {
   _ = @eve.send(Server.orders.post(@seen(), proposal, wording))
+}
+
+// Eve renames a setting, from a dialog that she has just opened.
+pub fn Room.rename(self, id: Str, equipment: Label, name: Label) {
+  @eve.send(Server.equipment.rename(id, equipment, name))
 }
 
 pub fn Room.log(self, level: Level) { @olu.send(Server.levels.log(level)) }

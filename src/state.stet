@@ -6,7 +6,7 @@ import server/saved_state
 import server/store
 import ../share/briefing { Briefing }
 import ../share/order { Order, Signature }
-import ../share/setting { Setting }
+import ../share/setting { FullName, Setting }
 import ../share/snapshot { Reading }
 import ./book
 import ./roles { Role }
@@ -29,6 +29,10 @@ pub type State {
   pub settings: store.Table<Text, Setting> = store.Table(),  // by id
   pub orders: store.Table<Int, Order> = store.Table(),       // by number, from 1
   pub readings: store.Table<Int, Reading> = store.Table(),   // by number, from 1
+
+  // What each setting that has ever been renamed is now called, by its id. A row outlives its
+  // setting, for the sake of its orders.
+  pub last_names: store.Table<Text, FullName> = store.Table(),
 
   // The briefing that each operator has yet to acknowledge, by their id.
   pub open_briefings: store.Table<Text, Private<Briefing>> = store.Table(),
@@ -60,7 +64,7 @@ pub State is saved_state.Stored {
   // This runs after every change, and if a rule is broken, nothing is saved. `proved require` shows
   // that no mutation can break it.
   fn rules(before: State, after: State, edit tx: saved_state.Tx) {
-    State { names, settings, orders, readings, open_briefings, acknowledgments } = after
+    State { names, settings, orders, readings, last_names, open_briefings, acknowledgments } = after
     role = roles.with_rank(tx.role)
 
     only_own_name = names.all_changes(before.names, (member_id, _, _) => member_id == tx.user_id)
@@ -71,7 +75,8 @@ pub State is saved_state.Stored {
 
     kept_equipment = tx.keeps_rule(
       "only those who give orders list equipment",
-      settings.all_changes(before.settings, (_, _, _) => role.may(:give_orders)),
+      settings.all_changes(before.settings, (_, _, _) => role.may(:give_orders))
+        and last_names.all_changes(before.last_names, (_, _, _) => role.may(:give_orders)),
     )
     proved require kept_equipment
 

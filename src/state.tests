@@ -63,6 +63,8 @@ test "only a supervisor sets someone else's name" {
 test "only those who give orders list equipment" {
   expect is_allowed(:engineer, db => db.settings.put("new", gate("new")))
   expect not is_allowed(:operator, db => db.settings.put("new", gate("new")))
+  expect is_allowed(:engineer, db => db.last_names.put("gate", gate("gate").full_name()))
+  expect not is_allowed(:operator, db => db.last_names.put("gate", gate("gate").full_name()))
 }
 
 test "a setting stays while an open order gives it" {
