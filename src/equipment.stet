@@ -1,6 +1,6 @@
 // The list of equipment and its settings. Orders pick from it, so that two spellings of one gate
 // can't hide a conflict.
-import calls { Edit }
+import calls { Edit, Seen }
 import unicode
 import server/backend { Tx, User }
 import ../share/setting { FullName, Label, Scale, Setting }
@@ -26,16 +26,45 @@ export mutation add(
   id = former_id(db, equipment, name) else tx.new_id()
   db.settings.insert(id, Setting { id, equipment: spelled.equipment, name, scale })
   if db.last_names.has(id) { db.last_names.put(id, spelled) }
+  db.revisions.put(id, tx.new_id())
   id
 }
 
-export mutation rename(edit db: State, edit tx: Tx, id: Text, equipment: Label, name: Label) {
+// A setting's names when its dialog is opened. One that an earlier release listed has no revision.
+pub data Naming { id: Text, equipment: Text, name: Text, revision: Text? }
+
+export query naming(user: User, db: State, id: Text) -> Naming {
+  access.permit(user.role, :give_orders)
+  setting = listed(db, id)
+  Naming { id, equipment: setting.equipment, name: setting.name, revision: db.revisions.get(id) }
+}
+
+export mutation rename(
+  edit db: State,
+  edit tx: Tx,
+  seen: Seen<Naming>,
+  equipment: Label,
+  name: Label,
+) {
   access.permit(tx.role, :give_orders)
-  setting = db.settings.get(id) else fail calls.not_found("That setting has been removed.")
+  id = seen.value.id
+  setting = listed(db, id)
+  Seen.of(seen.value.revision).check_unchanged(
+    db.revisions.get(id),
+    message: "Someone has since renamed this setting, or removed it and listed it again. It's now {setting.title()}. Close this, and start again.",
+  )
+
   others = db.settings.all().values().filter(it => it.id != id)
   spelled = spell_among(others, FullName { equipment, name })
+  if spelled == setting.full_name() { return }
+
   db.settings.put(id, Setting { ..setting, equipment: spelled.equipment, name })
   db.last_names.put(id, spelled)
+  db.revisions.put(id, tx.new_id())
+}
+
+fn listed(db: State, id: Str) -> Setting {
+  db.settings.get(id) else fail calls.not_found("That setting has been removed.")
 }
 
 // Returns the name as it's to be listed, and fails if one of the others has it.
@@ -63,7 +92,7 @@ fn former_id(db: State, equipment: Str, name: Str) -> Text? {
 
 export mutation change_scale(edit db: State, edit tx: Tx, id: Text, change: Edit<Scale>) -> Scale {
   access.permit(tx.role, :give_orders)
-  setting = db.settings.get(id) else fail calls.not_found("That setting has been removed.")
+  setting = listed(db, id)
   scale = change.over(setting.scale)
   check_positions(scale)
   for order in book.open_orders_for(db, id, tx.now) {

@@ -43,7 +43,8 @@ pub fn Room.post(self, proposal: Proposal, wording: Str = "As agreed.") {
 
 // Eve renames a setting, from a dialog that she has just opened.
 pub fn Room.rename(self, id: Str, equipment: Label, name: Label) {
-  @eve.send(Server.equipment.rename(id, equipment, name))
+  seen = Seen.of(@eve.send(Server.equipment.naming(id)))
+  @eve.send(Server.equipment.rename(seen, equipment, name))
 }
 
 pub fn Room.log(self, level: Level) { @olu.send(Server.levels.log(level)) }

@@ -1,11 +1,14 @@
 // Renaming a setting, and what its orders are called afterward.
+import calls { Seen }
+import tasks
 import test_tabs { BrowserTab, css }
-import server/scenarios { kill, wait }
+import server/scenarios { TestClient, kill, wait }
 import ../share/proposal { Proposal }
 import ../share/setting { Range, Scale }
+import ./account { signed_in }
 import ./briefings
 import ./equipment
-import ./fixtures { Room, column, on, percent, planning_room }
+import ./fixtures { Room, column, on, percent, planning_room, widen_range }
 import ./main { play }
 import ./orders
 
@@ -196,5 +199,165 @@ test "a renamed setting that's removed comes back under its last name, and not i
     room.post(room.gate_at("20"))
     expect titles(room)
       == ["Spillway Gate 1 · APERTURE: 10 %", "Cancel #1", "Spillway Gate 1 · APERTURE: 20 %"]
+  })
+}
+
+// ## The dialog
+
+fn open_dialog(client: TestClient, title: Str) -> BrowserTab {
+  tab = client.open_tab("/equipment")
+  tab.click("Change {title}")
+  tab.click("Rename…")
+  tab
+}
+
+fn save(tab: BrowserTab, equipment: Str, name: Str) {
+  tab.type("Name of equipment", equipment)
+  tab.type("What is set", name)
+  tab.click("Save")
+}
+
+fn errors(tab: BrowserTab) -> List<Text> { tab.texts(css(".field-error, .form-error")) }
+
+fn overtaken(title: Str) -> Text {
+  "Someone has since renamed this setting, or removed it and listed it again. It's now {title}. Close this, and start again."
+}
+
+test "the dialog opens with both names, and changes either or both" {
+  play(() => {
+    room = heated_room()
+    tab = open_dialog(each(room.eve, signed_in("admin")), "Gate · Opening")
+    expect tab.value("Name of equipment") == "Gate" and tab.value("What is set") == "Opening"
+    save(tab, "Spillway gate 1", "Aperture")
+    expect not tab.is_visible("Save")
+    expect column(tab, 1) == ["Gate", "Pump", "Spillway gate 1"]
+    expect column(tab, 2) == ["Heater", "Mode", "Aperture"]
+    expect column(tab, 3) == ["On, Off", "Auto, Manual", "0 to 100 %"]
+
+    for (title, field, typed) in [
+      ("Spillway gate 1 · Aperture", "What is set", "Lift"),
+      ("Spillway gate 1 · Lift", "Name of equipment", "Weir"),
+    ] {
+      tab.click("Change {title}")
+      tab.click("Rename…")
+      tab.type(field, typed)
+      tab.click("Save")
+    }
+
+    expect titles(room) == ["Weir · Lift: 10 %"]
+  })
+}
+
+test "a name that's taken, blank or too long is refused, and so is an operator" {
+  play(() => {
+    room = heated_room()
+    before = listed(room)
+    tab = open_dialog(room.eve, "Gate · Opening")
+    save(tab, "pump", "MO DE")
+    expect errors(tab) == [taken]
+    for bad in [" ", "x".repeat(61)] {
+      save(tab, "Gate", bad)
+      expect errors(tab) == ["Enter a name of up to 60 characters."]
+      save(tab, bad, "Opening")
+      expect errors(tab) == ["Enter a name of up to 60 characters."]
+    }
+
+    expect room.olu.open_tab("/equipment").count(css("tbody button")) == 0
+    seen = Seen.of(room.eve.send(Server.equipment.naming(room.gate)))
+    expect room.olu.send(Server.equipment.rename(seen, "Gate", "Lift")) fails e
+      and e.kind is :forbidden
+    expect listed(room) == before
+
+    save(tab, "Gate", "OPENING")
+    tab.click("Change Gate · OPENING")
+    tab.click("Rename…")
+    save(tab, "pump", "Speed")
+    expect cards(room.olu.open_tab("/"))[4..] == ["Pump Speed", "10 %", "#1 Permanent"]
+  })
+}
+
+test "a save is stopped if the setting has since been renamed, until the dialog is opened again" {
+  play(() => {
+    room = heated_room()
+    tab = open_dialog(signed_in("admin"), "Gate · Opening")
+    relabel(room)
+    wait(each(0s, 3s))  // His page may or may not have heard of it.
+    for _ in 0..2 {
+      save(tab, "North gate", "Opening")
+      expect errors(tab) == [overtaken("Spillway gate 1 · Aperture")]
+      expect titles(room) == ["Spillway gate 1 · Aperture: 10 %"]
+    }
+
+    tab.click("Close")
+    tab.click("Change Spillway gate 1 · Aperture")
+    tab.click("Rename…")
+    expect tab.value("Name of equipment") == "Spillway gate 1"
+    save(tab, "North gate", "Opening")
+    expect titles(room) == ["North gate · Opening: 10 %"]
+  })
+}
+
+test "a save is stopped if the setting has since been removed, and doesn't list it again" {
+  play(() => {
+    room = heated_room()
+    tab = open_dialog(signed_in("admin"), "Pump · Mode")
+    room.eve.send(Server.equipment.remove(room.pump))
+    wait(each(0s, 3s))
+    save(tab, "Pump", "Speed")
+    expect errors(tab) == ["That setting has been removed."]
+    expect listed(room) == ["Gate · Heater: On, Off", "Gate · Opening: 0 to 100 %"]
+  })
+}
+
+test "a save is stopped even if the setting has been put back as it was" {
+  play(() => {
+    room = heated_room()
+    room.post(Proposal { cancels: [1] })
+    tab = open_dialog(signed_in("admin"), "Gate · Opening")
+    if each(true, false) {
+      relabel(room)
+      room.rename(room.gate, "Gate", "Opening")
+    } else {
+      room.eve.send(Server.equipment.remove(room.gate))
+      _ = room.eve.send(Server.equipment.add("Gate", "Opening", percent()))
+    }
+
+    save(tab, "North gate", "Opening")
+    expect errors(tab) == [overtaken("Gate · Opening")]
+  })
+}
+
+test "no other change stops a save or is undone by it, and nor does a lost reply" {
+  play(() => {
+    room = heated_room()
+    tab = open_dialog(signed_in("admin"), "Gate · Opening")
+    widen_range(room.eve, room.gate)
+    room.post(room.gate_at("110"))
+    room.rename(room.pump, "Pump", "Speed")
+    room.rename(room.gate, "Gate", "Opening")
+    tab.set_network(:lost_reply(1))
+    save(tab, "North gate", "Opening")
+    wait(10s)
+    expect not tab.is_visible("Save") and listed(room).has("North gate · Opening: 0 to 110 %")
+  })
+}
+
+test "of several people who want one name or one setting at once, just one succeeds" {
+  play(() => {
+    room = heated_room()
+    gate = Seen.of(room.eve.send(Server.equipment.naming(room.gate)))
+    pump = Seen.of(room.eve.send(Server.equipment.naming(room.pump)))
+    (sam, rival) = (signed_in("admin"), each(0..3))
+    replies = simulate(only: [], () => tasks.map_index(2, i => match (i, rival) {
+      (0, _) => room.eve.post_call(Server.equipment.rename(gate, "Weir", "Lift"))
+      (_, 0) => sam.post_call(Server.equipment.rename(gate, "Weir", "Height"))
+      (_, 1) => sam.post_call(Server.equipment.rename(pump, "weir", "LIFT"))
+      else => sam.post_call(Server.equipment.add("weir", "LIFT", percent()))
+    }))
+
+    expect replies.count(reply => reply.status() < 300) == 1
+    expect replies.all(reply => reply.status() < 500)
+    expect listed(room).count(it => it.lower_ascii().starts_with("weir")) == 1
+    expect (titles(room) == ["Weir · Lift: 10 %"]) == (replies[0].status() < 300)
   })
 }

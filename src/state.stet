@@ -34,6 +34,9 @@ pub type State {
   // setting, for the sake of its orders.
   pub last_names: store.Table<Text, FullName> = store.Table(),
 
+  // By a setting's id. Listing or renaming it gives it a new one, even if it had that name before.
+  pub revisions: store.Table<Text, Text> = store.Table(),
+
   // The briefing that each operator has yet to acknowledge, by their id.
   pub open_briefings: store.Table<Text, Private<Briefing>> = store.Table(),
 
@@ -64,7 +67,17 @@ pub State is saved_state.Stored {
   // This runs after every change, and if a rule is broken, nothing is saved. `proved require` shows
   // that no mutation can break it.
   fn rules(before: State, after: State, edit tx: saved_state.Tx) {
-    State { names, settings, orders, readings, last_names, open_briefings, acknowledgments } = after
+    State {
+      names,
+      settings,
+      orders,
+      readings,
+      last_names,
+      revisions,
+      open_briefings,
+      acknowledgments,
+    } = after
+
     role = roles.with_rank(tx.role)
 
     only_own_name = names.all_changes(before.names, (member_id, _, _) => member_id == tx.user_id)
@@ -76,7 +89,8 @@ pub State is saved_state.Stored {
     kept_equipment = tx.keeps_rule(
       "only those who give orders list equipment",
       settings.all_changes(before.settings, (_, _, _) => role.may(:give_orders))
-        and last_names.all_changes(before.last_names, (_, _, _) => role.may(:give_orders)),
+        and last_names.all_changes(before.last_names, (_, _, _) => role.may(:give_orders))
+        and revisions.all_changes(before.revisions, (_, _, _) => role.may(:give_orders)),
     )
     proved require kept_equipment
 

@@ -65,6 +65,7 @@ test "only those who give orders list equipment" {
   expect not is_allowed(:operator, db => db.settings.put("new", gate("new")))
   expect is_allowed(:engineer, db => db.last_names.put("gate", gate("gate").full_name()))
   expect not is_allowed(:operator, db => db.last_names.put("gate", gate("gate").full_name()))
+  expect not is_allowed(:operator, db => db.revisions.put("gate", "new"))
 }
 
 test "a setting stays while an open order gives it" {

@@ -6,9 +6,9 @@ import widgets/dialog
 import widgets/menus
 import ../../share/setting { Setting }
 import ../../src/account
-import ../../src/equipment
+import ../../src/equipment { Naming }
 import ./layout { Shell }
-import ./setting_form { NewSettingDialog, ScaleDialog }
+import ./setting_form { NewSettingDialog, RenameDialog, ScaleDialog }
 
 data SettingRow { id: Text, equipment: Text, name: Text, values: Text }
 
@@ -33,6 +33,7 @@ view EquipmentScreen() at "/equipment" in Shell {
   live table = data_table.table(@rows, row => row.id, @columns)
   var is_adding = false
   var editing_id: Text? = none
+  var renaming: Naming? = none
 
   <title>"Equipment"</title>
   <header>
@@ -49,19 +50,33 @@ view EquipmentScreen() at "/equipment" in Shell {
         {@table.cell_text(row, field)}
       } else if @me.duties.has(:give_orders)
           and @settings.first_where(it => it.id == row.id) is some(setting) {
-        <SettingMenu setting={setting} on.edit={@editing_id = setting.id}/>
+        <SettingMenu
+          setting={setting}
+          on.edit={@editing_id = setting.id}
+          on.rename={@renaming = value}
+        />
       }
     }
   </DataTable>
   if @settings.first_where(it => it.id == @editing_id) is some(setting) {
     <ScaleDialog setting={setting} on.close={@editing_id = none}/>
   }
+  if @renaming is some(opened) {
+    <RenameDialog opened={opened} listed={@settings} on.close={@renaming = none}/>
+  }
   if @is_adding {
     <NewSettingDialog listed={@settings} on.close={@is_adding = false}/>
   }
 }
 
-view SettingMenu(setting: Setting, on.edit) {
+view SettingMenu(setting: Setting, on.edit, on.rename: Naming) {
+  action rename() {
+    skip if running
+
+    opened = await Server.equipment.naming(setting.id)
+    await on.rename(opened)
+  }
+
   action remove() {
     skip if running
 
@@ -76,6 +91,7 @@ view SettingMenu(setting: Setting, on.edit) {
 
   <menus.Menu aria-label="Change {setting.title()}" class="ghost icon">
     view label() { <Icon name={icons.ellipsis}/> }
+    <menus.MenuItem on.click={rename()}>"Rename…"</menus.MenuItem>
     <menus.MenuItem on.click={on.edit()}>"Change its values…"</menus.MenuItem>
     <menus.MenuItem on.click={remove()}>"Remove…"</menus.MenuItem>
   </menus.Menu>

@@ -1,10 +1,11 @@
-// The forms that add a setting to the list of equipment, and change the values that one takes.
+// The forms that add a setting to the list of equipment, rename one and change its values.
+import calls { Seen }
 import editing { Draft }
 import text_search
 import widgets/combobox
 import widgets/dialog
 import ../../share/setting { Scale, Setting }
-import ../../src/equipment
+import ../../src/equipment { Naming }
 import ./layout { Field }
 
 pub view NewSettingDialog(listed: List<Setting>, on.close) {
@@ -32,6 +33,30 @@ pub view NewSettingDialog(listed: List<Setting>, on.close) {
   </dialog.Dialog>
 }
 
+// `opened` doesn't follow the list, so the dialog is still there to say why a save was stopped.
+pub view RenameDialog(opened: Naming, listed: List<Setting>, on.close) {
+  <dialog.Dialog aria-label="Rename a setting" on.close={on.close()}>
+    <form
+      key={opened.id}
+      on.submit={
+        await Server.equipment.rename(Seen.of(opened), form)
+        on.close()
+      }
+    >
+      <hgroup>
+        <h2>"Rename {opened.equipment} · {opened.name}"</h2>
+        <p>"It keeps its values and its orders. No other setting is renamed."</p>
+      </hgroup>
+      <EquipmentField name="equipment" listed={listed} initial={opened.equipment}/>
+      <Field label="What is set" name="name" value={opened.name} required/>
+      <footer>
+        <button type="button" on.click={on.close()}>"Close"</button>
+        <button class="primary">"Save"</button>
+      </footer>
+    </form>
+  </dialog.Dialog>
+}
+
 pub view ScaleDialog(setting: Setting, on.close) {
   var scale = Draft.of(setting.scale)
 
@@ -54,8 +79,8 @@ pub view ScaleDialog(setting: Setting, on.close) {
   </dialog.Dialog>
 }
 
-view EquipmentField(listed: List<Setting>, name: HtmlName) {
-  var typed = ""
+view EquipmentField(listed: List<Setting>, name: HtmlName, initial: Text = "") {
+  var typed = initial
   live names = Map.of(listed, it => (Text(it.equipment), true)).keys()
 
   <div>
