@@ -1,5 +1,6 @@
 // The things that an order can set, such as a gate's opening.
 import json { Json }
+import unicode
 
 pub type Label = Text
   where not it.is_blank() and it.char_count() <= 60, "Enter a name of up to 60 characters."
@@ -26,6 +27,16 @@ pub fn Setting.title(self) -> Text { "{@equipment} · {@name}" }
 pub data FullName { equipment: Label, name: Label }
 
 pub fn Setting.full_name(self) -> FullName { FullName { equipment: @equipment, name: @name } }
+
+// Names count as the same if they differ only in case, spacing or characters that can't be seen.
+pub fn name_key(name: Str) -> Text {
+  parts = unicode.split_where(name, c => c.is_space() or unicode.is_default_ignorable(c))
+  unicode.name_key(parts.join(""))
+}
+
+pub fn Setting.is_called(self, equipment: Str, name: Str) -> Bool {
+  name_key(@equipment) == name_key(equipment) and name_key(@name) == name_key(name)
+}
 
 pub fn Scale.describe(self) -> Text {
   match self {

@@ -1,9 +1,8 @@
 // The list of equipment and its settings. Orders pick from it, so that two spellings of one gate
 // can't hide a conflict.
 import calls { Edit, Seen }
-import unicode
 import server/backend { Tx, User }
-import ../share/setting { FullName, Label, Scale, Setting }
+import ../share/setting { FullName, Label, Scale, Setting, name_key }
 import ./access
 import ./book
 import ./state { State }
@@ -23,7 +22,7 @@ export mutation add(
   spelled = spell_among(db.settings.all().values(), FullName { equipment, name })
   check_positions(scale)
 
-  id = former_id(db, equipment, name) else tx.new_id()
+  id = former_ids(db, spelled).first() else tx.new_id()
   db.settings.insert(id, Setting { id, equipment: spelled.equipment, name, scale })
   if db.last_names.has(id) { db.last_names.put(id, spelled) }
   db.revisions.put(id, tx.new_id())
@@ -61,6 +60,11 @@ export mutation rename(
   db.settings.put(id, Setting { ..setting, equipment: spelled.equipment, name })
   db.last_names.put(id, spelled)
   db.revisions.put(id, tx.new_id())
+
+  // Otherwise listing either name, once it's free, could bring back a setting from before this one.
+  for former in former_ids(db, setting.full_name()) + former_ids(db, spelled) {
+    db.successors.put(former, id)
+  }
 }
 
 fn listed(db: State, id: Str) -> Setting {
@@ -80,14 +84,17 @@ fn spell_among(others: [Setting], wanted: FullName) -> FullName {
 
 // A setting that's listed again takes back its id. Its old orders reopen if the clock is set back,
 // and then have to be compared with its new ones.
-fn former_id(db: State, equipment: Str, name: Str) -> Text? {
-  wanted = (name_key(equipment), name_key(name))
+fn former_ids(db: State, name: FullName) -> List<Text> {
+  wanted = (name_key(name.equipment), name_key(name.name))
+  var found = List<Text>()
   for row in db.orders.all().reversed() {
     given = book.under_last_name(db, row.value()).directive else continue
-    if (name_key(given.equipment), name_key(given.setting)) == wanted { return given.setting_id }
+    id = given.setting_id
+    if db.settings.has(id) or db.successors.has(id) or found.has(id) { continue }
+    if (name_key(given.equipment), name_key(given.setting)) == wanted { found.push(id) }
   }
 
-  none
+  found
 }
 
 export mutation change_scale(edit db: State, edit tx: Tx, id: Text, change: Edit<Scale>) -> Scale {
@@ -120,10 +127,4 @@ fn check_positions(scale: Scale) {
   if Set.of(positions.map(it => name_key(it))).size < positions.size {
     fail calls.invalid("List each position only once.")
   }
-}
-
-// Names count as the same if they differ only in case, spacing or characters that can't be seen.
-fn name_key(name: Str) -> Text {
-  parts = unicode.split_where(name, c => c.is_space() or unicode.is_default_ignorable(c))
-  unicode.name_key(parts.join(""))
 }

@@ -202,6 +202,54 @@ test "a renamed setting that's removed comes back under its last name, and not i
   })
 }
 
+// #2 has the pump on Manual until 10:00. It's removed at 11:00, and the gate is given its name.
+fn take_over_pumps_name() -> Room {
+  var room = heated_room()
+  room.post(Proposal { ..room.pump_at("Manual"), until: on("03-01 10:00") })
+  room.set_clock(on("03-01 11:00"))
+  room.eve.send(Server.equipment.remove(room.pump))
+  room.rename(room.gate, "pump", "mode")
+  room
+}
+
+test "a setting that takes a removed one's name doesn't take its orders" {
+  play(() => {
+    room = take_over_pumps_name()
+    room.rename(room.gate, "Weir", "Lift")
+    expect titles(room) == ["Weir · Lift: 10 %", "Pump · Mode: Manual"]
+    relisted = room.eve.send(Server.equipment.add("Pump", "Mode", percent()))
+    expect relisted != room.pump and relisted != room.gate
+  })
+}
+
+test "of two removed settings with one name, listing it brings back the last to have it" {
+  play(() => {
+    room = take_over_pumps_name()
+    room.post(Proposal { cancels: [1] })
+    room.eve.send(Server.equipment.remove(room.gate))
+    expect room.eve.send(Server.equipment.add("Pump", "Mode", percent())) == room.gate
+  })
+}
+
+test "if the clock reopens a removed setting's order, its card is told from its namesake's" {
+  play(() => {
+    var room = take_over_pumps_name()
+    room.set_clock(on("03-01 09:30"))
+    tab = room.olu.open_tab(each("/", "/ahead"))
+    expect tab.texts(css(".setting h2, .setting .value, .setting .alert"))[2..] == [
+      "pump mode",
+      "10 %",
+      "Pump Mode",
+      "This setting was removed, and another now has its name.",
+      "Manual",
+    ]
+
+    room.rename(room.gate, "Weir", "Lift")
+    wait(3s)
+    expect tab.count(css(".setting .alert")) == 0
+  })
+}
+
 // ## The dialog
 
 fn open_dialog(client: TestClient, title: Str) -> BrowserTab {

@@ -37,6 +37,9 @@ pub type State {
   // By a setting's id. Listing or renaming it gives it a new one, even if it had that name before.
   pub revisions: store.Table<Text, Text> = store.Table(),
 
+  // The removed settings whose names another has had since, with that one's id.
+  pub successors: store.Table<Text, Text> = store.Table(),
+
   // The briefing that each operator has yet to acknowledge, by their id.
   pub open_briefings: store.Table<Text, Private<Briefing>> = store.Table(),
 
@@ -74,6 +77,7 @@ pub State is saved_state.Stored {
       readings,
       last_names,
       revisions,
+      successors,
       open_briefings,
       acknowledgments,
     } = after
@@ -90,7 +94,8 @@ pub State is saved_state.Stored {
       "only those who give orders list equipment",
       settings.all_changes(before.settings, (_, _, _) => role.may(:give_orders))
         and last_names.all_changes(before.last_names, (_, _, _) => role.may(:give_orders))
-        and revisions.all_changes(before.revisions, (_, _, _) => role.may(:give_orders)),
+        and revisions.all_changes(before.revisions, (_, _, _) => role.may(:give_orders))
+        and successors.all_changes(before.successors, (_, _, _) => role.may(:give_orders)),
     )
     proved require kept_equipment
 

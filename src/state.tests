@@ -66,6 +66,7 @@ test "only those who give orders list equipment" {
   expect is_allowed(:engineer, db => db.last_names.put("gate", gate("gate").full_name()))
   expect not is_allowed(:operator, db => db.last_names.put("gate", gate("gate").full_name()))
   expect not is_allowed(:operator, db => db.revisions.put("gate", "new"))
+  expect not is_allowed(:operator, db => db.successors.put("removed", "gate"))
 }
 
 test "a setting stays while an open order gives it" {

@@ -4,7 +4,8 @@ import ../../share/snapshot { Snapshot }
 import ../../share/standing { Entry }
 import ./order_parts { ConflictAlert, OrderLink, status_text, terms }
 
-data Card { key setting_id: Text, equipment: Text, name: Text }
+// A setting has a namesake if it was removed, and a listed one has been given its name.
+data Card { key setting_id: Text, equipment: Text, name: Text, has_namesake: Bool = false }
 
 // If the clock is set back, an order can reopen after its setting has been removed.
 fn cards_for(settings: [Setting], entries: [Entry]) -> List<Card> {
@@ -37,6 +38,7 @@ fn cards_for(settings: [Setting], entries: [Entry]) -> List<Card> {
       setting_id: given.setting_id,
       equipment: given.equipment,
       name: given.setting,
+      has_namesake: settings.any(it => it.is_called(given.equipment, given.setting)),
     })
   }
 
@@ -74,6 +76,9 @@ view SettingCard(card: Card, snapshot: Snapshot) {
     class.idle={@in_force.is_empty()}
   >
     <h2>"{card.equipment} "<small>{card.name}</small></h2>
+    if card.has_namesake {
+      <p class="alert warning">"This setting was removed, and another now has its name."</p>
+    }
     if @in_force.is_empty() { <p class="value">"No order in force"</p> }
     for order in @in_force {
       <div>

@@ -62,7 +62,7 @@ view EquipmentScreen() at "/equipment" in Shell {
     <ScaleDialog setting={setting} on.close={@editing_id = none}/>
   }
   if @renaming is some(opened) {
-    <RenameDialog opened={opened} listed={@settings} on.close={@renaming = none}/>
+    <RenameDialog key={opened.id} opened={opened} listed={@settings} on.close={@renaming = none}/>
   }
   if @is_adding {
     <NewSettingDialog listed={@settings} on.close={@is_adding = false}/>
