@@ -122,10 +122,14 @@ fn check_up_to_date(seen: Basis, db: State, proposal: Proposal) {
 
   id = proposal.setting_id else return
   setting = db.settings.get(id) else return
-  Seen.of(seen.settings.first_where(it => it.id == id)).check_unchanged(
-    setting,
-    message: "This setting now takes {setting.scale.describe()}. Check your value, and post again.",
-  )
+  shown = seen.settings.first_where(it => it.id == id)
+  message = if shown is some(was) and was.scale == setting.scale {
+    "This setting is now called {setting.title()}. Check your order, and post again."
+  } else {
+    "This setting now takes {setting.scale.describe()}. Check your value, and post again."
+  }
+
+  Seen.of(shown).check_unchanged(setting, message: message)
 }
 
 fn read_directive(db: State, proposal: Proposal) -> Directive? {

@@ -154,6 +154,27 @@ test "a rename isn't a change, and alters no briefing that has been drawn up" {
   })
 }
 
+test "an order that was written for the old name is stopped once, and keeps what was typed" {
+  play(() => {
+    room = heated_room()
+    tab = signed_in("admin").open_tab("/orders/new")
+    tab.type("Setting", "Gate · Opening")
+    tab.type("Value", "10")
+    tab.type("Reason", "Spring flow.")
+    stale = room.seen()
+    relabel(room)
+    expect room.eve.send(Server.orders.post(stale, room.gate_at("10"), "Spring flow.")) fails e
+      and e.message
+        == "This setting is now called Spillway gate 1 · Aperture. Check your order, and post again."
+
+    wait(3s)
+    tab.click("Post the order")
+    expect titles(room).size == 1
+    tab.click("Post the order")
+    expect titles(room)[1..] == ["Spillway gate 1 · Aperture: 10 %"]
+  })
+}
+
 // ## Which names are free
 
 const taken = "That equipment already has this setting."

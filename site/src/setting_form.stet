@@ -39,6 +39,7 @@ pub view RenameDialog(opened: Naming, listed: List<Setting>, on.close) {
     <form
       key={opened.id}
       on.submit={
+        // allow(unchecked-edit): No refresh changes `opened`.
         await Server.equipment.rename(Seen.of(opened), form)
         on.close()
       }
