@@ -2,7 +2,7 @@
 import calls { Seen }
 import tasks
 import test_tabs { BrowserTab, css }
-import server/scenarios { TestClient, kill, wait }
+import server/scenarios { TestClient, kill, move_clock, wait }
 import ../share/proposal { Proposal }
 import ../share/setting { Range, Scale }
 import ./account { signed_in }
@@ -49,19 +49,24 @@ test "a renamed setting keeps its values and its orders, on an open board and af
     room = heated_room()
     board = room.olu.open_tab("/")
     relabel(room)
-    expect listed(room) == [
-      "Gate · Heater: On, Off",
-      "Pump · Mode: Auto, Manual",
-      "Spillway gate 1 · Aperture: 0 to 100 %",
-    ]
-    wait(3s)
-    expect cards(board) == relabeled_cards
-
-    kill()
-    scenarios.start([])
-    expect cards(room.olu.open_tab("/")) == relabeled_cards
-    expect room.eve.send(Server.orders.post(room.seen(), room.gate_at("10"), "Again.")) == 2
+    check_relabeled(room, board)
   })
+}
+
+// `board` has been open since before the rename.
+fn check_relabeled(room: Room, board: BrowserTab) {
+  expect listed(room) == [
+    "Gate · Heater: On, Off",
+    "Pump · Mode: Auto, Manual",
+    "Spillway gate 1 · Aperture: 0 to 100 %",
+  ]
+  wait(3s)
+  expect cards(board) == relabeled_cards
+
+  kill()
+  scenarios.start([])
+  expect cards(room.olu.open_tab("/")) == relabeled_cards
+  expect room.eve.send(Server.orders.post(room.seen(), room.gate_at("10"), "Again.")) == 2
 }
 
 test "the order book, its search and the forms use the new name, even after a removal" {
@@ -428,5 +433,35 @@ test "of several people who want one name or one setting at once, just one succe
     expect replies.all(reply => reply.status() < 500)
     expect listed(room).count(it => it.lower_ascii().starts_with("weir")) == 1
     expect (titles(room) == ["Weir · Lift: 10 %"]) == (replies[0].status() < 300)
+  })
+}
+
+// ## Saved books
+
+// The data folder from a scene on the last release that couldn't rename. Olu acknowledged a
+// briefing in the heated room.
+const old_data = embed "before_renames/"
+const old_acknowledgment = "/shifts/0668a13e0de3e821af0a7482f7727a06"
+const as_olu_saw_it = "Changes 1 First briefing Orders in force 1 Water level 212.40 m Logged by olu, Mar 1, 2027, 9:00 AM Due in the next 12 hours This assumes that the water stays where it is. Nothing is due. Came into force #1 Gate · Opening: 10 % As agreed. Permanent · Posted by eve, Mar 1, 2027, 9:00 AM New → In force"
+
+test "a setting that an earlier release saved is renamed, and its acknowledgment reads as it did" {
+  play(() => {
+    kill()
+    for (name, bytes) in old_data { scenarios.write_file("data/{name}", bytes) }
+
+    // Every scene gives its calls the same keys, so the server has to have forgotten that one's.
+    move_clock(72h)
+    scenarios.start([])
+
+    (eve, olu) = (signed_in("eve"), signed_in("olu"))
+    ids = eve.send(Server.equipment.list()).map(it => it.id)
+    room = Room { eve, olu, gate: ids[1], pump: ids[2] }
+    board = room.olu.open_tab("/")
+    sam = open_dialog(signed_in("admin"), "Gate · Opening")
+    save(open_dialog(room.eve, "Gate · Opening"), "Spillway gate 1", "Aperture")
+    save(sam, "North gate", "Opening")
+    expect errors(sam) == [overtaken("Spillway gate 1 · Aperture")]
+    check_relabeled(room, board)
+    expect room.olu.open_tab(old_acknowledgment).texts(css(".contents")) == [as_olu_saw_it]
   })
 }
