@@ -19,7 +19,15 @@ pub data Notice {
 }
 
 pub data Logged { level: Int, hour: Int, is_struck: Bool = false }
-pub data Binder { notices: List<Notice> = [], readings: List<Logged> = [], hour: Int = 0 }
+
+pub data Binder {
+  notices: List<Notice> = [],
+  readings: List<Logged> = [],
+  hour: Int = 0,
+  labels: Map<Text, Text> = Map(),  // What each renamed setting's equipment is now called.
+}
+
+pub fn Binder.label(self, setting: Str) -> Text { @labels.get(setting) else setting }
 
 pub fn has_ended(status: Status) -> Bool { status is :expired | :canceled | :carried_out }
 

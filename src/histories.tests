@@ -43,6 +43,7 @@ type Step =
   | cancel(back: Few, starts_in: Few?)
   | replace(back: Few, Value, Terms)
   | remove_setting_of(Value)
+  | rename_setting_of(Value, Few)
   | log(Operator, level: Few)
   | strike_out(Operator, back: Few)
   | start_reading(Operator)
@@ -81,11 +82,12 @@ test "the server agrees with the binder when orders are brief and the clock is u
 
 fn draw_unsteady_step(edit rng: random.Rng) -> Step {
   value = Value.all[rng.below(Value.all.size)]
-  match rng.below(10) {
+  match rng.below(12) {
     0 | 1 => :give(value, Terms { hours: 1, above: none })
     2..=4 => :wait_an_hour
     5 | 6 => :set_clock_back
     7 | 8 => :remove_setting_of(value)
+    9 | 10 => :rename_setting_of(value, rng.below(4))
     else => :work_shift(:olu)
   }
 }
@@ -235,6 +237,7 @@ fn Run.take_step(edit self, step: Step) {
       @post(none, Terms { hours: none, above: none, starts_in }, cancels: [newest - back])
     :replace(back, value, terms) => @post(value, terms, cancels: [newest - back])
     :remove_setting_of(value) => @remove(value.setting)
+    :rename_setting_of(value, number) => @rename(value.setting, "{value.setting} {number}")
     :log(who, level) => {
       @desks[Int(who)].client.send(Server.levels.log(height(level)))
       @binder.readings.push(Logged { level, hour: @binder.hour })
@@ -312,13 +315,21 @@ fn Run.remove(self, setting: Str) {
   }
 }
 
+// Two settings never want one name here. names.tests has those that do.
+fn Run.rename(edit self, setting: Str, label: Text) {
+  @list_again(setting)
+  @room.rename(@setting_id(setting), label, if setting == "Gate" { "Opening" } else { "Mode" })
+  @binder.labels[setting] = label
+}
+
 // An engineer who wants a setting that has been removed lists it again.
 fn Run.list_again(edit self, setting: Str) {
-  if @room.eve.send(Server.equipment.list()).any(it => it.equipment == setting) { return }
+  label = @binder.label(setting)
+  if @room.eve.send(Server.equipment.list()).any(it => it.equipment == label) { return }
   if setting == "Gate" {
-    @room.gate = @room.eve.send(Server.equipment.add("Gate", "Opening", percent()))
+    @room.gate = @room.eve.send(Server.equipment.add(label, "Opening", percent()))
   } else {
-    @room.pump = @room.eve.send(Server.equipment.add("Pump", "Mode", :positions(["Auto", "Off"])))
+    @room.pump = @room.eve.send(Server.equipment.add(label, "Mode", :positions(["Auto", "Off"])))
   }
 }
 
@@ -383,9 +394,10 @@ fn Run.check_book(self) {
   check_entries(entries, @binder.numbers(), @binder)
   check_snapshot(@room.present(), @binder, @room)
 
-  // Any order may be reopened by the clock, so all those with one name have to be comparable.
-  for directive in entries.filter_map(it => it.order.directive) {
-    expect directive.setting_id == @setting_id(directive.equipment)
+  // Any order may be reopened by the clock, so all those for one setting have to be comparable.
+  for order in entries.map(it => it.order) {
+    expect order.directive?.setting_id
+      == @binder.notice(order.number).setting.map(it => @setting_id(it))
   }
 }
 
@@ -394,6 +406,8 @@ fn check_entries(entries: [Entry], numbers: [Int], binder: Binder) {
     == numbers.map(number => (number, binder.status(number), binder.causes(number)))
   expect entries.map(it => copy (it.order.directive?.value else ""))
     == numbers.map(it => copy binder.notice(it).value)
+  expect entries.map(it => copy it.order.directive?.equipment)
+    == numbers.map(it => binder.notice(it).setting.map(setting => binder.label(setting)))
 }
 
 fn check_snapshot(snapshot: Snapshot, binder: Binder, room: Room) {
