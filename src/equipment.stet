@@ -53,7 +53,7 @@ export mutation rename(
     message: "Someone has since renamed this setting, or removed it and listed it again. It's now {setting.title()}. Close this, and start again.",
   )
 
-  others = db.settings.all().values().filter(it => it.id != id)
+  others = db.settings.all().values().filter(it => it.id != setting.id)
   spelled = spell_among(others, FullName { equipment, name })
   if spelled == setting.full_name() { return }
 

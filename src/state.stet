@@ -107,6 +107,37 @@ pub State is saved_state.Stored {
     kept_settings = tx.keeps_rule("a setting stays while an open order gives it", unused_if_removed)
     proved require kept_settings
 
+    // This isn't an invariant, since an earlier release may have listed a name twice.
+    names_are_free = settings.all_changes(before.settings, (_, old_setting, new_setting) => {
+      setting = new_setting else return true
+      old_setting?.full_name() == setting.full_name()
+        or settings.all()
+          .values()
+          .all(
+            other => other.id == setting.id or not other.is_called(setting.equipment, setting.name)
+          )
+    })
+
+    kept_names = tx.keeps_rule("no setting is given a name that another has", names_are_free)
+    proved require kept_names
+
+    renamed_together = settings.all_changes(before.settings, (id, old_setting, new_setting) => {
+      name = new_setting?.full_name() else return true
+      old_setting?.full_name() == name
+        or last_names.get(id) == name
+        or (old_setting is none and not last_names.has(id))
+    })
+
+    last_as_listed = last_names.all_changes(before.last_names, (id, _, name) => {
+      name is not none and settings.get(id)?.full_name() == name
+    })
+
+    kept_last_names = tx.keeps_rule(
+      "a setting and its orders are renamed together",
+      renamed_together and last_as_listed,
+    )
+    proved require kept_last_names
+
     kept_orders = tx.keeps_rule(
       "an order is never edited or removed",
       orders.all_old_rows(before.orders, _ => false),

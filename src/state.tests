@@ -2,12 +2,13 @@
 // would notice if a rule were weakened or removed.
 import ../share/briefing { draw_up }
 import ../share/proposal { directive_for }
+import ../share/setting { Label }
 import ./fixtures { percent }
 
 const noon = Moment.epoch() + 12h
 
 fn gate(id: Str) -> Setting {
-  Setting { id, equipment: "Gate", name: "Opening", scale: percent() }
+  Setting { id, equipment: "Gate", name: id, scale: percent() }
 }
 
 fn by(role: Role, at: Moment = noon) -> Signature {
@@ -38,6 +39,8 @@ fn sample_state() -> State {
   for role in Role.all { sample.names.insert(role.name, by(role).name) }
   sample.settings.insert("gate", gate("gate"))
   sample.settings.insert("spare", gate("spare"))
+  sample.settings.insert("twin", Setting { ..gate("twin"), name: "spare" })
+  sample.last_names.insert("removed", gate("removed").full_name())
   sample.orders.insert(1, giving(1, "gate"))
   sample.readings.insert(1, reading(1, by(:operator)))
   sample.readings.insert(2, Reading { ..reading(2, by(:operator)), struck: by(:supervisor) })
@@ -74,8 +77,42 @@ test "a setting stays while an open order gives it" {
   expect is_allowed(:engineer, db => db.settings.remove("spare"))
 }
 
+fn rename(edit db: State, id: Str, equipment: Label, name: Label) {
+  db.settings.put(id, Setting { ..gate(id), equipment, name })
+  db.last_names.put(id, FullName { equipment, name })
+}
+
+test "no setting is given a name that another has" {
+  expect is_allowed(:engineer, db => rename(edit db, "gate", "GATE", "GA TE"))
+  expect not is_allowed(:engineer, db => rename(edit db, each("gate", "new"), "GATE", "SPA RE"))
+}
+
+test "a name that an earlier release listed twice stops no other change, and can be mended" {
+  twin = Setting { ..gate("twin"), name: "spare" }
+  expect is_allowed(:engineer, db => db.settings.put("twin", Setting {
+    ..twin,
+    scale: :positions(["On", "Off"]),
+  }))
+
+  expect is_allowed(:engineer, db => rename(edit db, "twin", "Gate", "Heater"))
+}
+
+test "a setting and its orders are renamed together" {
+  lift = Setting { ..gate("gate"), name: "Lift" }
+  expect not is_allowed(:engineer, db => db.settings.put("gate", lift))
+  expect not is_allowed(:engineer, db => db.last_names.put("gate", lift.full_name()))
+  expect not is_allowed(:engineer, db => db.last_names.remove("removed"))
+  expect not is_allowed(:engineer, db => db.settings.put("removed", Setting {
+    ..lift,
+    id: "removed",
+  }))
+
+  expect is_allowed(:engineer, db => db.settings.put("removed", gate("removed")))
+}
+
 test "a setting is saved under its id" {
-  expect not is_allowed(:engineer, db => db.settings.put(each("new", "spare"), gate("gate")))
+  key = each("new", "spare")
+  expect not is_allowed(:engineer, db => db.settings.put(key, Setting { ..gate(key), id: "gate" }))
 }
 
 test "an order gives a setting that's listed" {
