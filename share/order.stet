@@ -46,6 +46,13 @@ pub fn Order.starts_after(self, moment: Moment) -> Bool {
   @from is some(start) and start > moment
 }
 
+// Whether they differ in nothing but what they call their setting.
+pub spec fn Order.is_alike(self, other: Order) -> Bool {
+  other == Order { ..self, directive: other.directive }
+    and other.directive?.setting_id == @directive?.setting_id
+    and other.directive?.value == @directive?.value
+}
+
 pub fn Order.only_cancels(self) -> Bool { @directive is none and @suspends.is_empty() }
 
 pub fn Order.title(self) -> Text {

@@ -23,6 +23,10 @@ pub fn entries(db: State, now: Moment) -> List<Entry> {
     }
   }
 
+  claim every i in 0..result.size {
+    result[i].order == under_last_name(db, db.orders.entries()[result.size - 1 - i].1)
+  }
+
   claim if db.is_valid() {
     is_newest_first(result)
       and (every entry in result {
@@ -45,6 +49,13 @@ pub fn entries(db: State, now: Moment) -> List<Entry> {
 
 // A saved order is never edited, so it has the names that it was posted under.
 pub fn under_last_name(db: State, take order: Order) -> Order {
+  claim result.is_alike(old order)
+  claim if result.directive is some(given) and db.last_names.row(given.setting_id) is some(last) {
+    given.equipment == last.equipment and given.setting == last.name
+  } else {
+    result == old order
+  }
+
   if edit order.directive is some(given) and db.last_names.get(given.setting_id) is some(last) {
     (given.equipment, given.setting) = (last.equipment, last.name)
   }

@@ -5,6 +5,8 @@ import server/backend { Tx, User }
 import ../share/setting { FullName, Label, Scale, Setting, name_key }
 import ./access
 import ./book
+import ./renaming { names_change_no_order, stand_alike }
+import ./roles
 import ./state { State }
 
 export query list(_user: User, db: State) -> List<Setting> {
@@ -45,6 +47,29 @@ export mutation rename(
   equipment: Label,
   name: Label,
 ) {
+  spec original = (old db).settings.row(seen.value.id)
+  claim succeeds
+    == (roles.with_rank(tx.role).may(:give_orders)
+      and original is some(was)
+      and seen.value.revision == (old db).revisions.row(seen.value.id)
+      and (every other in (old db).settings.all().values() {
+        other.id == was.id or not other.is_called(equipment, name)
+      }))
+
+  // That one setting has the new name, and keeps its values.
+  claim db.settings.differs_only_at((old db).settings, seen.value.id)
+  claim if succeeds {
+    db.settings.row(seen.value.id) is some(renamed)
+      and name_key(renamed.equipment) == name_key(equipment)
+      and renamed.name == name
+      and renamed.scale == original?.scale
+  }
+
+  // Now and at any other time, each order has the status and the value that it would have had.
+  claim every at: Moment {
+    if (old db).is_valid() { stand_alike(book.entries(old db, at), book.entries(db, at)) }
+  }
+
   access.permit(tx.role, :give_orders)
   id = seen.value.id
   setting = listed(db, id)
@@ -64,6 +89,12 @@ export mutation rename(
   // Otherwise listing either name, once it's free, could bring back a setting from before this one.
   for former in former_ids(db, setting.full_name()) + former_ids(db, spelled) {
     db.successors.put(former, id)
+  }
+
+  prove every at: Moment {
+    if (old db).is_valid() { stand_alike(book.entries(old db, at), book.entries(db, at)) }
+  } by {
+    if (old db).is_valid() { names_change_no_order(old db, db, at) }
   }
 }
 
