@@ -107,7 +107,27 @@ def plan():
     return briefing
 
 
+def rename_all():
+    began = time.monotonic()
+    for setting in call("equipment/list"):
+        seen = call("equipment/naming", id=setting["id"])
+        label = setting["equipment"].replace("Valve", "Sluice")
+        call("equipment/rename", seen=seen, equipment=label, name="Travel")
+    print(f"A rename took {1000 * (time.monotonic() - began) / SETTINGS:.0f} ms.")
+
+
+def check_renamed(entries):
+    """The book is as it was, apart from its names."""
+    for entry in entries:
+        given = entry["order"]["directive"]
+        given.update(equipment=given["equipment"].replace("Valve", "Sluice"), setting="Travel")
+    assert call("orders/list") == entries
+
+
 as_read = with_server(fill)
 with_server(lambda: check(as_read))
 planned = with_server(plan)
+under_old_names = with_server(lambda: call("orders/list"))
+with_server(rename_all)
+with_server(lambda: check_renamed(under_old_names))
 assert with_server(lambda: call("briefings/file", id=planned["id"]))["briefing"] == planned
