@@ -1,5 +1,5 @@
-// Proves that what settings are called makes no difference to how the book stands. Nothing calls
-// this.
+// Proves that what settings are called makes no difference to how the book stands. None of this
+// runs.
 import ../share/cancellation { Cancellation, are_cancellations_of, makes }
 import ../share/standing { Conditions, Entry, follows_rules }
 import ./book
