@@ -1,7 +1,7 @@
 # Notes
 
 ## Open questions about the spec
-- A setting is renamed to the name of one that has been removed. Are they now one setting? For now they aren't, since the label may have moved to other plant. So if the clock is set back and reopens an order for the removed one, it isn't compared with the renamed one's orders. It has a card of its own, which says that its setting was removed.
+None.
 
 ## Who may see and do what
 | | Operator | Engineer | Supervisor |
@@ -57,6 +57,7 @@ Nobody joins without an invitation, and a visitor sees nothing.
 - A rename is stopped if the setting has been renamed or removed since the dialog was opened, even if it has been put back. The dialog has to be opened again. A change to its values doesn't stop it.
 - Listing a name that a rename has freed makes a new setting, with no orders.
 - A setting that's removed and listed again under its last name is the same setting, unless another has had that name in between. If the clock reopens an order for one that's been removed, that has a card on the board until the order ends.
+- A setting that's renamed to a removed one's name stays a different setting. So if the clock reopens an order for the removed one, it isn't compared with the renamed one's orders, and its card says that its setting was removed.
 - Levels are in meters, to the centimeter, from -500 to 9,000. The newest reading that isn't struck out counts, however old it is. After 12 hours it's called overdue.
 - The water isn't "above" a level that it exactly equals.
 - While no reading counts, no conditional order applies, and the board warns that no level has been logged.
