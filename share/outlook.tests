@@ -143,32 +143,9 @@ fn setting(order: Order, setting_id: Str) -> Order {
   Order { ..order, directive: order.directive.map(it => Directive { ..it, setting_id }) }
 }
 
-// A slow, plain model, which works out the whole book at each level and time that any order names.
-fn risks_by_trying_all(present: Snapshot) -> List<Risk> {
-  var found = List<Risk>(), known = copy present.conflicts
-  var times: List<Moment?> = [none]
-  named = present.orders().flat_map(it => [it.from, it.until].filter_map(at => at))
-  times.append(named.filter(at => at > present.at).sorted().map(at => some(at)))
-  for water in water_moves(present) {
-    for from in times {
-      entries = entries_at(present, from else present.at, water.level_from(present))
-      for conflict in conflicts.find(entries) {
-        if known.any(other => conflict.orders.all(order => other.orders.has(order))) { continue }
-        known.push(conflict)
-        found.push(Risk { conflict, from, water })
-      }
-    }
-  }
-
-  found
-}
-
-test "the risks are those that trying everything finds, when orders suspend across settings" (
-  seed: u32,
-  has_starts: Bool,
-) {
-  var rng = random.new(seed)
-  orders = List.filled_by(14, i => {
+// Fourteen orders for three settings, which suspend across them. Every time is from hour 1 to 6.
+fn draw_tangle(edit rng: random.Rng, has_starts: Bool) -> List<Order> {
+  List.filled_by(14, i => {
     value = ["", "20", "40", "80"][rng.below(4)]
     suspends = List.filled_by(min(i, rng.below(3)), _ => 1 + rng.below(i))
     until = Small.of(rng.below(10)).map(it => it + 1)
@@ -178,13 +155,95 @@ test "the risks are those that trying everything finds, when orders suspend acro
       List.filled_by(if from is none { 0 } else { min(i, rng.below(2)) }, _ => 1 + rng.below(i))
     setting(gate(i + 1, value, suspends, cancels, until, above, from), "{rng.below(3)}")
   })
+}
 
-  present = if rng.below(6) == 0 {
-    Snapshot.of(book(orders), none, hour(0))
-  } else {
-    snapshot_of(orders, height(rng.below(6)))
+fn draw_present(edit rng: random.Rng, orders: [Order]) -> Snapshot {
+  if rng.below(6) == 0 { return Snapshot.of(book(orders), none, hour(0)) }
+  snapshot_of(orders, height(rng.below(6)))
+}
+
+fn names_all(wider: Conflict, conflict: Conflict) -> Bool {
+  conflict.orders.all(order => wider.orders.any(it => it.number == order.number))
+}
+
+// Whether someone who had read the warning could say that it wasn't for this time or level.
+fn is_too_early_for(risk: Risk, at: Moment, level: Level) -> Bool {
+  is_short_of_it = match risk.water {
+    :stays => false
+    :rises_above(mark) => level <= mark
+    :falls_to(mark) => level > mark
   }
 
+  is_short_of_it or (risk.from is some(from) and at < from)
+}
+
+test "no conflict comes sooner, or with a smaller move of the water, than was warned of" (
+  seed: u32,
+  has_starts: Bool,
+) {
+  var rng = random.new(seed)
+  orders = draw_tangle(edit rng, has_starts)
+  present = draw_present(edit rng, orders)
+  warned = risks(present)
+  for at in 0..=7 {
+    for centimeters in [0, 1, 100, 101, 200, 201, 300, 301, 400, 401, 500, 501] {
+      level: Level = Meters.units(centimeters)
+      for conflict in conflicts.find(book(orders, at, level)) {
+        expect present.conflicts.any(it => names_all(it, conflict))
+          or warned.any(
+            it => names_all(it.conflict, conflict) and not is_too_early_for(it, hour(at), level)
+          )
+      }
+    }
+  }
+}
+
+// A slow, plain model, which works out the whole book at each level and time that any order names.
+// Only then does it leave any out, as NOTES.md says.
+fn risks_by_trying_all(present: Snapshot) -> List<Risk> {
+  var found = List<Risk>()
+  var times: List<Moment?> = [none]
+  named = present.orders().flat_map(it => [it.from, it.until].filter_map(at => at))
+  times.append(named.filter(at => at > present.at).sorted().map(at => some(at)))
+  for water in water_moves(present) {
+    for from in times {
+      entries = entries_at(present, from else present.at, water.level_from(present))
+      for conflict in conflicts.find(entries) {
+        risk = Risk { conflict, from, water }
+        if not found.has(risk) { found.push(risk) }
+      }
+    }
+  }
+
+  found
+    .filter(risk => not present.conflicts.any(it => names_all(it, risk.conflict)))
+    .filter(risk => not found.any(other => other != risk and makes_needless(other, risk, present)))
+}
+
+fn makes_needless(other: Risk, risk: Risk, present: Snapshot) -> Bool {
+  (lesser, greater) = (rise_for(other.water, present), rise_for(risk.water, present))
+  names_all(other.conflict, risk.conflict)
+    and (other.from else present.at) <= (risk.from else present.at)
+    and (0 <= lesser <= greater or greater <= lesser <= 0)
+}
+
+// How many centimeters the water has to rise. With no reading, it starts below every mark.
+fn rise_for(water: Water, present: Snapshot) -> Int {
+  level = present.level()?.units else -1
+  match water {
+    :stays => 0
+    :rises_above(mark) => mark.units + 1 - level
+    :falls_to(mark) => mark.units - level
+  }
+}
+
+test "the risks are those that trying everything finds, when orders suspend across settings" (
+  seed: u32,
+  has_starts: Bool,
+) {
+  var rng = random.new(seed)
+  orders = draw_tangle(edit rng, has_starts)
+  present = draw_present(edit rng, orders)
   expect risks(present) == risks_by_trying_all(present)
 }
 
