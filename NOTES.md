@@ -32,6 +32,7 @@ Nobody joins without an invitation, and a visitor sees nothing.
 14. If nobody posts an order or changes the level, the 12 hours after a briefing is drawn up go exactly as it said, with no change of status left out. That part of it is settled when it's drawn up, and a briefing from a release that had no such part doesn't gain one.
 15. Renaming a setting never changes which orders are in force, or the values that they give.
 16. No two listed settings ever have the same name. The one exception is a pair that an earlier release listed, which stays until one of them is renamed or removed.
+17. If nobody posts an order, orders that don't conflict now can't come to conflict sooner, or with a smaller move of the water, than "Coming up" has warned of.
 
 ## Other rules that a user would notice
 - A newer order doesn't override an older one unless it suspends or cancels it. Otherwise both are in force, and they're flagged if their values differ.
@@ -48,6 +49,7 @@ Nobody joins without an invitation, and a visitor sees nothing.
 - An order can't be posted with a deadline that has passed. Times are typed and shown in the reader's own time zone.
 - An order with both a deadline and a level is temporary and conditional. The order book's filter lists it under each, and once if both are chosen. A start doesn't alter which kind an order is.
 - An order that conflicts, now or later, can still be posted, after the form has shown the conflict. If it has a start, the form says what will happen on posting, and all that will change at that start if the water stays where it is.
+- A warning of a conflict to come is left out only if those orders already conflict, or if another warning names all of them, is at least as soon, and needs either no move of the water or no greater move in the same direction. A form gives the warnings that its order would add.
 - If another order is posted while an engineer is writing, their first press is stopped, so that they can look again. For an order that gives a value, it's also stopped if the equipment changes.
 - An order picks a listed setting, and a value in its range or among its positions. 40 and 40.0 are the same value. Names that differ only in case, spacing or characters that can't be seen are the same name. Settings that an earlier release listed twice aren't merged.
 - A setting's values can be changed, so long as it keeps each one that an order which hasn't ended gives.

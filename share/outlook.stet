@@ -147,8 +147,9 @@ fn part_that_decides(present: Snapshot, setting_id: Str) -> Snapshot {
 }
 
 // Statuses only change at a turning point or a mark, so trying each pair of those finds every risk.
+// A risk is tried after any that could cover it.
 fn risks_to(setting_id: Str, part: Snapshot) -> List<Risk> {
-  var found = List<Risk>(), known = copy part.conflicts
+  var found = List<Risk>()
   var times: List<Moment?> = [none]
   times.append(part.turning_points().map(at => some(at)))
   for water in water_moves(part) {
@@ -156,14 +157,31 @@ fn risks_to(setting_id: Str, part: Snapshot) -> List<Risk> {
       entries = entries_at(part, from else part.at, water.level_from(part))
       for conflict in conflicts.find(entries) {
         if conflict.setting_id != setting_id { continue }
-        if known.any(other => conflict.orders.all(order => other.orders.has(order))) { continue }
-        known.push(conflict)
-        found.push(Risk { conflict, from, water })
+        if part.conflicts.any(other => has_all_of(other, conflict)) { continue }
+        risk = Risk { conflict, from, water }
+        if not found.any(other => other.covers(risk)) { found.push(risk) }
       }
     }
   }
 
   found
+}
+
+// Whether a warning of this one leaves no need to warn of the other.
+fn Risk.covers(self, other: Risk) -> Bool {
+  is_as_soon = if @from is some(own) { other.from is some(its) and own <= its } else { true }
+  is_as_near = match (@water, other.water) {
+    (:stays, _) => true
+    (:rises_above(own), :rises_above(its)) => own <= its
+    (:falls_to(own), :falls_to(its)) => own >= its
+    else => false
+  }
+
+  is_as_soon and is_as_near and has_all_of(@conflict, other.conflict)
+}
+
+fn has_all_of(conflict: Conflict, other: Conflict) -> Bool {
+  other.orders.all(order => conflict.orders.has(order))
 }
 
 // Each way lists the nearest mark first, so that a risk is described by the least that it takes.
