@@ -4,7 +4,7 @@ import server/scenarios { TestClient, wait }
 import ../share/order { Meters }
 import ../share/proposal { Proposal }
 import ../share/setting { Range, Scale }
-import ./fixtures { Room, after, percent }
+import ./fixtures { Room, after, percent, planning_room }
 import ./main { play }
 import ./people { invited }
 
@@ -88,5 +88,23 @@ test "every screen fits a phone, and a briefing cuts nothing off" with scenarios
     tab.click("Read my briefing")
     expect not tab.overflows_horizontally(css("main"))
     expect not tab.overflows_horizontally(css("small", showing: "Suspends #2"))
+  })
+}
+
+test "In force opens the board from every other screen" with scenarios, test_tabs {
+  set_time_limit(3m)
+  play(() => {
+    tab = planning_room().olu.open_tab("/")
+    is_on_a_phone = each(false, true)
+    if is_on_a_phone { tab.resize(390, 800) }
+    link = css("nav a", text: "In force")
+    for path in ["/orders", "/orders/1", "/level", "/ahead", "/shifts", "/equipment"] {
+      for is_by_keyboard in [false, true] {
+        tab.visit(path)
+        if is_by_keyboard { tab.press_in(link, "enter") } else { tab.click(link) }
+        expect tab.address() == "/" and tab.texts(css("h1")) == ["In force now"]
+        expect tab.texts(css("nav [aria-current=page]")) == ["In force"]
+      }
+    }
   })
 }
