@@ -4,6 +4,7 @@ import server/scenarios { TestClient, wait }
 import ../share/order { Meters }
 import ../share/proposal { Proposal }
 import ../share/setting { Range, Scale }
+import ./account { signed_in }
 import ./fixtures { Room, after, percent, planning_room }
 import ./main { play }
 import ./people { invited }
@@ -104,6 +105,49 @@ test "In force opens the board from every other screen" with scenarios, test_tab
         if is_by_keyboard { tab.press_in(link, "enter") } else { tab.click(link) }
         expect tab.address() == "/" and tab.texts(css("h1")) == ["In force now"]
         expect tab.texts(css("nav [aria-current=page]")) == ["In force"]
+      }
+    }
+  })
+}
+
+table Section | label: Str  | heading: Str {
+  board       | "In force"  | "In force now"
+  orders      | "Orders"    | "Order book"
+  level       | "Level"     | "Water level"
+  ahead       | "Ahead"     | "Look ahead"
+  shifts      | "Shifts"    | "Shifts"
+  equipment   | "Equipment" | "Equipment"
+}
+
+test "on every screen, each link has an address, and the navigation's open their own screens"
+    with scenarios, test_tabs {
+  set_time_limit(3m)
+  play(() => {
+    room = planning_room()
+    room.post(room.summer())
+    briefing = room.acknowledge()
+    tab = signed_in("admin").open_tab("/")
+    for path in [
+      "/",
+      "/orders",
+      "/orders/1",
+      "/orders/new",
+      "/level",
+      "/ahead",
+      "/shifts",
+      "/shifts/{briefing}",
+      "/equipment",
+      "/people",
+      "/account",
+    ] {
+      tab.visit(path)
+      expect tab.texts(css("a:not([href^='/'])")) == []
+      expect tab.texts(css("header > nav a")) == Section.all.map(it => Text(it.label))
+      for section in Section.all {
+        tab.visit(path)
+        tab.click(css("header > nav a", text: section.label))
+        expect tab.texts(css("h1")) == [section.heading]
+        expect tab.texts(css("header > nav [aria-current=page]")) == [section.label]
       }
     }
   })
