@@ -44,12 +44,12 @@ pub view Shell(children: view()) in Layout {
     <header class="dark">
       <a class="brand" href="/"><Icon name={icons.dam}/>"Standing Orders"</a>
       <nav>
-        <NavLink section=""><Icon name={icons.layout_dashboard}/>"In force"</NavLink>
-        <NavLink section="orders"><Icon name={icons.book_open}/>"Orders"</NavLink>
-        <NavLink section="level"><Icon name={icons.droplets}/>"Level"</NavLink>
-        <NavLink section="ahead"><Icon name={icons.telescope}/>"Ahead"</NavLink>
-        <NavLink section="shifts"><Icon name={icons.clipboard_check}/>"Shifts"</NavLink>
-        <NavLink section="equipment"><Icon name={icons.wrench}/>"Equipment"</NavLink>
+        <NavLink to="/"><Icon name={icons.layout_dashboard}/>"In force"</NavLink>
+        <NavLink to="/orders"><Icon name={icons.book_open}/>"Orders"</NavLink>
+        <NavLink to="/level"><Icon name={icons.droplets}/>"Level"</NavLink>
+        <NavLink to="/ahead"><Icon name={icons.telescope}/>"Ahead"</NavLink>
+        <NavLink to="/shifts"><Icon name={icons.clipboard_check}/>"Shifts"</NavLink>
+        <NavLink to="/equipment"><Icon name={icons.wrench}/>"Equipment"</NavLink>
       </nav>
       <AccountMenu me={@me}/>
     </header>
@@ -59,10 +59,10 @@ pub view Shell(children: view()) in Layout {
   <toasts.ToastList/>
 }
 
-view NavLink(section: Str, children: view()) {
-  live is_current = (router.segments().first() else "") == section
+view NavLink(to: Href, children: view()) {
+  live is_current = "/{router.segments().first() else ""}" == "{to}"
 
-  <a href="/{section}" aria-current={if @is_current { "page" }}>
+  <a href={to} aria-current={if @is_current { "page" }}>
     children()
   </a>
 }
