@@ -69,3 +69,54 @@ test "a warning of rising water hides one of a greater rise, but not one of a fa
     expect room.present().last_order == 5 and coming_up(room) == [if_rising, if_falling]
   })
 }
+
+// ## Cancellations that a suspension doesn't hold
+
+const still_cancels =
+  "#2 will still cancel #1 on Mar 5, 2027, 9:00 AM. To stop that, cancel or replace #2."
+
+fn alerts(tab: BrowserTab) -> List<Text> { tab.texts(css("form .alert")) }
+
+test "suspending a planned cancellation is warned of, can be posted, and doesn't stop it" {
+  play(() => {
+    var room = planning_room()
+    planned = each(Proposal {}, room.gate_at("20"))
+    room.post(Proposal { ..planned, cancels: [1], from: on("03-05 09:00") })
+    tab = room.eve.open_tab("/orders/2")
+    tab.click("Cancel…")
+    expect tab.has_text(css(".preview"), "#2 is canceled for good") and alerts(tab) == []
+    tab.click("Close")
+
+    tab.click("Suspend…")
+    expect alerts(tab) == [still_cancels]
+    tab.type("Reason", "The crane is late.")
+    tab.click("Post the suspension")
+    room.set_clock(on("03-05 09:00"))
+    expect room.standings()[0] == (:canceled, [2]) and room.statuses()[2] == :in_force
+  })
+}
+
+test "a new order's form has that warning once Suspend is chosen, with or without a value" {
+  play(() => {
+    room = planning_room()
+    room.post(Proposal { ..room.gate_at("20"), cancels: [1], from: on("03-05 09:00") })
+    tab = room.eve.open_tab("/orders/new")
+    tab.type("Setting", "Gate · Opening")
+    tab.type("Value", each("10", ""))
+    expect alerts(tab) == []
+    tab.click("Suspend #2")
+    expect alerts(tab) == [still_cancels]
+    tab.click("Cancel #2")
+    expect alerts(tab) == []
+  })
+}
+
+test "suspending a planned order that cancels nothing has no such warning" {
+  play(() => {
+    room = planning_room()
+    room.post(Proposal { suspends: [1], from: on("03-05 09:00") })
+    tab = room.eve.open_tab("/orders/2")
+    tab.click("Suspend…")
+    expect tab.has_text(css(".preview"), "#3 comes into force") and alerts(tab) == []
+  })
+}
