@@ -1,9 +1,12 @@
 // What the forms and "Coming up" warn of, before it happens.
+import random
 import test_tabs { BrowserTab, css }
+import time
 import server/scenarios
 import ../share/proposal { Proposal }
-import ./fixtures { Room, on, planning_room }
+import ./fixtures { Room, after, on, planning_room }
 import ./main { play }
+import ./orders
 
 with scenarios, test_tabs
 
@@ -118,5 +121,87 @@ test "suspending a planned order that cancels nothing has no such warning" {
     tab = room.eve.open_tab("/orders/2")
     tab.click("Suspend…")
     expect tab.has_text(css(".preview"), "#3 comes into force") and alerts(tab) == []
+  })
+}
+
+fn day(count: Int) -> Moment { after(24h * count) }
+
+// #1 to #3 have started, and some have deadlines. #4 to #6 are Scheduled, and cancel some of those.
+// #7 is Scheduled too, and suspends some of #4 to #6. There are few days, so that times often tie.
+fn draw_planned_work(edit rng: random.Rng) -> Room {
+  room = planning_room()
+  for _ in 2..=3 {
+    room.post(Proposal { ..room.gate_at("10"), until: day(1 + rng.below(4)) })
+  }
+
+  for _ in 4..=6 {
+    cancels = [1, 2, 3].filter(_ => rng.below(2) == 0)
+    is_plain = not cancels.is_empty() and rng.below(3) == 0
+    given = if is_plain { Proposal {} } else { room.gate_at("20") }
+    room.post(Proposal { ..given, cancels, from: day(1 + rng.below(3)) })
+  }
+
+  given = if rng.below(2) == 0 { Proposal {} } else { room.gate_at("30") }
+  room.post(Proposal { ..given, suspends: [4 + rng.below(2), 6], from: day(1 + rng.below(3)) })
+  room
+}
+
+type Form = suspension | new_order | replacement
+
+// Opens the form and fills it in. Returns the button that posts it.
+fn Form.fill(self, tab: BrowserTab, edit rng: random.Rng) -> Text {
+  match self {
+    :suspension => {
+      tab.visit("/orders/{4 + rng.below(3)}")
+      tab.click("Suspend…")
+    }
+    :new_order => {
+      tab.visit("/orders/new")
+      tab.type("Setting", "Gate · Opening")
+      tab.type("Value", "40")
+      for number in 1..=7 {
+        choice = "{["Leave", "Suspend", "Suspend", "Cancel"][rng.below(4)]} #{number}"
+        if tab.is_visible(choice) { tab.click(choice) }
+      }
+    }
+    :replacement => {
+      tab.visit("/orders/7")
+      tab.click("Replace…")
+    }
+  }
+
+  tab.type("From", ["", "2027-03-02T09:00", "2027-03-03T09:00", "2027-03-05T09:00"][rng.below(4)])
+  tab.type("Reason", "Plans have changed.")
+  tab.texts(css("form button.primary"))[0]
+}
+
+test "every form warns of just the cancellations that the orders it suspends go on to make" (
+  seed: u32,
+) {
+  set_time_limit(3m)
+  play(() => {
+    var rng = random.new(seed)
+    var room = draw_planned_work(edit rng)
+    tab = room.eve.open_tab("/")
+    button = each(Form.suspension, :new_order, :replacement).fill(tab, edit rng)
+    warned = alerts(tab).filter(it => it.contains("will still cancel"))
+    tab.click(button)
+    tab.close()
+
+    room.set_clock(day(9))
+    book = room.olu.send(Server.orders.list())
+    expect book.size == 8
+    var made = List<Text>()
+    for target in book {
+      if target.status is not :canceled { continue }
+      for by in target.by.filter(it => book[0].order.suspends.has(it)) {
+        start = book[8 - by].order.from else panic("only Scheduled orders cancel any here")
+        made.push(
+          "#{by} will still cancel #{target.order.number} on Mar {time.date(start).day}, 2027, 9:00 AM. To stop that, cancel or replace #{by}."
+        )
+      }
+    }
+
+    expect warned.sorted() == made.sorted()
   })
 }
