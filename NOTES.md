@@ -41,6 +41,7 @@ Nobody joins without an invitation, and a visitor sees nothing.
 - Any order may have a start, which is shown with its terms. Until then it's Scheduled unless it's canceled, whatever the water or any suspension, and it hasn't ended. A plain cancellation is Scheduled, and then Carried out.
 - An order with no start cancels others as soon as it's posted, even if it's temporary or conditional itself. An order that has ended can't be suspended or canceled.
 - An order with a start cancels others at that start, even if it's then suspended or on standby. Until then their screens say which order will cancel them, and when. One that has ended by then, or expires at that moment, stays as it ended. If two orders cancel one at the same moment, both are named.
+- Any form that would suspend a Scheduled order warns of each cancellation that the order will still make, and can be posted all the same. It leaves out one whose target will have ended by then.
 - An order that's still Scheduled when its cancellation reaches the server is canceled at once, and for good. It never starts, and its waiting cancellations never happen.
 - If the server's clock is set back before a start, the order is Scheduled again, and the cancellations that it made at that start wait again. What it canceled returns even if it has since been canceled itself, though it then stays canceled.
 - Replacing an order cancels it and posts a new one, which the old one's suspensions don't hold, and which isn't canceled by an order that was waiting to cancel the old one. The form warns of that. If the order is Scheduled, the form also has its start and its waiting cancellations, and otherwise the start is blank.

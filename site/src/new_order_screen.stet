@@ -11,7 +11,7 @@ import ../../src/book
 import ../../src/equipment
 import ../../src/orders
 import ./layout { Shell }
-import ./order_form { LimitFields, Preview, ReasonField, StartField, keep_targets }
+import ./order_form { LimitFields, Preview, ReasonField, StartField, StillCancels, keep_targets }
 import ./order_parts { status_text, terms }
 import ./replacing
 
@@ -87,6 +87,7 @@ view OrderForm(present: Snapshot, settings: List<Setting>, replaces: Int?) {
         <Preview present={present} proposal={proposal} directive={directive}/>
       } else {
         <p class="muted">"Choose a setting and a value to see the effect before you post."</p>
+        if @draft.value() is some(proposal) { <StillCancels present={present} proposal={proposal}/> }
       }
       <button class="primary">"Post the order"</button>
     </div>

@@ -1,8 +1,9 @@
 // What the forms that post an order have in common.
 import editing { Draft }
 import locale
+import ../../share/cancellation { first_of }
 import ../../share/changes
-import ../../share/order { Directive, Signature }
+import ../../share/order { Directive, Order, Signature }
 import ../../share/outlook { Milestone, Risk }
 import ../../share/proposal { Proposal }
 import ../../share/snapshot { Snapshot }
@@ -66,11 +67,15 @@ pub view Preview(present: Snapshot, proposal: Proposal, directive: Directive? = 
   }
 }
 
+fn as_if_posted(present: Snapshot, proposal: Proposal, directive: Directive? = none) -> Order {
+  unsigned = Signature { user_id: "", name: "", at: present.at }
+  proposal.to_order(present.last_order + 1, directive, "", unsigned)
+}
+
 // Works the book out with the order in it, by the same code that the server will use. It has no
 // links, since the order has no screen yet.
 view Outcome(present: Snapshot, proposal: Proposal, directive: Directive?) {
-  live unsigned = Signature { user_id: "", name: "", at: present.at }
-  live order = proposal.to_order(present.last_order + 1, directive, "", @unsigned)
+  live order = as_if_posted(present, proposal, directive)
   live entries = outlook.entries_with(present, @order)
   live effects = changes.since(copy present, @entries)
   live afterward = Snapshot.of(@entries, present.reading, present.at)
@@ -88,6 +93,7 @@ view Outcome(present: Snapshot, proposal: Proposal, directive: Directive?) {
     if directive is not none {
       <Slipped present={present} canceled={proposal.cancels} from={proposal.from else present.at}/>
     }
+    <StillCancels present={present} proposal={proposal}/>
     <Risks has_links={false} risks={@new_risks}/>
   </div>
 }
@@ -118,6 +124,21 @@ view Slipped(present: Snapshot, canceled: List<Int>, from: Moment) {
     for number in holder.suspends if canceled.has(number) and not canceled.has(holder.number) {
       <p class="alert warning">
         "#{holder.number} suspends #{number} whenever it applies, but won't suspend this order."
+      </p>
+    }
+  }
+}
+
+// A Scheduled order makes its cancellations even if it's suspended. One doesn't count if something
+// else ends its target first, which may be this order.
+pub view StillCancels(present: Snapshot, proposal: Proposal) {
+  live entries = outlook.entries_with(present, as_if_posted(present, proposal))
+
+  for entry in @entries key entry.order.number {
+    for waiting in first_of(entry.cancellations) if proposal.suspends.has(waiting.by) key waiting.by {
+      <p class="alert warning">
+        "#{waiting.by} will still cancel #{entry.order.number} on {locale.date_time(waiting.at)}. "
+        "To stop that, cancel or replace #{waiting.by}."
       </p>
     }
   }
