@@ -205,3 +205,24 @@ test "every form warns of just the cancellations that the orders it suspends go 
     expect warned.sorted() == made.sorted()
   })
 }
+
+// ## Suspensions that a replacement slips out from under
+
+test "replacing a plain suspension warns of one that holds it, unless that's over by the new start" {
+  play(() => {
+    room = planning_room()
+    (until, is_warned) =
+      each<(Moment?, Bool)>((none, true), (on("03-06 09:00"), false), (on("03-06 09:01"), true))
+    room.post(Proposal { suspends: [1], from: on("03-05 09:00") })
+    room.post(Proposal { suspends: [2], above: 213, until })
+    tab = room.eve.open_tab("/orders/2")
+    tab.click("Cancel…")
+    expect tab.has_text(css(".preview"), "#2 is canceled for good") and alerts(tab) == []
+    tab.click("Close")
+
+    tab.click("Replace…")
+    tab.type("From", "2027-03-06T09:00")
+    slips: Text = "#3 suspends #2 whenever it applies, but won't suspend this order."
+    expect alerts(tab) == if is_warned { [slips] } else { [] }
+  })
+}
