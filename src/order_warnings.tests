@@ -226,3 +226,52 @@ test "replacing a plain suspension warns of one that holds it, unless that's ove
     expect alerts(tab) == if is_warned { [slips] } else { [] }
   })
 }
+
+// An order that suspends the one that's replaced. It lasts for `days`, or until further notice.
+type Days = Int where 1 <= it <= 3
+data Holder { starts_on: Days?, days: Days?, is_for_floods: Bool }
+type Holders = List<Holder> where 1 <= it.size <= 3
+
+test "a replacement of any kind is warned of just the suspensions that go on to miss it" (
+  gives_a_value: Bool,
+  holders: Holders,
+  new_start: Days,
+) {
+  set_time_limit(3m)
+  play(() => {
+    var room = planning_room()
+    given = if gives_a_value { room.gate_at("20") } else { Proposal {} }
+    room.post(Proposal { ..given, suspends: [1], from: day(2) })
+    for holder in holders {
+      room.post(Proposal {
+        suspends: [2],
+        from: holder.starts_on.map(it => day(it)),
+        until: holder.days.map(it => day(it + (holder.starts_on else 0))),
+        above: if holder.is_for_floods { 213 } else { none },
+      })
+    }
+
+    tab = room.eve.open_tab("/orders/2")
+    tab.click("Replace…")
+    tab.type("From", "2027-03-0{1 + new_start}T09:00")
+    tab.type("Reason", "The crane is late.")
+    warned = alerts(tab)
+    tab.click(css("form button.primary"))
+    tab.close()
+
+    room.log(213.2)
+    var missed = Set<Text>()
+    for count in 1..=3 {
+      room.set_clock(day(count))
+      in_force = room.present().entries.filter(it => it.status is :in_force).map(it => it.order)
+      if not in_force.any(it => it.cancels.has(2)) { continue }
+      for order in in_force.filter(it => it.suspends.has(2)) {
+        _ = missed.add(
+          "#{order.number} suspends #2 whenever it applies, but won't suspend this order."
+        )
+      }
+    }
+
+    expect warned.size == missed.size and warned.all(it => missed.has(it))
+  })
+}
