@@ -44,7 +44,7 @@ Nobody joins without an invitation, and a visitor sees nothing.
 - Any form that would suspend a Scheduled order warns of each cancellation that the order will still make, and can be posted all the same. It leaves out one whose target will have ended by then.
 - An order that's still Scheduled when its cancellation reaches the server is canceled at once, and for good. It never starts, and its waiting cancellations never happen.
 - If the server's clock is set back before a start, the order is Scheduled again, and the cancellations that it made at that start wait again. What it canceled returns even if it has since been canceled itself, though it then stays canceled.
-- Replacing an order cancels it and posts a new one, which the old one's suspensions don't hold, and which isn't canceled by an order that was waiting to cancel the old one. The form warns of that. If the order is Scheduled, the form also has its start and its waiting cancellations, and otherwise the start is blank.
+- Replacing an order cancels it and posts a new one, which the old one's suspensions don't hold, and which isn't canceled by an order that was waiting to cancel the old one. The form warns of that, unless the new order only cancels. If the order is Scheduled, the form also has its start and its waiting cancellations, and otherwise the start is blank.
 - A plain suspension or cancellation can be replaced only while it's Scheduled.
 - A deadline has a time as well as a date, and the order has expired from that moment on. If the server's clock is set back before it, the order applies again, and the next briefing says so.
 - An order can't be posted with a deadline that has passed. Times are typed and shown in the reader's own time zone.

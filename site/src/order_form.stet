@@ -90,7 +90,7 @@ view Outcome(present: Snapshot, proposal: Proposal, directive: Directive?) {
       <ConflictAlert has_links={false} conflict={conflict}/>
     }
     if @start is some(start) { <AtTheStart start={start} warned={@new_risks}/> }
-    if directive is not none {
+    if not @order.only_cancels() {
       <Slipped present={present} canceled={proposal.cancels} from={proposal.from else present.at}/>
     }
     <StillCancels present={present} proposal={proposal}/>
