@@ -1,5 +1,7 @@
 // Typing an order's value, in browsers that write numbers in different ways.
+import random
 import test_tabs { BrowserTab, css }
+import unicode
 import server/scenarios
 import ../share/proposal { Proposal }
 import ../share/setting { Range, Scale }
@@ -81,5 +83,44 @@ test "in English, a point is the decimal mark, and a refusal says what's wrong" 
     }
 
     expect give(room, tab, "6000") == :refused("This setting takes 0 to 5000 l/s.")
+  })
+}
+
+// The Swiss and the Mexicans don't write numbers as the Germans and the Spanish do.
+table Language | tag: Str | mark: Str | separator: Str {
+  american     | "en-US"  | "."       | ","
+  german       | "de"     | ","       | "."
+  swiss        | "de-CH"  | "."       | "'"
+  french       | "fr-FR"  | ","       | "\u{202f}"
+  spanish      | "es-ES"  | ","       | "."
+  mexican      | "es-MX"  | "."       | ","
+}
+
+test "in any language, a number is posted as its writer meant it, and its replacement keeps it" (
+  language: Language,
+  seed: u32,
+) {
+  set_time_limit(3m)
+  play(() => {
+    var rng = random.new(seed)
+    (thousands, rest) = (rng.below(5), rng.below(1000))
+    decimals = List.filled_by(rng.below(4), _ => "{rng.below(10)}").join("")
+    unit = ["", "l/s", " l/s"][rng.below(3)]
+    ending = if decimals.is_empty() { Text(unit) } else { "{language.mark}{decimals}{unit}" }
+    whole = thousands * 1000 + rest
+    significant = unicode.split_suffix_where(decimals, c => c == '0').0
+    meant = "{whole}{if significant.is_empty() { "" } else { "." }}{significant} l/s"
+
+    room = Room()
+    _ = list_valve(room)
+    tab = eve_in(language.tag)
+    if thousands > 0 {
+      expect give(room, tab, "{thousands}{language.separator}{rest.zero_pad(3)}{ending}")
+        == :refused(if language.mark == "," { use_a_comma } else { use_a_point })
+    }
+
+    expect give(room, tab, "{whole}{ending}") == :posted(meant)
+    tab.click("Replace…")
+    expect post_form(room, tab) == :posted(meant)
   })
 }
