@@ -33,6 +33,7 @@ Nobody joins without an invitation, and a visitor sees nothing.
 15. Renaming a setting never changes which orders are in force, or the values that they give.
 16. No two listed settings ever have the same name. The one exception is a pair that an earlier release listed, which stays until one of them is renamed or removed.
 17. If nobody posts an order, orders that don't conflict now can't come to conflict sooner, or with a smaller move of the water, than "Coming up" has warned of.
+18. The value that's posted is the one that the form's preview showed, and a replacement whose value isn't touched keeps it, in any language.
 
 ## Other rules that a user would notice
 - A newer order doesn't override an older one unless it suspends or cancels it. Otherwise both are in force, and they're flagged if their values differ.
@@ -53,6 +54,7 @@ Nobody joins without an invitation, and a visitor sees nothing.
 - A warning of a conflict to come is left out only if those orders already conflict, or if another warning names all of them, is at least as soon, and needs either no move of the water or no greater move in the same direction. A form gives the warnings that its order would add.
 - If another order is posted while an engineer is writing, their first press is stopped, so that they can look again. For an order that gives a value, it's also stopped if the equipment changes.
 - An order picks a listed setting, and a value in its range or among its positions. 40 and 40.0 are the same value. Names that differ only in case, spacing or characters that can't be seen are the same name. Settings that an earlier release listed twice aren't merged.
+- A replacement's form has its value with the browser's decimal mark, as in 1,125 l/s. A word, or a number in another unit, is refused by saying what the setting takes.
 - A setting's values can be changed, so long as it keeps each one that an order which hasn't ended gives.
 - Either or both of a setting's names can be changed, even while its orders are in force. That renames just the one setting, which keeps its values and its orders. A rename isn't an order, and isn't counted as a change.
 - A new name follows the rules for listing one, so it takes the spelling of equipment that has other settings. It can differ from the old name in just its case or spacing.

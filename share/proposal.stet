@@ -1,6 +1,6 @@
 // What an engineer sends to post an order. The server adds its number and their signature.
 import ./order { Directive, Level, Order, Signature }
-import ./setting { Setting }
+import ./setting { DecimalMark, Setting }
 
 pub type Targets = List<Int> where it.size <= 100, "One order can act on up to 100 others."
 
@@ -18,8 +18,8 @@ pub data Proposal {
 pub data Basis { last_order: Int, settings: List<Setting> = [] }
 
 // Returns none if the setting can't take the value that was typed.
-pub fn directive_for(setting: Setting, typed: Str) -> Directive? {
-  value = try setting.scale.read(typed)
+pub fn directive_for(setting: Setting, typed: Str, mark: DecimalMark) -> Directive? {
+  value = try setting.scale.read(typed, mark)
   Directive { setting_id: setting.id, equipment: setting.equipment, setting: setting.name, value }
 }
 

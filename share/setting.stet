@@ -45,22 +45,62 @@ pub fn Scale.describe(self) -> Text {
   }
 }
 
+// What comes before the decimals in the language that a value is typed in. A saved one has a point.
+pub table DecimalMark | symbol: Str {
+  point               | "."
+  comma               | ","
+}
+
 // Returns the one spelling of the value that was typed, so that 40 and 40.0 don't conflict. It's
 // none if the setting can't take that value.
-pub fn Scale.read(self, typed: Str) -> Text? {
+pub fn Scale.read(self, typed: Str, mark: DecimalMark = :point) -> Text? {
   match self {
     :range(range) => {
-      amount = try range.read_amount(typed.trim())
+      amount = try mark.read(range.number_in(typed.trim(), mark))
       if range.low <= amount <= range.high { range.with_unit(amount) } else { none }
     }
     :positions(positions) => if positions.any(it => it == typed) { typed } else { none }
   }
 }
 
+// What to tell someone whose value `read` has refused.
+pub fn Scale.refusal(self, typed: Str, mark: DecimalMark) -> Text {
+  if self is :range(range) and mark.is_miswritten(range.number_in(typed.trim(), mark)) {
+    return "Use a decimal {mark.name} and no thousands separator, as in 2{mark.symbol}5 or 1500. "
+      + "A value has three decimals at most."
+  }
+
+  "This setting takes {@describe()}."
+}
+
+// Writes a saved value so that `read` gives it back.
+pub fn Scale.as_typed(self, saved: Str, mark: DecimalMark) -> Text {
+  if self is :positions(_) { return saved }
+  number = saved.cut(' ').0
+  number.replace(".", mark.symbol) + saved[number.size..]
+}
+
 // A bare number is tried first, or a unit such as "000" would take digits off its end.
-fn Range.read_amount(self, typed: Str) -> Amount? {
-  if Amount.read(typed) is some(amount) { return amount }
-  Amount.read((try typed.strip_suffix(@unit.trim())).trim())
+fn Range.number_in(self, typed: Str, mark: DecimalMark) -> Str {
+  if Amount.read(mark.to_point(typed)) is not none { return typed }
+  (typed.strip_suffix(@unit.trim()) else typed).trim()
+}
+
+fn DecimalMark.read(self, number: Str) -> Amount? {
+  // Where a comma marks the decimals, 1.500 may well mean 1500.
+  after_point = unicode.split_prefix_where(number.cut('.').1 else "", c => c.is_digit()).0
+  if self is :comma and after_point.size == 3 { return none }
+  Amount.read(@to_point(number))
+}
+
+fn DecimalMark.to_point(self, number: Str) -> Text { number.replace(@symbol, ".") }
+
+// A word, a number in another unit and one that's too large for an Amount aren't miswritten.
+fn DecimalMark.is_miswritten(self, number: Str) -> Bool {
+  unpunctuated = unicode.trim_where(number, c => c is '.' | ',')
+  ends_in_a_digit = not unicode.split_suffix_where(unpunctuated, unicode.is_digit).1.is_empty()
+  is_vast = @to_point(number).to_float() is some(size) and size.abs() > 1e15
+  @read(number) is none and ends_in_a_digit and not is_vast
 }
 
 fn Range.with_unit(self, amount: Amount) -> Text { "{plain(amount)} {@unit.trim()}".trim() }

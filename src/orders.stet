@@ -3,6 +3,7 @@ import calls { Seen }
 import server/backend { Now, Tx, User }
 import ../share/order { Directive, Order, Wording }
 import ../share/proposal { Basis, Proposal, directive_for }
+import ../share/setting { DecimalMark }
 import ../share/standing { Entry }
 import ./access
 import ./book
@@ -26,7 +27,7 @@ export query file(_user: User, db: State, now: Now, number: Int) -> OrderFile {
   }
 }
 
-// Returns the new order's number.
+// Returns the new order's number. `mark` is that of the browser in which its value was typed.
 // allow(mass-assignment): The settings that they saw are only compared.
 export mutation post(
   edit db: State,
@@ -34,12 +35,13 @@ export mutation post(
   seen: Seen<Basis>,
   proposal: Proposal,
   wording: Wording,
+  mark: DecimalMark = :point,
 ) -> Int {
   claim succeeds
     == (roles.with_rank(tx.role).may(:give_orders)
       and seen.value.last_order == (old db).orders.size()
       and has_seen_setting(seen.value, proposal, old db)
-      and is_sound(proposal, old db, tx.now))
+      and is_sound(proposal, mark, old db, tx.now))
 
   // It's saved as it was sent, with its value in the one spelling that its setting gives.
   claim if succeeds {
@@ -48,19 +50,19 @@ export mutation post(
       and (order.suspends, order.cancels) == (proposal.suspends, proposal.cancels)
       and (order.from, order.until, order.above) == (proposal.from, proposal.until, proposal.above)
       and order.wording == wording.trim()
-      and gives_as_proposed(order, proposal, old db)
+      and gives_as_proposed(order, proposal, mark, old db)
   }
 
   // Its value is the one that the form showed, in the same unit.
   claim if succeeds and db.orders.row(result)?.directive is some(directive) {
     any shown in seen.value.settings {
-      shown.id == directive.setting_id and shown.scale.read(proposal.value) == directive.value
+      shown.id == directive.setting_id and shown.scale.read(proposal.value, mark) == directive.value
     }
   }
 
   posted = access.sign(db, tx, :give_orders)
   check_up_to_date(seen.value, db, proposal)
-  directive = read_directive(db, proposal)
+  directive = read_directive(db, proposal, mark)
   check_limits(proposal, tx.now)
   check_targets(proposal, book.entries(db, tx.now))
 
@@ -76,9 +78,9 @@ spec fn has_seen_setting(seen: Basis, proposal: Proposal, db: State) -> Bool {
 }
 
 // What NOTES.md asks of a new order.
-spec fn is_sound(proposal: Proposal, db: State, now: Moment) -> Bool {
+spec fn is_sound(proposal: Proposal, mark: DecimalMark, db: State, now: Moment) -> Bool {
   has_listed_value = if proposal.setting_id is some(id) {
-    db.settings.row(id) is some(setting) and setting.scale.read(proposal.value) is not none
+    db.settings.row(id) is some(setting) and setting.scale.read(proposal.value, mark) is not none
   }
 
   is_in_time = if proposal.until is some(until) { now < until }
@@ -103,13 +105,13 @@ spec fn are_open_and_distinct(targets: [Int], entries: [Entry]) -> Bool {
   }
 }
 
-spec fn gives_as_proposed(order: Order, proposal: Proposal, db: State) -> Bool {
+spec fn gives_as_proposed(order: Order, proposal: Proposal, mark: DecimalMark, db: State) -> Bool {
   id = proposal.setting_id else return order.directive is none
   db.settings.row(id) is some(setting)
     and order.directive is some(directive)
     and (directive.setting_id, directive.equipment, directive.setting)
       == (setting.id, setting.equipment, setting.name)
-    and setting.scale.read(proposal.value) == directive.value
+    and setting.scale.read(proposal.value, mark) == directive.value
 }
 
 // So two engineers can't each post without knowing of the other, and a number that was typed for
@@ -132,11 +134,11 @@ fn check_up_to_date(seen: Basis, db: State, proposal: Proposal) {
   Seen.of(shown).check_unchanged(setting, message: message)
 }
 
-fn read_directive(db: State, proposal: Proposal) -> Directive? {
+fn read_directive(db: State, proposal: Proposal, mark: DecimalMark) -> Directive? {
   setting = db.settings.get(try proposal.setting_id)
     else fail calls.invalid("That setting is no longer on the list of equipment.")
-  directive = directive_for(setting, proposal.value)
-    else fail calls.invalid("This setting takes {setting.scale.describe()}.", field: "value")
+  directive = directive_for(setting, proposal.value, mark)
+    else fail calls.invalid(setting.scale.refusal(proposal.value, mark), field: "value")
   directive
 }
 

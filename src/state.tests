@@ -23,7 +23,7 @@ fn order(number: Int, posted: Signature, cancels: [Int] = []) -> Order {
 }
 
 fn giving(number: Int, setting_id: Str) -> Order {
-  Order { ..order(number, by(:engineer)), directive: directive_for(gate(setting_id), "20") }
+  Order { ..order(number, by(:engineer)), directive: directive_for(gate(setting_id), "20", :point) }
 }
 
 fn reading(number: Int, logged: Signature) -> Reading { Reading { number, level: 212, logged } }

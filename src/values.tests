@@ -86,6 +86,33 @@ test "in English, a point is the decimal mark, and a refusal says what's wrong" 
   })
 }
 
+test "a position that looks like a number is left as it is" {
+  play(() => {
+    room = Room()
+    _ = list_valve(room, :positions(["1.500", "1,500"]))
+    (tab, position) = (eve_in("de-DE"), each("1.500", "1,500"))
+    expect give(room, tab, position) == :posted(position)
+    tab.click("Replace…")
+    expect post_form(room, tab) == :posted(position)
+  })
+}
+
+test "in a real German browser, a replacement keeps its value or what was typed through a reload" {
+  play(() => {
+    room = Room()
+    room.post(Proposal { setting_id: list_valve(room), value: "1.125" })
+    tab = eve_in("de-DE")
+    tab.visit("/orders/1")
+    tab.click("Replace…")
+    _ = tab.bounding_box("Value")  // Asking for a size moves the test to Chromium.
+    expect tab.value("Value") == "1,125 l/s"
+    (field, typed, value) = each(("Value", "1,25", "1.25 l/s"), ("Reason", "A", "1.125 l/s"))
+    tab.type(field, typed)
+    tab.reload()
+    expect tab.value(field) == typed and post_form(room, tab) == :posted(value)
+  })
+}
+
 // The Swiss and the Mexicans don't write numbers as the Germans and the Spanish do.
 table Language | tag: Str | mark: Str | separator: Str {
   american     | "en-US"  | "."       | ","

@@ -10,6 +10,7 @@ import ../../src/account
 import ../../src/book
 import ../../src/equipment
 import ../../src/orders
+import ./language
 import ./layout { Shell }
 import ./order_form { LimitFields, Preview, ReasonField, StartField, StillCancels, keep_targets }
 import ./order_parts { status_text, terms }
@@ -31,9 +32,16 @@ view NewOrderScreen(replaces: Int? = none) at "/orders/new" in Shell {
   }
 }
 
+// A replacement's value is written as the engineer would type it, so that it reads back the same.
+fn fill(edit draft: Draft<Proposal>, present: Snapshot, settings: [Setting], replaces: Int?) {
+  replacing.fill(edit draft, present, replaces)
+  setting = settings.first_where(it => it.id == draft.setting_id.text()) else return
+  draft.value.set(setting.scale.as_typed(draft.value.text(), language.decimal_mark))
+}
+
 view OrderForm(present: Snapshot, settings: List<Setting>, replaces: Int?) {
   var draft =
-    Draft.of(Proposal {}).preset((edit new) => replacing.fill(edit new, present, replaces))
+    Draft.of(Proposal {}).preset((edit new) => fill(edit new, present, settings, replaces))
   live decision = calls.deciding_on(Basis { last_order: present.last_order, settings })
   live setting = settings.first_where(it => it.id == @draft.setting_id.text())
   live targets = (@draft.suspends.value() else []) + (@draft.cancels.value() else [])
@@ -74,6 +82,7 @@ view OrderForm(present: Snapshot, settings: List<Setting>, replaces: Int?) {
         </label>
       </div>
       if @setting is some(setting) { <ValueField scale={setting.scale} draft={edit @draft}/> }
+      <input type="hidden" name="mark" value={language.decimal_mark.name}/>
       <StartField draft={edit @draft}/>
       <LimitFields draft={edit @draft}/>
       if not @related.is_empty() { <EarlierOrders entries={@related} draft={edit @draft}/> }
@@ -83,11 +92,13 @@ view OrderForm(present: Snapshot, settings: List<Setting>, replaces: Int?) {
       <h2>"What this will do"</h2>
       if @draft.value() is some(proposal)
           and @setting is some(setting)
-          and directive_for(setting, proposal.value) is some(directive) {
+          and directive_for(setting, proposal.value, language.decimal_mark) is some(directive) {
         <Preview present={present} proposal={proposal} directive={directive}/>
       } else {
         <p class="muted">"Choose a setting and a value to see the effect before you post."</p>
-        if @draft.value() is some(proposal) { <StillCancels present={present} proposal={proposal}/> }
+        if @draft.value() is some(proposal) {
+          <StillCancels present={present} proposal={proposal}/>
+        }
       }
       <button class="primary">"Post the order"</button>
     </div>

@@ -135,7 +135,9 @@ pub view StillCancels(present: Snapshot, proposal: Proposal) {
   live entries = outlook.entries_with(present, as_if_posted(present, proposal))
 
   for entry in @entries key entry.order.number {
-    for waiting in first_of(entry.cancellations) if proposal.suspends.has(waiting.by) key waiting.by {
+    for waiting in first_of(entry.cancellations)
+        if proposal.suspends.has(waiting.by)
+        key waiting.by {
       <p class="alert warning">
         "#{waiting.by} will still cancel #{entry.order.number} on {locale.date_time(waiting.at)}. "
         "To stop that, cancel or replace #{waiting.by}."
