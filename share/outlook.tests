@@ -166,15 +166,15 @@ fn names_all(wider: Conflict, conflict: Conflict) -> Bool {
   conflict.orders.all(order => wider.orders.any(it => it.number == order.number))
 }
 
-// Whether someone who had read the warning could say that it wasn't for this time or level.
-fn is_too_early_for(risk: Risk, at: Moment, level: Level) -> Bool {
-  is_short_of_it = match risk.water {
-    :stays => false
-    :rises_above(mark) => level <= mark
-    :falls_to(mark) => level > mark
+// Whether the time that it warns of has come, and the water has moved as far as it says.
+fn is_reached(risk: Risk, at: Moment, level: Level) -> Bool {
+  has_moved = match risk.water {
+    :stays => true
+    :rises_above(mark) => level > mark
+    :falls_to(mark) => level <= mark
   }
 
-  is_short_of_it or (risk.from is some(from) and at < from)
+  has_moved and (risk.from else at) <= at
 }
 
 test "no conflict comes sooner, or with a smaller move of the water, than was warned of" (
@@ -190,9 +190,7 @@ test "no conflict comes sooner, or with a smaller move of the water, than was wa
       level: Level = Meters.units(centimeters)
       for conflict in conflicts.find(book(orders, at, level)) {
         expect present.conflicts.any(it => names_all(it, conflict))
-          or warned.any(
-            it => names_all(it.conflict, conflict) and not is_too_early_for(it, hour(at), level)
-          )
+          or warned.any(it => names_all(it.conflict, conflict) and is_reached(it, hour(at), level))
       }
     }
   }
