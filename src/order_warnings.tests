@@ -176,6 +176,7 @@ fn Form.fill(self, tab: BrowserTab, edit rng: random.Rng) -> Text {
 }
 
 test "every form warns of just the cancellations that the orders it suspends go on to make" (
+  form: Form,
   seed: u32,
 ) {
   set_time_limit(3m)
@@ -183,7 +184,7 @@ test "every form warns of just the cancellations that the orders it suspends go 
     var rng = random.new(seed)
     var room = draw_planned_work(edit rng)
     tab = room.eve.open_tab("/")
-    button = each(Form.suspension, :new_order, :replacement).fill(tab, edit rng)
+    button = form.fill(tab, edit rng)
     warned = alerts(tab).filter(it => it.contains("will still cancel"))
     tab.click(button)
     tab.close()
