@@ -4,17 +4,14 @@ import extra/data_table { Query }
 import server/scenarios { TestClient, kill, move_clock, wait }
 import ../share/proposal { Proposal }
 import ./account { signed_in }
-import ./fixtures { Room, after }
+import ./browsing { read_briefing }
+import ./fixtures { Room, after, briefing_of }
 import ./main { play }
 import ./people { invited }
 import ./orders
 import ./shifts
 
 with scenarios
-
-fn briefing_of(reader: TestClient, id: Str) -> Briefing {
-  reader.send(Server.briefings.file(id)).briefing
-}
 
 fn changed_orders(briefing: Briefing) -> List<Int> {
   briefing.changes.map(change => change.entry.order.number)
@@ -37,7 +34,7 @@ test "an acknowledgment keeps what was read, and what was missed comes next time
     scenarios.start([])
 
     expect briefing_of(room.olu, id) == as_read and changed_orders(as_read) == [1]
-    next = briefing_of(room.olu, room.olu.send(Server.briefings.start()))
+    next = room.start_briefing()
     expect changed_orders(next) == [3, 2, 1] and next.since == as_read.snapshot.at
   })
 }
@@ -248,8 +245,7 @@ test "a briefing holds still while an engineer posts, and reads the same afterwa
   play(() => {
     room = Room()
     room.post(room.gate_at("20"))
-    tab = room.olu.open_tab("/")
-    tab.click("Read my briefing")
+    tab = read_briefing(room)
     (address, as_read) = (tab.address(), tab.texts(css(".contents")))
 
     room.post(Proposal { ..room.gate_at("40"), cancels: [1] })

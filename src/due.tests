@@ -1,9 +1,10 @@
 // What a briefing says is due in the next 12 hours.
 import test_tabs { BrowserTab, css }
-import server/scenarios { kill, move_clock }
+import server/scenarios { kill }
 import ../share/proposal { Proposal }
 import ./account { signed_in }
-import ./fixtures { Room, on, planning_room, start_briefing_at }
+import ./browsing { acknowledge, change_count, read_briefing }
+import ./fixtures { on, planning_room, restart_on, start_briefing_at }
 import ./main { play }
 
 with scenarios, test_tabs
@@ -28,13 +29,6 @@ const divers_leave: List<Text> = [
 ]
 
 fn due(tab: BrowserTab) -> List<Text> { tab.texts(css(".due h2, .due h3, .due li, .due p")) }
-fn change_count(tab: BrowserTab) -> Text { tab.texts(css(".stats dd"))[0] }
-
-fn read_briefing(room: Room) -> BrowserTab {
-  tab = room.olu.open_tab("/")
-  tab.click("Read my briefing")
-  tab
-}
 
 test "a briefing says what's due up to exactly 12 hours on, and its acknowledgment keeps that" {
   play(() => {
@@ -54,8 +48,7 @@ test "a briefing says what's due up to exactly 12 hours on, and its acknowledgme
     expect change_count(morning) == "0" and due(morning) == heading + divers_arrive + divers_leave
     expect morning.texts(css("section h2, .order-title .order-number"))
       == ["Due in the next 12 hours", "Still in force", "#1", "Still waiting", "#2"]
-    address = morning.address()
-    morning.click("Acknowledge")
+    address = acknowledge(morning)
 
     room.set_clock(on("03-02 09:00"))
     room.post(Proposal { cancels: [2] })
@@ -103,11 +96,7 @@ const as_olu_saw_it = "Changes 2 First briefing Orders in force 2 Water level 21
 
 test "an earlier release's acknowledgment reads as it did, and the next briefing says what's due" {
   play(() => {
-    kill()
-    for (name, bytes) in old_data { scenarios.write_file("data/{name}", bytes) }
-    move_clock(1h)
-    scenarios.start([])
-
+    restart_on(old_data, later: 1h)
     tab = signed_in("olu").open_tab(old_acknowledgment)
     expect due(tab) == [] and tab.texts(css(".contents")) == [as_olu_saw_it]
     tab.visit("/")

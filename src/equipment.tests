@@ -3,7 +3,8 @@ import tasks
 import test_tabs { css }
 import server/scenarios { move_clock }
 import ../share/proposal { Proposal }
-import ./fixtures { Room, after, column, percent }
+import ./browsing { column }
+import ./fixtures { Room, after, percent }
 import ./main { play }
 import ./orders
 

@@ -1,8 +1,8 @@
 // A small control room for the scenes to start from.
 import calls { Edit, Seen }
-import test_tabs { BrowserTab, css }
+import test_tabs { BrowserTab }
 import time
-import server/scenarios { TestClient, move_clock }
+import server/scenarios { TestClient, kill, move_clock }
 import ../share/briefing { Briefing }
 import ../share/order { Level }
 import ../share/snapshot { Snapshot }
@@ -49,6 +49,15 @@ pub fn Room.rename(self, id: Str, equipment: Label, name: Label) {
 
 pub fn Room.log(self, level: Level) { @olu.send(Server.levels.log(level)) }
 
+pub fn briefing_of(reader: TestClient, id: Str) -> Briefing {
+  reader.send(Server.briefings.file(id)).briefing
+}
+
+// Olu starts a shift.
+pub fn Room.start_briefing(self) -> Briefing {
+  briefing_of(@olu, @olu.send(Server.briefings.start()))
+}
+
 // Olu starts a shift and acknowledges its briefing. Returns that briefing's id.
 pub fn Room.acknowledge(self) -> Text {
   id = @olu.send(Server.briefings.start())
@@ -79,17 +88,21 @@ pub fn start_briefing_at(room: Room, moment: Moment) -> BrowserTab {
     // A mutation's time stands still through a step back of up to a minute.
     move_clock(moment - 10m - room.present().at)
     began = room.present().at
-    lag = start_briefing(room).snapshot.at - began
+    lag = room.start_briefing().snapshot.at - began
     move_clock(moment - lag - room.present().at)
-    briefing = start_briefing(room)
+    briefing = room.start_briefing()
     if briefing.snapshot.at == moment { return room.olu.open_tab("/shifts/{briefing.id}") }
   }
 
   panic("no briefing was drawn up at {moment}")
 }
 
-fn start_briefing(room: Room) -> Briefing {
-  room.olu.send(Server.briefings.file(room.olu.send(Server.briefings.start()))).briefing
+// Restarts the server on a data folder that an earlier release wrote in a scene.
+pub fn restart_on(folder: [(Str, [u8])], later: Duration) {
+  kill()
+  for (name, bytes) in folder { scenarios.write_file("data/{name}", bytes) }
+  move_clock(later)
+  scenarios.start([])
 }
 
 // Where planned work begins. #1 gives the gate 10 % for good, and the water is at 212.40 m.
@@ -131,8 +144,3 @@ pub fn widen_range(engineer: TestClient, setting_id: Str) {
 }
 
 pub fn percent() -> Scale { :range(Range { low: 0, high: 100, unit: "%" }) }
-
-// The texts in one column of the screen's table, counting from 1.
-pub fn column(tab: BrowserTab, number: Int) -> List<Text> {
-  tab.texts(css("tbody tr > :nth-child({number})"))
-}

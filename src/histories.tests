@@ -12,7 +12,7 @@ import ../share/standing { Entry, Status }
 import ./binder { Binder, Difference, Logged, Notice, has_ended }
 import ./briefings
 import ./equipment
-import ./fixtures { Room, after, percent }
+import ./fixtures { Room, after, briefing_of, percent }
 import ./levels
 import ./main { play }
 import ./orders
@@ -135,7 +135,7 @@ test "if nobody posts or logs, the next 12 hours go just as the briefing said" (
     var rng = random.new(seed)
     run = play_through(List.filled_by(20, _ => draw_planned_step(edit rng)))
     room = run.room
-    briefing = room.olu.send(Server.briefings.file(room.acknowledge())).briefing
+    briefing = briefing_of(room.olu, room.acknowledge())
     var promised = room.statuses()
     for hour in 1..=12 {
       move_clock(1h)
@@ -347,8 +347,7 @@ fn Run.strike_out(edit self, who: Operator, number: Int) {
 
 fn Run.start_reading(edit self, who: Operator) {
   edit desk = @desks[Int(who)]
-  id = desk.client.send(Server.briefings.start())
-  briefing = desk.client.send(Server.briefings.file(id)).briefing
+  briefing = briefing_of(desk.client, desk.client.send(Server.briefings.start()))
   last = desk.acknowledged.last()
   expect briefing.changes.map(difference) == @binder.differences(last?.binder)
   expect briefing.since == last?.briefing.snapshot.at

@@ -4,7 +4,8 @@ import server/scenarios { kill, move_clock, wait }
 import ../share/proposal { Proposal }
 import ./account { signed_in }
 import ./briefings
-import ./fixtures { Room, start_briefing_at }
+import ./browsing { acknowledge, change_count, read_briefing }
+import ./fixtures { Room, restart_on, start_briefing_at }
 import ./levels
 import ./main { play }
 
@@ -27,24 +28,10 @@ fn logged_at(room: Room) -> Moment {
   room.present().reading?.logged.at else panic("no level has been logged")
 }
 
-fn read_briefing(room: Room) -> BrowserTab {
-  tab = room.olu.open_tab("/")
-  tab.click("Read my briefing")
-  tab
-}
-
-// Returns the acknowledgment's address, and leaves the tab on the board.
-fn acknowledge(tab: BrowserTab) -> Text {
-  address = tab.address()
-  tab.click("Acknowledge")
-  address
-}
-
 fn warnings(tab: BrowserTab) -> List<Text> { tab.texts(css(".gauge .alert, .contents .alert")) }
 fn dateline(tab: BrowserTab) -> List<Text> { tab.texts(css(".level + small")) }
-fn change_count(tab: BrowserTab) -> Text { tab.texts(css(".stats dd"))[0] }
 fn level_lines(tab: BrowserTab) -> List<Text> { tab.texts(css(".stats > :last-child dd")) }
-fn statuses(tab: BrowserTab) -> List<Text> { tab.texts(css("li .order-number, li .badge")) }
+fn order_badges(tab: BrowserTab) -> List<Text> { tab.texts(css("li .order-number, li .badge")) }
 
 test "a briefing says that its level is three days old, and so does the acknowledgment" {
   play(() => {
@@ -53,7 +40,7 @@ test "a briefing says that its level is three days old, and so does the acknowle
     wait(72h)
     tab = read_briefing(room)
     expect level_lines(tab) == first_level and warnings(tab) == [overdue]
-    expect change_count(tab) == "2" and statuses(tab) == ["#1", "In force", "#2", "On standby"]
+    expect change_count(tab) == "2" and order_badges(tab) == ["#1", "In force", "#2", "On standby"]
     expect tab.count(css(".contents > .alert ~ section")) == tab.count(css(".contents section"))
 
     address = acknowledge(tab)
@@ -133,7 +120,7 @@ test "a reading that's dated in the future is shown with its date and a warning,
     tab.click("Read my briefing")
     as_read: List<Text> = ["212.60 m", "Logged by olu, Mar 11, 2027, 9:00 AM"]
     expect level_lines(tab) == as_read and warnings(tab) == [future]
-    expect statuses(tab) == ["#2", "In force", "#1", "Suspended by #2"]
+    expect order_badges(tab) == ["#2", "In force", "#1", "Suspended by #2"]
 
     address = acknowledge(tab)
     tab.type("New reading", "212.4")
@@ -184,11 +171,7 @@ const old_open_briefing = "/shifts/0668dd979442682d2cf7b1f650e7a1f3"
 
 test "an earlier release's briefings gain neither a warning nor their reading's time" {
   play(() => {
-    kill()
-    for (name, bytes) in old_data { scenarios.write_file("data/{name}", bytes) }
-    move_clock(73h)
-    scenarios.start([])
-
+    restart_on(old_data, later: 73h)
     tab = signed_in("olu").open_tab(old_open_briefing)
     expect level_lines(tab) == ["212.40 m", "Was 212.40 m"] and warnings(tab) == []
     if each(false, true) {

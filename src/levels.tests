@@ -1,7 +1,8 @@
 import test_tabs { css, wait }
 import server/scenarios { move_clock }
 import ../share/proposal { Proposal }
-import ./fixtures { Room, column }
+import ./browsing { column }
+import ./fixtures { Room }
 import ./main { play }
 
 with scenarios

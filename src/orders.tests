@@ -3,18 +3,14 @@ import tasks
 import test_tabs { css }
 import server/scenarios { kill, start, wait }
 import ../share/setting { Range, Scale }
-import ../share/standing { Status }
 import ./account { sign_in_by_form }
 import ./equipment
-import ./fixtures { Room, after, column, percent }
+import ./browsing { column }
+import ./fixtures { Room, after, percent }
 import ./main { play }
 import ./people { invited }
 
 with scenarios
-
-fn statuses(room: Room) -> List<Status> {
-  room.olu.send(Server.orders.list()).reversed().map(entry => entry.status)
-}
 
 fn refusal(room: Room, proposal: Proposal) -> Text {
   room.post(proposal) catch e { return e.message }
@@ -26,11 +22,11 @@ test "a suspension that runs out while the server is down has ended when it's ba
     room = Room()
     room.post(room.gate_at("20"))
     room.post(Proposal { suspends: [1], until: after(2h) })
-    expect statuses(room) == [:suspended, :in_force]
+    expect room.statuses() == [:suspended, :in_force]
     kill()
     wait(2h)
     start([])
-    expect statuses(room) == [:in_force, :expired]
+    expect room.statuses() == [:in_force, :expired]
   })
 }
 
@@ -46,7 +42,7 @@ test "each mistake in an order is explained, and posts nothing" {
     expect refusal(room, Proposal { cancels: [1], until: after(1h) }).contains("is for good")
     expect refusal(room, Proposal { suspends: [2] }) == "There's no order #2."
     expect refusal(room, Proposal { suspends: [1], cancels: [1] }) == "Order #1 is named twice."
-    expect statuses(room) == [:in_force]
+    expect room.statuses() == [:in_force]
   })
 }
 
@@ -73,7 +69,7 @@ test "of two engineers who post at once, one is told of the other" {
         i => engineers[i].post_call(Server.orders.post(seen, room.gate_at("{i}"), "Why not.")),
       )
       expect replies.count(reply => reply.contains("Another order has just been posted")) == 1
-      expect statuses(room) == [:in_force]
+      expect room.statuses() == [:in_force]
     })
   })
 }
@@ -86,7 +82,7 @@ test "an order is posted once, even if the server crashes or its disk fails" {
       Server.orders.post(room.seen(), room.gate_at("20"), "Spring flow."),
     )
     _ = simulate(() => eve.post_call(posting))
-    expect eve.send(posting) == 1 and statuses(room) == [:in_force]
+    expect eve.send(posting) == 1 and room.statuses() == [:in_force]
   })
 }
 
@@ -188,7 +184,7 @@ test "an engineer sees a conflict before posting, and avoids it by suspending" w
       == ["#2 comes into force Gate · Opening: 40 %", "#1 is suspended Gate · Opening: 20 %"]
     tab.click("Post the order")
     expect tab.address() == "/orders/2" and tab.is_visible("Until Mar 2, 2027, 8:00 AM")
-    expect statuses(room) == [:suspended, :in_force]
+    expect room.statuses() == [:suspended, :in_force]
   })
 }
 
@@ -205,7 +201,7 @@ test "a mistake in the form posts nothing, and a mistyped level isn't taken for 
     tab.type("Value", "40")
     tab.type("Only above (m)", "21x")
     tab.click("Post the order")
-    expect tab.count(css(".field-error")) == 1 and statuses(room) == []
+    expect tab.count(css(".field-error")) == 1 and room.statuses() == []
   })
 }
 
@@ -219,10 +215,10 @@ test "a form is stopped once if another order was posted while it was open" with
     room.post(room.pump_at("Auto"))
     wait(3s)
     tab.click("Post the order")
-    expect statuses(room) == [:in_force] and tab.count(css(".conflict")) == 1
+    expect room.statuses() == [:in_force] and tab.count(css(".conflict")) == 1
     tab.click("Cancel #1")
     tab.click("Post the order")
-    expect statuses(room) == [:canceled, :in_force]
+    expect room.statuses() == [:canceled, :in_force]
   })
 }
 
@@ -246,7 +242,7 @@ test "a number that was typed for one unit isn't posted in another" with test_ta
     tab.set_network(:ok)
     wait(10s)
     if not is_on_its_way { tab.click("Post the order") }
-    expect statuses(room) == [] and tab.is_visible("From 0 to 300 cm")
+    expect room.statuses() == [] and tab.is_visible("From 0 to 300 cm")
 
     tab.type("Value", "120")
     tab.click("Post the order")
@@ -270,7 +266,7 @@ test "an engineer suspends an order, and brings it back by canceling the suspens
     expect tab.has_text(css(".preview"), "#1 returns")
     tab.type("Reason", "It passed.")
     tab.click("Post the cancellation")
-    expect statuses(room) == [:in_force, :canceled, :carried_out]
+    expect room.statuses() == [:in_force, :canceled, :carried_out]
     expect tab.is_visible("The cancellation is posted as #3.") and not tab.is_visible("Cancel…")
   })
 }
@@ -365,6 +361,6 @@ test "a date with no time isn't taken for a permanent order" with test_tabs {
     tab.focus("Until")
     for digit in "03052027".chars { tab.press("{digit}") }
     tab.click("Post the order")
-    expect tab.count(css(".field-error")) == 1 and statuses(room) == []
+    expect tab.count(css(".field-error")) == 1 and room.statuses() == []
   })
 }

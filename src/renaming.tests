@@ -2,13 +2,14 @@
 import calls { Seen }
 import tasks
 import test_tabs { BrowserTab, css }
-import server/scenarios { TestClient, kill, move_clock, wait }
+import server/scenarios { TestClient, kill, wait }
 import ../share/proposal { Proposal }
 import ../share/setting { Range, Scale }
 import ./account { signed_in }
 import ./briefings
+import ./browsing { change_count, column }
 import ./equipment
-import ./fixtures { Room, column, on, percent, planning_room, widen_range }
+import ./fixtures { Room, on, percent, planning_room, restart_on, widen_range }
 import ./main { play }
 import ./orders
 
@@ -121,7 +122,7 @@ test "what's coming and a new briefing use the new name" {
     }
 
     tab.click("Read my briefing")
-    expect tab.texts(css(".stats dd"))[0] == "2" and tab.texts(css(".due h3, .due li")) == coming
+    expect change_count(tab) == "2" and tab.texts(css(".due h3, .due li")) == coming
     expect tab.texts(css(".order-title b"))
       == ["Spillway gate 1 · Aperture: 10 %", "Spillway gate 1 · Aperture: 0 %"]
   })
@@ -154,7 +155,7 @@ test "a rename isn't a change, and alters no briefing that has been drawn up" {
     expect tab.texts(css(".order-title b")) == ["Gate · Opening: 10 %"]
     tab.visit("/")
     tab.click("Read my briefing")
-    expect tab.texts(css(".stats dd"))[0] == "0"
+    expect change_count(tab) == "0"
     expect tab.texts(css(".order-title b")) == ["Spillway gate 1 · Aperture: 10 %"]
   })
 }
@@ -446,13 +447,8 @@ const as_olu_saw_it = "Changes 1 First briefing Orders in force 1 Water level 21
 
 test "a setting that an earlier release saved is renamed, and its acknowledgment reads as it did" {
   play(() => {
-    kill()
-    for (name, bytes) in old_data { scenarios.write_file("data/{name}", bytes) }
-
     // Every scene gives its calls the same keys, so the server has to have forgotten that one's.
-    move_clock(72h)
-    scenarios.start([])
-
+    restart_on(old_data, later: 72h)
     (eve, olu) = (signed_in("eve"), signed_in("olu"))
     ids = eve.send(Server.equipment.list()).map(it => it.id)
     room = Room { eve, olu, gate: ids[1], pump: ids[2] }

@@ -4,7 +4,8 @@ import server/two_worlds
 import ../share/proposal { Proposal }
 import ./account { signed_in }
 import ./briefings
-import ./fixtures { Room, after, column, widen_range }
+import ./browsing { column }
+import ./fixtures { Room, after, widen_range }
 import ./main { play }
 import ./people { invited }
 

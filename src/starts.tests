@@ -3,7 +3,8 @@ import test_tabs { BrowserTab, becomes_true, css }
 import server/scenarios { kill, move_clock, wait }
 import ../share/proposal { Proposal }
 import ./equipment
-import ./fixtures { column, on, planning_room }
+import ./browsing { column }
+import ./fixtures { on, planning_room }
 import ./main { play }
 
 with scenarios, test_tabs
