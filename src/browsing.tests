@@ -24,3 +24,44 @@ pub fn acknowledge(tab: BrowserTab) -> Text {
 }
 
 pub fn change_count(tab: BrowserTab) -> Text { tab.texts(css(".stats dd"))[0] }
+
+// ## The forms that post an order
+
+// Eve presses a button, such as "Suspend…", on an order's screen.
+pub fn act_on(room: Room, number: Int, button: Str) -> BrowserTab {
+  tab = room.eve.open_tab("/orders/{number}")
+  tab.click(button)
+  tab
+}
+
+// Types in the fields that are given, from the top of the form down, and leaves the others alone.
+pub fn fill_in(
+  tab: BrowserTab,
+  setting: Str? = none,
+  value: Str? = none,
+  from: Str? = none,
+  until: Str? = none,
+  above: Str? = none,
+  reason: Str? = none,
+) {
+  if setting is some(title) { tab.type("Setting", title) }
+  if value is some(typed) { tab.type("Value", typed) }
+  if from is some(typed) { tab.type("From", typed) }
+  if until is some(typed) { tab.type("Until", typed) }
+  if above is some(typed) { tab.type("Only above (m)", typed) }
+  if reason is some(typed) { tab.type("Reason", typed) }
+}
+
+// Only a real browser has a date with no time, and asking for a size moves the test to one.
+pub fn type_date_alone(tab: BrowserTab, field: Str, digits: Str) {
+  _ = tab.bounding_box(field)
+  tab.focus(field)
+  for digit in digits.chars { tab.press("{digit}") }
+}
+
+pub fn preview(tab: BrowserTab) -> List<Text> {
+  tab.texts(css(".preview h4, .preview li, .preview p"))
+}
+
+pub fn alerts(tab: BrowserTab) -> List<Text> { tab.texts(css("form .alert")) }
+pub fn risks(tab: BrowserTab) -> List<Text> { tab.texts(css(".preview .risk")) }

@@ -4,6 +4,7 @@ import test_tabs { BrowserTab, css }
 import time
 import server/scenarios
 import ../share/proposal { Proposal }
+import ./browsing { act_on, alerts, fill_in, risks }
 import ./fixtures { Room, after, on, planning_room }
 import ./main { play }
 import ./orders
@@ -16,8 +17,6 @@ const from_june = "From Jun 1, 2027, 9:00 AM, if the water stays at this level, 
 const if_rising = "If the water is above 213.00 m, #3 and #1 will conflict over Gate · Opening."
 const if_falling = "If the water falls to 212.00 m, #3 and #1 will conflict over Gate · Opening."
 
-fn risks(tab: BrowserTab) -> List<Text> { tab.texts(css(".preview .risk")) }
-
 fn coming_up(room: Room) -> List<Text> { room.olu.open_tab("/").texts(css(".coming-up .risk")) }
 
 test "a conflict in June doesn't hide the one that a flood would bring today" {
@@ -25,10 +24,8 @@ test "a conflict in June doesn't hide the one that a flood would bring today" {
     room = planning_room()
     room.post(Proposal { suspends: [1], until: on("06-01 09:00") })
     room.post(room.gate_at("20"))
-    tab = room.eve.open_tab("/orders/2")
-    tab.click("Suspend…")
-    tab.type("Only above (m)", "213")
-    tab.type("Reason", "The gate is needed in a flood.")
+    tab = act_on(room, 2, "Suspend…")
+    fill_in(tab, above: "213", reason: "The gate is needed in a flood.")
     expect risks(tab) == [if_rising]
     tab.click("Post the suspension")
     expect coming_up(room) == [from_june, if_rising]
@@ -46,9 +43,7 @@ test "a conflict in June doesn't hide the one that falling water would bring tod
     })
 
     tab = room.eve.open_tab("/orders/new")
-    tab.type("Setting", "Gate · Opening")
-    tab.type("Value", "60")
-    tab.type("Reason", "Keep it there.")
+    fill_in(tab, setting: "Gate · Opening", value: "60", reason: "Keep it there.")
     expect risks(tab) == [from_june, if_falling]
     tab.click("Post the order")
     expect coming_up(room) == [from_june, if_falling]
@@ -63,10 +58,8 @@ test "a warning of rising water hides one of a greater rise, but not one of a fa
     room.post(Proposal { suspends: [2], above: 213 })
     expect coming_up(room) == [if_rising, if_falling]
 
-    tab = room.eve.open_tab("/orders/2")
-    tab.click("Suspend…")
-    tab.type("Only above (m)", "214")
-    tab.type("Reason", "A second stage.")
+    tab = act_on(room, 2, "Suspend…")
+    fill_in(tab, above: "214", reason: "A second stage.")
     expect tab.has_text(css(".preview"), "#5 goes on standby") and risks(tab) == []
     tab.click("Post the suspension")
     expect room.present().last_order == 5 and coming_up(room) == [if_rising, if_falling]
@@ -78,21 +71,18 @@ test "a warning of rising water hides one of a greater rise, but not one of a fa
 const still_cancels =
   "#2 will still cancel #1 on Mar 5, 2027, 9:00 AM. To stop that, cancel or replace #2."
 
-fn alerts(tab: BrowserTab) -> List<Text> { tab.texts(css("form .alert")) }
-
 test "suspending a planned cancellation is warned of, can be posted, and doesn't stop it" {
   play(() => {
     var room = planning_room()
     planned = each(Proposal {}, room.gate_at("20"))
     room.post(Proposal { ..planned, cancels: [1], from: on("03-05 09:00") })
-    tab = room.eve.open_tab("/orders/2")
-    tab.click("Cancel…")
+    tab = act_on(room, 2, "Cancel…")
     expect tab.has_text(css(".preview"), "#2 is canceled for good") and alerts(tab) == []
     tab.click("Close")
 
     tab.click("Suspend…")
     expect alerts(tab) == [still_cancels]
-    tab.type("Reason", "The crane is late.")
+    fill_in(tab, reason: "The crane is late.")
     tab.click("Post the suspension")
     room.set_clock(on("03-05 09:00"))
     expect room.standings()[0] == (:canceled, [2]) and room.statuses()[2] == :in_force
@@ -104,8 +94,7 @@ test "a new order's form has that warning once Suspend is chosen, with or withou
     room = planning_room()
     room.post(Proposal { ..room.gate_at("20"), cancels: [1], from: on("03-05 09:00") })
     tab = room.eve.open_tab("/orders/new")
-    tab.type("Setting", "Gate · Opening")
-    tab.type("Value", each("10", ""))
+    fill_in(tab, setting: "Gate · Opening", value: each("10", ""))
     expect alerts(tab) == []
     tab.click("Suspend #2")
     expect alerts(tab) == [still_cancels]
@@ -118,8 +107,7 @@ test "suspending a planned order that cancels nothing has no such warning" {
   play(() => {
     room = planning_room()
     room.post(Proposal { suspends: [1], from: on("03-05 09:00") })
-    tab = room.eve.open_tab("/orders/2")
-    tab.click("Suspend…")
+    tab = act_on(room, 2, "Suspend…")
     expect tab.has_text(css(".preview"), "#3 comes into force") and alerts(tab) == []
   })
 }
@@ -157,8 +145,7 @@ fn Form.fill(self, tab: BrowserTab, edit rng: random.Rng) -> Text {
     }
     :new_order => {
       tab.visit("/orders/new")
-      tab.type("Setting", "Gate · Opening")
-      tab.type("Value", "40")
+      fill_in(tab, setting: "Gate · Opening", value: "40")
       for number in 1..=7 {
         choice = "{["Leave", "Suspend", "Suspend", "Cancel"][rng.below(4)]} #{number}"
         if tab.is_visible(choice) { tab.click(choice) }
@@ -170,8 +157,11 @@ fn Form.fill(self, tab: BrowserTab, edit rng: random.Rng) -> Text {
     }
   }
 
-  tab.type("From", ["", "2027-03-02T09:00", "2027-03-03T09:00", "2027-03-05T09:00"][rng.below(4)])
-  tab.type("Reason", "Plans have changed.")
+  fill_in(
+    tab,
+    from: ["", "2027-03-02T09:00", "2027-03-03T09:00", "2027-03-05T09:00"][rng.below(4)],
+    reason: "Plans have changed.",
+  )
   tab.texts(css("form button.primary"))[0]
 }
 
@@ -216,13 +206,12 @@ test "replacing a plain suspension warns of one that holds it, unless that's ove
       each<(Moment?, Bool)>((none, true), (on("03-06 09:00"), false), (on("03-06 09:01"), true))
     room.post(Proposal { suspends: [1], from: on("03-05 09:00") })
     room.post(Proposal { suspends: [2], above: 213, until })
-    tab = room.eve.open_tab("/orders/2")
-    tab.click("Cancel…")
+    tab = act_on(room, 2, "Cancel…")
     expect tab.has_text(css(".preview"), "#2 is canceled for good") and alerts(tab) == []
     tab.click("Close")
 
     tab.click("Replace…")
-    tab.type("From", "2027-03-06T09:00")
+    fill_in(tab, from: "2027-03-06T09:00")
     slips: Text = "#3 suspends #2 whenever it applies, but won't suspend this order."
     expect alerts(tab) == if is_warned { [slips] } else { [] }
   })
@@ -252,10 +241,8 @@ test "a replacement of any kind is warned of just the suspensions that go on to 
       })
     }
 
-    tab = room.eve.open_tab("/orders/2")
-    tab.click("Replace…")
-    tab.type("From", "2027-03-0{1 + new_start}T09:00")
-    tab.type("Reason", "The crane is late.")
+    tab = act_on(room, 2, "Replace…")
+    fill_in(tab, from: "2027-03-0{1 + new_start}T09:00", reason: "The crane is late.")
     warned = alerts(tab)
     tab.click(css("form button.primary"))
     tab.close()

@@ -5,7 +5,7 @@ import server/scenarios { kill, start, wait }
 import ../share/setting { Range, Scale }
 import ./account { sign_in_by_form }
 import ./equipment
-import ./browsing { column }
+import ./browsing { act_on, alerts, column, fill_in, type_date_alone }
 import ./fixtures { Room, after, percent }
 import ./main { play }
 import ./people { invited }
@@ -172,10 +172,13 @@ test "an engineer sees a conflict before posting, and avoids it by suspending" w
     room.post(room.gate_at("20"))
     tab = room.eve.open_tab("/")
     tab.click("Post an order")
-    tab.type("Setting", "Gate · Opening")
-    tab.type("Value", "40.0")
-    tab.type("Until", "2027-03-02T08:00")
-    tab.type("Reason", "Divers at work.")
+    fill_in(
+      tab,
+      setting: "Gate · Opening",
+      value: "40.0",
+      until: "2027-03-02T08:00",
+      reason: "Divers at work.",
+    )
     expect tab.texts(css(".conflict li")) == ["#2 says 40 %", "#1 says 20 %"]
 
     tab.click("Suspend #1")
@@ -193,13 +196,10 @@ test "a mistake in the form posts nothing, and a mistyped level isn't taken for 
   play(() => {
     room = Room()
     tab = room.eve.open_tab("/orders/new")
-    tab.type("Setting", "Gate · Opening")
-    tab.type("Value", "400")
-    tab.type("Reason", "Flood rule.")
+    fill_in(tab, setting: "Gate · Opening", value: "400", reason: "Flood rule.")
     tab.click("Post the order")
     expect tab.texts(css(".field-error")) == ["This setting takes 0 to 100 %."]
-    tab.type("Value", "40")
-    tab.type("Only above (m)", "21x")
+    fill_in(tab, value: "40", above: "21x")
     tab.click("Post the order")
     expect tab.count(css(".field-error")) == 1 and room.statuses() == []
   })
@@ -209,9 +209,7 @@ test "a form is stopped once if another order was posted while it was open" with
   play(() => {
     room = Room()
     tab = room.eve.open_tab("/orders/new")
-    tab.type("Setting", "Pump · Mode")
-    tab.type("Value", "Off")
-    tab.type("Reason", "Servicing.")
+    fill_in(tab, setting: "Pump · Mode", value: "Off", reason: "Servicing.")
     room.post(room.pump_at("Auto"))
     wait(3s)
     tab.click("Post the order")
@@ -226,9 +224,7 @@ test "a number that was typed for one unit isn't posted in another" with test_ta
   play(() => {
     (room, (ed, _)) = (Room(), invited("ed", :engineer))
     tab = room.eve.open_tab("/orders/new")
-    tab.type("Setting", "Gate · Opening")
-    tab.type("Value", "40")
-    tab.type("Reason", "Spring flow.")
+    fill_in(tab, setting: "Gate · Opening", value: "40", reason: "Spring flow.")
 
     // The unit changes while she writes, or else while her order is on its way.
     is_on_its_way = each(false, true)
@@ -244,7 +240,7 @@ test "a number that was typed for one unit isn't posted in another" with test_ta
     if not is_on_its_way { tab.click("Post the order") }
     expect room.statuses() == [] and tab.is_visible("From 0 to 300 cm")
 
-    tab.type("Value", "120")
+    fill_in(tab, value: "120")
     tab.click("Post the order")
     expect room.present().orders().map(it => it.title()) == ["Gate · Opening: 120 cm"]
   })
@@ -255,16 +251,15 @@ test "an engineer suspends an order, and brings it back by canceling the suspens
   play(() => {
     room = Room()
     room.post(room.gate_at("20"))
-    tab = room.eve.open_tab("/orders/1")
-    tab.click("Suspend…")
-    tab.type("Reason", "The hoist is being inspected.")
+    tab = act_on(room, 1, "Suspend…")
+    fill_in(tab, reason: "The hoist is being inspected.")
     tab.click("Post the suspension")
     expect tab.texts(css(".order-sheet .badge")) == ["Suspended by #2"]
 
     tab.click("#2")
     tab.click("Cancel…")
     expect tab.has_text(css(".preview"), "#1 returns")
-    tab.type("Reason", "It passed.")
+    fill_in(tab, reason: "It passed.")
     tab.click("Post the cancellation")
     expect room.statuses() == [:in_force, :canceled, :carried_out]
     expect tab.is_visible("The cancellation is posted as #3.") and not tab.is_visible("Cancel…")
@@ -277,10 +272,8 @@ test "a replacement starts from the original, less any order that has since ende
     room.post(room.gate_at("20"))
     room.post(Proposal { ..room.gate_at("20"), until: after(1m) })
     room.post(Proposal { ..room.gate_at("80"), suspends: [1, 2], above: 212.5 })
-    tab = room.eve.open_tab("/orders/3")
-    tab.click("Replace…")
-    tab.type("Only above (m)", "213")
-    tab.type("Reason", "The crest has been raised.")
+    tab = act_on(room, 3, "Replace…")
+    fill_in(tab, above: "213", reason: "The crest has been raised.")
     wait(70s)
     tab.click("Post the order")
     order = copy room.present().entries[0].order
@@ -298,10 +291,8 @@ test "an order can be replaced after one that it suspends has ended" with test_t
     room.post(Proposal { ..room.gate_at("80"), suspends: [1, 2, 3] })
     room.post(Proposal { cancels: [3] })
     wait(2m)
-    tab = room.eve.open_tab("/orders/4")
-    tab.click("Replace…")
-    tab.type("Value", "70")
-    tab.type("Reason", "The flood has passed its peak.")
+    tab = act_on(room, 4, "Replace…")
+    fill_in(tab, value: "70", reason: "The flood has passed its peak.")
     tab.click("Post the order")
     order = copy room.present().entries[0].order
     expect order.title() == "Gate · Opening: 70 %"
@@ -325,7 +316,7 @@ test "replacing a suspended order warns that its suspension won't carry over" wi
     room = Room()
     room.post(room.gate_at("20"))
     room.post(Proposal { suspends: [1] })
-    expect room.eve.open_tab("/orders/new?replaces=1").texts(css(".preview .alert"))
+    expect alerts(room.eve.open_tab("/orders/new?replaces=1"))
       == ["#2 suspends #1 whenever it applies, but won't suspend this order."]
   })
 }
@@ -337,10 +328,13 @@ test "a deadline is read in the engineer's time zone, however far off it is" wit
     tab.set_time_zone("Asia/Tokyo")
     tab.visit("/orders/new")
     sign_in_by_form(tab, "eve", "a-password")
-    tab.type("Setting", "Pump · Mode")
-    tab.type("Value", "Off")
-    tab.type("Until", "9999-12-31T12:00")
-    tab.type("Reason", "Mothballed.")
+    fill_in(
+      tab,
+      setting: "Pump · Mode",
+      value: "Off",
+      until: "9999-12-31T12:00",
+      reason: "Mothballed.",
+    )
     tab.click("Post the order")
     expect room.present().turning_points().map(at => "{at}") == ["9999-12-31T03:00:00.000Z"]
     tab.visit("/")
@@ -352,14 +346,9 @@ test "a date with no time isn't taken for a permanent order" with test_tabs {
   play(() => {
     room = Room()
     tab = room.eve.open_tab("/orders/new")
-    tab.type("Setting", "Pump · Mode")
-    tab.type("Value", "Off")
-    tab.type("Reason", "Servicing.")
+    fill_in(tab, setting: "Pump · Mode", value: "Off", reason: "Servicing.")
 
-    // Only a real browser has a half-typed date, and asking for a size moves the test to one.
-    _ = tab.bounding_box("Until")
-    tab.focus("Until")
-    for digit in "03052027".chars { tab.press("{digit}") }
+    type_date_alone(tab, "Until", "03052027")
     tab.click("Post the order")
     expect tab.count(css(".field-error")) == 1 and room.statuses() == []
   })

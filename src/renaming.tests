@@ -7,7 +7,7 @@ import ../share/proposal { Proposal }
 import ../share/setting { Range, Scale }
 import ./account { signed_in }
 import ./briefings
-import ./browsing { change_count, column }
+import ./browsing { change_count, column, fill_in }
 import ./equipment
 import ./fixtures { Room, on, percent, planning_room, restart_on, widen_range }
 import ./main { play }
@@ -164,9 +164,7 @@ test "an order that was written for the old name is stopped once, and keeps what
   play(() => {
     room = heated_room()
     tab = signed_in("admin").open_tab("/orders/new")
-    tab.type("Setting", "Gate · Opening")
-    tab.type("Value", "10")
-    tab.type("Reason", "Spring flow.")
+    fill_in(tab, setting: "Gate · Opening", value: "10", reason: "Spring flow.")
     stale = room.seen()
     relabel(room)
     expect room.eve.send(Server.orders.post(stale, room.gate_at("10"), "Spring flow.")) fails e

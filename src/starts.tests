@@ -1,9 +1,9 @@
 // Orders that start later.
-import test_tabs { BrowserTab, becomes_true, css }
+import test_tabs { becomes_true, css }
 import server/scenarios { kill, move_clock, wait }
 import ../share/proposal { Proposal }
 import ./equipment
-import ./browsing { column }
+import ./browsing { act_on, alerts, column, fill_in, preview, risks, type_date_alone }
 import ./fixtures { on, planning_room }
 import ./main { play }
 
@@ -241,11 +241,14 @@ test "the form warns of a conflict that a start will bring, and the board flags 
   play(() => {
     var room = planning_room()
     tab = room.eve.open_tab("/orders/new")
-    tab.type("Setting", "Gate · Opening")
-    tab.type("Value", "30")
-    tab.type("From", "2027-03-02T10:00")
-    tab.type("Until", "2027-03-02T16:00")
-    tab.type("Reason", "Flushing the channel.")
+    fill_in(
+      tab,
+      setting: "Gate · Opening",
+      value: "30",
+      from: "2027-03-02T10:00",
+      until: "2027-03-02T16:00",
+      reason: "Flushing the channel.",
+    )
     expect preview(tab) == [
       "On posting",
       "#2 is scheduled Gate · Opening: 30 %",
@@ -265,17 +268,14 @@ test "the form warns of a conflict that a start will bring, and the board flags 
   })
 }
 
-fn preview(tab: BrowserTab) -> List<Text> { tab.texts(css(".preview h4, .preview li, .preview p")) }
-
 test "the form warns of a present conflict too, if the start will bring it back" {
   play(() => {
     room = planning_room()
     room.post(room.gate_at("30"))
     room.post(Proposal { suspends: [1], from: on("03-02 10:00") })
-    tab = room.eve.open_tab("/orders/3")
-    tab.click("Suspend…")
-    tab.type("From", "2027-03-02T12:00")
-    expect tab.texts(css(".preview .risk")) == [
+    tab = act_on(room, 3, "Suspend…")
+    fill_in(tab, from: "2027-03-02T12:00")
+    expect risks(tab) == [
       "From Mar 2, 2027, 12:00 PM, if the water stays at this level, #2 and #1 will conflict over Gate · Opening.",
     ]
   })
@@ -288,10 +288,8 @@ test "a plain suspension or cancellation can be given a start" {
       ("Suspend…", "suspension", "is suspended"),
       ("Cancel…", "cancellation", "is canceled for good"),
     )
-    tab = room.eve.open_tab("/orders/1")
-    tab.click(button)
-    tab.type("From", "2027-03-05T09:00")
-    tab.type("Reason", "The hoist is being replaced.")
+    tab = act_on(room, 1, button)
+    fill_in(tab, from: "2027-03-05T09:00", reason: "The hoist is being replaced.")
     expect preview(tab).size == 5 and preview(tab)[4] == "#1 {fate} Gate · Opening: 10 %"
     tab.click("Post the {noun}")
     expect room.statuses() == [:in_force, :scheduled]
@@ -306,11 +304,8 @@ test "the form previews nothing for a start that will be refused, and says why i
       ("2027-03-01T09:00", "That time has already passed."),
       ("2027-03-02T16:00", "An order has to start before its deadline."),
     )
-    tab = room.eve.open_tab("/orders/1")
-    tab.click("Suspend…")
-    tab.type("From", start)
-    tab.type("Until", "2027-03-02T16:00")
-    tab.type("Reason", "Divers at work.")
+    tab = act_on(room, 1, "Suspend…")
+    fill_in(tab, from: start, until: "2027-03-02T16:00", reason: "Divers at work.")
     expect preview(tab) == []
     tab.click("Post the suspension")
     expect tab.texts(css(".field-error")) == [reason] and room.statuses() == [:in_force]
@@ -320,14 +315,10 @@ test "the form previews nothing for a start that will be refused, and says why i
 test "a start with a date and no time isn't taken for an order that starts now" {
   play(() => {
     room = planning_room()
-    tab = room.eve.open_tab("/orders/1")
-    tab.click("Cancel…")
-    tab.type("Reason", "The winter is over.")
+    tab = act_on(room, 1, "Cancel…")
+    fill_in(tab, reason: "The winter is over.")
 
-    // Only a real browser has a half-typed date, and asking for a size moves the test to one.
-    _ = tab.bounding_box("From")
-    tab.focus("From")
-    for digit in "04012027".chars { tab.press("{digit}") }
+    type_date_alone(tab, "From", "04012027")
     tab.click("Post the cancellation")
     expect tab.count(css(".field-error")) == 1 and room.statuses() == [:in_force]
   })
@@ -340,12 +331,10 @@ test "replacing a Scheduled order postpones it, along with its waiting cancellat
     var room = planning_room()
     room.post(room.summer())
     room.set_clock(on("03-20 09:00"))
-    tab = room.eve.open_tab("/orders/2")
-    tab.click("Replace…")
+    tab = act_on(room, 2, "Replace…")
     expect tab.value("From") == "2027-04-01T08:00"
     expect ["Cancel #1", "Cancel #2"].all(it => tab.attribute(it, "aria-pressed") == "true")
-    tab.type("From", "2027-04-03T08:00")
-    tab.type("Reason", "The thaw is late.")
+    fill_in(tab, from: "2027-04-03T08:00", reason: "The thaw is late.")
     expect preview(tab) == [
       "On posting",
       "#3 is scheduled Gate · Opening: 20 %",
@@ -371,7 +360,7 @@ test "replacing an order that has started leaves the start blank" {
     room.set_clock(on("03-02 11:00"))
     tab = room.eve.open_tab("/orders/new?replaces=2")
     expect tab.value("From") == "" and tab.value("Until") == "2027-03-02T16:00"
-    tab.type("Reason", "Another team takes over.")
+    fill_in(tab, reason: "Another team takes over.")
     tab.click("Post the order")
     expect room.standings() == [(:suspended, [3]), (:canceled, [3]), (:in_force, [])]
   })
@@ -384,11 +373,9 @@ test "a plain suspension or cancellation can be replaced while it's Scheduled" {
     (from, until) = (on("03-05 09:00"), on("03-09 09:00"))
     original = each(Proposal { suspends: [1, 2], from, until }, Proposal { cancels: [1, 2], from })
     room.post(original)
-    tab = room.eve.open_tab("/orders/3")
-    tab.click("Replace…")
+    tab = act_on(room, 3, "Replace…")
     expect tab.value("From") == "2027-03-05T09:00"
-    tab.type("From", "2027-03-06T09:00")
-    tab.type("Reason", "The crane is late.")
+    fill_in(tab, from: "2027-03-06T09:00", reason: "The crane is late.")
     wait(70s)  // #2 expires while the form is open.
     tab.click("Post the replacement")
     expect room.present().entries[0].order.until == original.until
@@ -410,11 +397,11 @@ test "a replacement is warned of the planned work that it will slip out from und
     suspension: Text = "#2 suspends #1 whenever it applies, but won't suspend this order."
     cancellation: Text = "#3 is to cancel #1 on Apr 1, 2027, 8:00 AM, but won't cancel this order."
     tab = room.eve.open_tab("/orders/new?replaces=1")
-    expect tab.texts(css(".preview .alert")) == [cancellation, suspension]
-    tab.type("From", "2027-03-02T16:00")
-    expect tab.texts(css(".preview .alert")) == [cancellation]
-    tab.type("From", "2027-04-01T08:00")
-    expect tab.texts(css(".preview .alert")) == []
+    expect alerts(tab) == [cancellation, suspension]
+    fill_in(tab, from: "2027-03-02T16:00")
+    expect alerts(tab) == [cancellation]
+    fill_in(tab, from: "2027-04-01T08:00")
+    expect alerts(tab) == []
   })
 }
 
@@ -425,7 +412,7 @@ test "a replacement that would cancel too many orders says so, and drops none by
     for _ in 1..100 { room.post(room.gate_at("10")) }
     room.post(Proposal { ..room.summer(), cancels: List.filled_by(100, i => i + 1) })
     tab = room.eve.open_tab("/orders/new?replaces=101")
-    tab.type("Reason", "The thaw is late.")
+    fill_in(tab, reason: "The thaw is late.")
     tab.click("Post the order")
     expect tab.has_text(css("form"), "One order can act on up to 100 others.")
     tab.click("Leave #1")

@@ -6,6 +6,7 @@ import server/scenarios
 import ../share/proposal { Proposal }
 import ../share/setting { Range, Scale }
 import ./account { sign_in_by_form }
+import ./browsing { fill_in }
 import ./equipment
 import ./fixtures { Room }
 import ./main { play }
@@ -36,14 +37,13 @@ type Result = posted(Text) | refused(message: Text)
 
 fn give(room: Room, tab: BrowserTab, typed: Str) -> Result {
   tab.visit("/orders/new")
-  tab.type("Setting", "Valve · Flow")
-  tab.type("Value", typed)
+  fill_in(tab, setting: "Valve · Flow", value: typed)
   post_form(room, tab)
 }
 
 fn post_form(room: Room, tab: BrowserTab) -> Result {
   (last_order, previewed) = (room.present().last_order, tab.texts(css(".effects small")).first())
-  tab.type("Reason", "For the fish pass.")
+  fill_in(tab, reason: "For the fish pass.")
   tab.click("Post the order")
   present = room.present()
   if present.last_order == last_order {
