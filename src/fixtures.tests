@@ -137,6 +137,9 @@ pub fn after(time_since_nine: Duration) -> Moment {
   (time.parse("2027-03-01T09:00:00Z") else panic("that's a valid time")) + time_since_nine
 }
 
+// 9:00, that many days after March 1.
+pub fn day(count: Int) -> Moment { after(24h * count) }
+
 // The tests that try every route can't make up a valid range, so they copy this call.
 pub fn widen_range(engineer: TestClient, setting_id: Str) {
   wider: Scale = :range(Range { low: 0, high: 110, unit: "%" })

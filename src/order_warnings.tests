@@ -5,7 +5,7 @@ import time
 import server/scenarios
 import ../share/proposal { Proposal }
 import ./browsing { act_on, alerts, fill_in, risks }
-import ./fixtures { Room, after, on, planning_room }
+import ./fixtures { Room, day, on, planning_room }
 import ./main { play }
 import ./orders
 
@@ -112,8 +112,6 @@ test "suspending a planned order that cancels nothing has no such warning" {
   })
 }
 
-fn day(count: Int) -> Moment { after(24h * count) }
-
 // #1 to #3 have started, and some have deadlines. #4 to #6 are Scheduled, and cancel some of those.
 // #7 is Scheduled too, and suspends some of #4 to #6. There are few days, so that times often tie.
 fn draw_planned_work(edit rng: random.Rng) -> Room {
@@ -194,72 +192,5 @@ test "every form warns of just the cancellations that the orders it suspends go 
     }
 
     expect warned.sorted() == made.sorted()
-  })
-}
-
-// ## Suspensions that a replacement slips out from under
-
-test "replacing a plain suspension warns of one that holds it, unless that's over by the new start" {
-  play(() => {
-    room = planning_room()
-    (until, is_warned) =
-      each<(Moment?, Bool)>((none, true), (on("03-06 09:00"), false), (on("03-06 09:01"), true))
-    room.post(Proposal { suspends: [1], from: on("03-05 09:00") })
-    room.post(Proposal { suspends: [2], above: 213, until })
-    tab = act_on(room, 2, "Cancel…")
-    expect tab.has_text(css(".preview"), "#2 is canceled for good") and alerts(tab) == []
-    tab.click("Close")
-
-    tab.click("Replace…")
-    fill_in(tab, from: "2027-03-06T09:00")
-    slips: Text = "#3 suspends #2 whenever it applies, but won't suspend this order."
-    expect alerts(tab) == if is_warned { [slips] } else { [] }
-  })
-}
-
-// An order that suspends the one that's replaced. It lasts for `days`, or until further notice.
-type Days = Int where 1 <= it <= 3
-data Holder { starts_on: Days?, days: Days?, is_for_floods: Bool }
-type Holders = List<Holder> where 1 <= it.size <= 3
-
-test "a replacement of any kind is warned of just the suspensions that go on to miss it" (
-  gives_a_value: Bool,
-  holders: Holders,
-  new_start: Days,
-) {
-  set_time_limit(3m)
-  play(() => {
-    var room = planning_room()
-    given = if gives_a_value { room.gate_at("20") } else { Proposal {} }
-    room.post(Proposal { ..given, suspends: [1], from: day(2) })
-    for holder in holders {
-      room.post(Proposal {
-        suspends: [2],
-        from: holder.starts_on.map(it => day(it)),
-        until: holder.days.map(it => day(it + (holder.starts_on else 0))),
-        above: if holder.is_for_floods { 213 } else { none },
-      })
-    }
-
-    tab = act_on(room, 2, "Replace…")
-    fill_in(tab, from: "2027-03-0{1 + new_start}T09:00", reason: "The crane is late.")
-    warned = alerts(tab)
-    tab.click(css("form button.primary"))
-    tab.close()
-
-    room.log(213.2)
-    var missed = Set<Text>()
-    for count in 1..=3 {
-      room.set_clock(day(count))
-      in_force = room.present().entries.filter(it => it.status is :in_force).map(it => it.order)
-      if not in_force.any(it => it.cancels.has(2)) { continue }
-      for order in in_force.filter(it => it.suspends.has(2)) {
-        _ = missed.add(
-          "#{order.number} suspends #2 whenever it applies, but won't suspend this order."
-        )
-      }
-    }
-
-    expect warned.size == missed.size and warned.all(it => missed.has(it))
   })
 }

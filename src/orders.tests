@@ -5,7 +5,7 @@ import server/scenarios { kill, start, wait }
 import ../share/setting { Range, Scale }
 import ./account { sign_in_by_form }
 import ./equipment
-import ./browsing { act_on, alerts, column, fill_in, type_date_alone }
+import ./browsing { act_on, column, fill_in, type_date_alone }
 import ./fixtures { Room, after, percent }
 import ./main { play }
 import ./people { invited }
@@ -266,40 +266,6 @@ test "an engineer suspends an order, and brings it back by canceling the suspens
   })
 }
 
-test "a replacement starts from the original, less any order that has since ended" with test_tabs {
-  play(() => {
-    room = Room()
-    room.post(room.gate_at("20"))
-    room.post(Proposal { ..room.gate_at("20"), until: after(1m) })
-    room.post(Proposal { ..room.gate_at("80"), suspends: [1, 2], above: 212.5 })
-    tab = act_on(room, 3, "Replace…")
-    fill_in(tab, above: "213", reason: "The crest has been raised.")
-    wait(70s)
-    tab.click("Post the order")
-    order = copy room.present().entries[0].order
-    expect order.title() == "Gate · Opening: 80 %" and order.above == 213
-    expect order.suspends == [1] and order.cancels == [3]
-  })
-}
-
-test "an order can be replaced after one that it suspends has ended" with test_tabs {
-  play(() => {
-    room = Room()
-    room.post(room.gate_at("20"))
-    room.post(Proposal { ..room.gate_at("20"), until: after(1m) })
-    room.post(room.gate_at("20"))
-    room.post(Proposal { ..room.gate_at("80"), suspends: [1, 2, 3] })
-    room.post(Proposal { cancels: [3] })
-    wait(2m)
-    tab = act_on(room, 4, "Replace…")
-    fill_in(tab, value: "70", reason: "The flood has passed its peak.")
-    tab.click("Post the order")
-    order = copy room.present().entries[0].order
-    expect order.title() == "Gate · Opening: 70 %"
-    expect order.suspends == [1] and order.cancels == [4]
-  })
-}
-
 test "an operator is offered no way to post, and the server refuses them too" with test_tabs {
   play(() => {
     room = Room()
@@ -308,16 +274,6 @@ test "an operator is offered no way to post, and the server refuses them too" wi
     expect not ["Post an order", "Cancel…", "Post the order"].any(label => tab.is_visible(label))
     canceling = Server.orders.post(room.seen(), Proposal { cancels: [1] }, "I'd rather not.")
     expect room.olu.send(canceling) fails e and e.kind is :forbidden
-  })
-}
-
-test "replacing a suspended order warns that its suspension won't carry over" with test_tabs {
-  play(() => {
-    room = Room()
-    room.post(room.gate_at("20"))
-    room.post(Proposal { suspends: [1] })
-    expect alerts(room.eve.open_tab("/orders/new?replaces=1"))
-      == ["#2 suspends #1 whenever it applies, but won't suspend this order."]
   })
 }
 

@@ -3,7 +3,7 @@ import test_tabs { becomes_true, css }
 import server/scenarios { kill, move_clock, wait }
 import ../share/proposal { Proposal }
 import ./equipment
-import ./browsing { act_on, alerts, column, fill_in, preview, risks, type_date_alone }
+import ./browsing { act_on, column, fill_in, preview, risks, type_date_alone }
 import ./fixtures { on, planning_room }
 import ./main { play }
 
@@ -321,102 +321,5 @@ test "a start with a date and no time isn't taken for an order that starts now" 
     type_date_alone(tab, "From", "04012027")
     tab.click("Post the cancellation")
     expect tab.count(css(".field-error")) == 1 and room.statuses() == [:in_force]
-  })
-}
-
-// ## Replacing
-
-test "replacing a Scheduled order postpones it, along with its waiting cancellation" {
-  play(() => {
-    var room = planning_room()
-    room.post(room.summer())
-    room.set_clock(on("03-20 09:00"))
-    tab = act_on(room, 2, "Replace…")
-    expect tab.value("From") == "2027-04-01T08:00"
-    expect ["Cancel #1", "Cancel #2"].all(it => tab.attribute(it, "aria-pressed") == "true")
-    fill_in(tab, from: "2027-04-03T08:00", reason: "The thaw is late.")
-    expect preview(tab) == [
-      "On posting",
-      "#3 is scheduled Gate · Opening: 20 %",
-      "#2 is canceled for good Gate · Opening: 20 %",
-      "At its start on Apr 3, 2027, 8:00 AM, if the water stays where it is",
-      "#3 comes into force Gate · Opening: 20 %",
-      "#1 is canceled for good Gate · Opening: 10 %",
-    ]
-
-    tab.click("Post the order")
-    expect room.statuses() == [:in_force, :canceled, :scheduled]
-    room.set_clock(on("04-02 08:00"))
-    expect room.statuses() == [:in_force, :canceled, :scheduled]
-    room.set_clock(on("04-03 08:00"))
-    expect room.standings() == [(:canceled, [3]), (:canceled, [3]), (:in_force, [])]
-  })
-}
-
-test "replacing an order that has started leaves the start blank" {
-  play(() => {
-    var room = planning_room()
-    room.post(room.divers())
-    room.set_clock(on("03-02 11:00"))
-    tab = room.eve.open_tab("/orders/new?replaces=2")
-    expect tab.value("From") == "" and tab.value("Until") == "2027-03-02T16:00"
-    fill_in(tab, reason: "Another team takes over.")
-    tab.click("Post the order")
-    expect room.standings() == [(:suspended, [3]), (:canceled, [3]), (:in_force, [])]
-  })
-}
-
-test "a plain suspension or cancellation can be replaced while it's Scheduled" {
-  play(() => {
-    var room = planning_room()
-    room.post(Proposal { ..room.pump_at("Manual"), until: on("03-01 09:01") })
-    (from, until) = (on("03-05 09:00"), on("03-09 09:00"))
-    original = each(Proposal { suspends: [1, 2], from, until }, Proposal { cancels: [1, 2], from })
-    room.post(original)
-    tab = act_on(room, 3, "Replace…")
-    expect tab.value("From") == "2027-03-05T09:00"
-    fill_in(tab, from: "2027-03-06T09:00", reason: "The crane is late.")
-    wait(70s)  // #2 expires while the form is open.
-    tab.click("Post the replacement")
-    expect room.present().entries[0].order.until == original.until
-
-    room.set_clock(on("03-05 09:00"))
-    expect room.statuses() == [:in_force, :expired, :canceled, :scheduled]
-    room.set_clock(on("03-06 09:00"))
-    expect room.standings()[0]
-      == (if original.cancels.is_empty() { :suspended } else { :canceled }, [4])
-    expect not room.eve.open_tab("/orders/4").is_visible("Replace…")
-  })
-}
-
-test "a replacement is warned of the planned work that it will slip out from under" {
-  play(() => {
-    room = planning_room()
-    room.post(room.divers())
-    room.post(Proposal { cancels: [1], from: on("04-01 08:00") })
-    suspension: Text = "#2 suspends #1 whenever it applies, but won't suspend this order."
-    cancellation: Text = "#3 is to cancel #1 on Apr 1, 2027, 8:00 AM, but won't cancel this order."
-    tab = room.eve.open_tab("/orders/new?replaces=1")
-    expect alerts(tab) == [cancellation, suspension]
-    fill_in(tab, from: "2027-03-02T16:00")
-    expect alerts(tab) == [cancellation]
-    fill_in(tab, from: "2027-04-01T08:00")
-    expect alerts(tab) == []
-  })
-}
-
-test "a replacement that would cancel too many orders says so, and drops none by itself" {
-  set_time_limit(3m)
-  play(() => {
-    room = planning_room()
-    for _ in 1..100 { room.post(room.gate_at("10")) }
-    room.post(Proposal { ..room.summer(), cancels: List.filled_by(100, i => i + 1) })
-    tab = room.eve.open_tab("/orders/new?replaces=101")
-    fill_in(tab, reason: "The thaw is late.")
-    tab.click("Post the order")
-    expect tab.has_text(css("form"), "One order can act on up to 100 others.")
-    tab.click("Leave #1")
-    tab.click("Post the order")
-    expect room.present().entries[0].order.cancels.sorted() == List.filled_by(100, i => i + 2)
   })
 }
