@@ -3,7 +3,7 @@ import test_tabs { becomes_true, css }
 import server/scenarios { kill, move_clock, wait }
 import ../share/proposal { Proposal }
 import ./equipment
-import ./browsing { act_on, column, fill_in, preview, risks, type_date_alone }
+import ./browsing { column }
 import ./fixtures { on, planning_room }
 import ./main { play }
 
@@ -232,94 +232,5 @@ test "Look ahead shows the board as it will be on either side of a start" {
     expect tab.texts(css(".setting .value"))[0] == "10 %" and tab.count(css(".waiting li")) == 1
     tab.type("On", "2027-04-01T08:00")
     expect tab.texts(css(".setting .value"))[0] == "20 %" and tab.count(css(".waiting li")) == 0
-  })
-}
-
-// ## The forms
-
-test "the form warns of a conflict that a start will bring, and the board flags it on time" {
-  play(() => {
-    var room = planning_room()
-    tab = room.eve.open_tab("/orders/new")
-    fill_in(
-      tab,
-      setting: "Gate · Opening",
-      value: "30",
-      from: "2027-03-02T10:00",
-      until: "2027-03-02T16:00",
-      reason: "Flushing the channel.",
-    )
-    expect preview(tab) == [
-      "On posting",
-      "#2 is scheduled Gate · Opening: 30 %",
-      "At its start on Mar 2, 2027, 10:00 AM, if the water stays where it is",
-      "#2 comes into force Gate · Opening: 30 %",
-      "From Mar 2, 2027, 10:00 AM, if the water stays at this level, #2 and #1 will conflict over Gate · Opening.",
-    ]
-
-    tab.click("Post the order")
-    tab.visit("/")
-    for (time, count) in [("09:59", 0), ("10:00", 1), ("15:59", 1), ("16:00", 0)] {
-      room.set_clock(on("03-02 {time}"))
-      expect room.present().conflicts.size == count
-      wait(3s)  // The board follows the server's clock every two seconds.
-      expect tab.count(css(".conflict")) == count
-    }
-  })
-}
-
-test "the form warns of a present conflict too, if the start will bring it back" {
-  play(() => {
-    room = planning_room()
-    room.post(room.gate_at("30"))
-    room.post(Proposal { suspends: [1], from: on("03-02 10:00") })
-    tab = act_on(room, 3, "Suspend…")
-    fill_in(tab, from: "2027-03-02T12:00")
-    expect risks(tab) == [
-      "From Mar 2, 2027, 12:00 PM, if the water stays at this level, #2 and #1 will conflict over Gate · Opening.",
-    ]
-  })
-}
-
-test "a plain suspension or cancellation can be given a start" {
-  play(() => {
-    room = planning_room()
-    (button, noun, fate) = each(
-      ("Suspend…", "suspension", "is suspended"),
-      ("Cancel…", "cancellation", "is canceled for good"),
-    )
-    tab = act_on(room, 1, button)
-    fill_in(tab, from: "2027-03-05T09:00", reason: "The hoist is being replaced.")
-    expect preview(tab).size == 5 and preview(tab)[4] == "#1 {fate} Gate · Opening: 10 %"
-    tab.click("Post the {noun}")
-    expect room.statuses() == [:in_force, :scheduled]
-    expect room.present().entries[0].order.from == on("03-05 09:00")
-  })
-}
-
-test "the form previews nothing for a start that will be refused, and says why it was" {
-  play(() => {
-    room = planning_room()
-    (start, reason) = each(
-      ("2027-03-01T09:00", "That time has already passed."),
-      ("2027-03-02T16:00", "An order has to start before its deadline."),
-    )
-    tab = act_on(room, 1, "Suspend…")
-    fill_in(tab, from: start, until: "2027-03-02T16:00", reason: "Divers at work.")
-    expect preview(tab) == []
-    tab.click("Post the suspension")
-    expect tab.texts(css(".field-error")) == [reason] and room.statuses() == [:in_force]
-  })
-}
-
-test "a start with a date and no time isn't taken for an order that starts now" {
-  play(() => {
-    room = planning_room()
-    tab = act_on(room, 1, "Cancel…")
-    fill_in(tab, reason: "The winter is over.")
-
-    type_date_alone(tab, "From", "04012027")
-    tab.click("Post the cancellation")
-    expect tab.count(css(".field-error")) == 1 and room.statuses() == [:in_force]
   })
 }

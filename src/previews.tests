@@ -1,10 +1,10 @@
-// What the forms and "Coming up" warn of, before it happens.
+// What a form says that its order will do, and warns of. "Coming up" has to agree once it's posted.
 import random
 import test_tabs { BrowserTab, css }
 import time
-import server/scenarios
+import server/scenarios { wait }
 import ../share/proposal { Proposal }
-import ./browsing { act_on, alerts, fill_in, risks }
+import ./browsing { act_on, alerts, fill_in, preview, risks }
 import ./fixtures { Room, day, on, planning_room }
 import ./main { play }
 import ./orders
@@ -63,6 +63,50 @@ test "a warning of rising water hides one of a greater rise, but not one of a fa
     expect tab.has_text(css(".preview"), "#5 goes on standby") and risks(tab) == []
     tab.click("Post the suspension")
     expect room.present().last_order == 5 and coming_up(room) == [if_rising, if_falling]
+  })
+}
+
+test "the form warns of a conflict that a start will bring, and the board flags it on time" {
+  play(() => {
+    var room = planning_room()
+    tab = room.eve.open_tab("/orders/new")
+    fill_in(
+      tab,
+      setting: "Gate · Opening",
+      value: "30",
+      from: "2027-03-02T10:00",
+      until: "2027-03-02T16:00",
+      reason: "Flushing the channel.",
+    )
+    expect preview(tab) == [
+      "On posting",
+      "#2 is scheduled Gate · Opening: 30 %",
+      "At its start on Mar 2, 2027, 10:00 AM, if the water stays where it is",
+      "#2 comes into force Gate · Opening: 30 %",
+      "From Mar 2, 2027, 10:00 AM, if the water stays at this level, #2 and #1 will conflict over Gate · Opening.",
+    ]
+
+    tab.click("Post the order")
+    tab.visit("/")
+    for (time, count) in [("09:59", 0), ("10:00", 1), ("15:59", 1), ("16:00", 0)] {
+      room.set_clock(on("03-02 {time}"))
+      expect room.present().conflicts.size == count
+      wait(3s)  // The board follows the server's clock every two seconds.
+      expect tab.count(css(".conflict")) == count
+    }
+  })
+}
+
+test "the form warns of a present conflict too, if the start will bring it back" {
+  play(() => {
+    room = planning_room()
+    room.post(room.gate_at("30"))
+    room.post(Proposal { suspends: [1], from: on("03-02 10:00") })
+    tab = act_on(room, 3, "Suspend…")
+    fill_in(tab, from: "2027-03-02T12:00")
+    expect risks(tab) == [
+      "From Mar 2, 2027, 12:00 PM, if the water stays at this level, #2 and #1 will conflict over Gate · Opening.",
+    ]
   })
 }
 
