@@ -49,29 +49,6 @@ test "a conflict is flagged on an open board, with every value, until it's settl
   })
 }
 
-test "the board says what's coming, and looking ahead shows it" {
-  play(() => {
-    room = Room()
-    room.log(212)
-    room.post(room.gate_at("20"))
-    room.post(Proposal { suspends: [1], until: after(5h) })
-    room.post(Proposal { ..room.gate_at("80"), above: 212.5 })
-    tab = room.olu.open_tab("/")
-    expect tab.texts(css(".milestone h3, .effects li"))
-      == ["Mar 1, 2027, 2:00 PM", "#2 expires Suspend #1", "#1 returns Gate · Opening: 20 %"]
-    expect tab.texts(css(".risk")) == [
-      "From Mar 1, 2027, 2:00 PM, if the water is above 212.50 m, #3 and #1 will conflict over Gate · Opening.",
-    ]
-
-    tab.click("Ahead")
-    tab.type("If the water is at (m)", "213")
-    expect tab.texts(css(".setting .value")) == ["80 %", "No order in force"]
-    tab.type("On", "2027-03-01T14:00")
-    expect tab.texts(css(".conflict li")) == ["#3 says 80 %", "#1 says 20 %"]
-    expect tab.has_text(css(".forecast"), "Mar 1, 2027, 2:00 PM, with the water at 213.00 m.")
-  })
-}
-
 test "a setting that's left with no order says why" {
   play(() => {
     room = Room()

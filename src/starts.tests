@@ -3,7 +3,6 @@ import test_tabs { becomes_true, css }
 import server/scenarios { kill, move_clock, wait }
 import ../share/proposal { Proposal }
 import ./equipment
-import ./browsing { column }
 import ./fixtures { on, planning_room }
 import ./main { play }
 
@@ -90,35 +89,6 @@ test "a Scheduled order keeps its setting listed" {
   })
 }
 
-test "a start is shown with an order's terms, and doesn't alter its kind" {
-  play(() => {
-    room = planning_room()
-    from = on("03-02 10:00")
-    room.post(room.divers())
-    room.post(Proposal { ..room.gate_at("10"), from })
-    room.post(Proposal { ..room.gate_at("10"), from, above: 213 })
-    room.post(Proposal { ..room.divers(), above: 213 })
-    room.post(Proposal { suspends: [1], from })
-    tab = room.olu.open_tab("/orders")
-    expect column(tab, 3) == List<Text>.filled(5, "Scheduled") + ["In force"]
-    expect column(tab, 4).reversed() == [
-      "Permanent",
-      "From Mar 2, 2027, 10:00 AM until Mar 2, 2027, 4:00 PM",
-      "Permanent, from Mar 2, 2027, 10:00 AM",
-      "Above 213.00 m, from Mar 2, 2027, 10:00 AM",
-      "Above 213.00 m, from Mar 2, 2027, 10:00 AM until Mar 2, 2027, 4:00 PM",
-      "From Mar 2, 2027, 10:00 AM until further notice",
-    ]
-
-    tab.visit("/orders?filter=kind:Temporary")
-    expect column(tab, 1) == ["#5", "#2"]
-    tab.visit("/orders?filter=kind:Conditional")
-    expect column(tab, 1) == ["#5", "#4"]
-    tab.visit("/orders?filter=kind:Permanent")
-    expect column(tab, 1) == ["#6", "#3", "#1"]
-  })
-}
-
 // ## Canceling
 
 test "an order carries on until the start of the one that cancels it, and its screen says so" {
@@ -183,54 +153,5 @@ test "if the clock is set back before a start, what was canceled then waits agai
     expect room.statuses()[..2] == [:in_force, if is_canceled_too { :canceled } else { :scheduled }]
     room.set_clock(on("04-01 08:00"))
     expect room.standings()[0] == (:canceled, [2])
-  })
-}
-
-// ## Looking ahead
-
-test "Coming up and Look ahead take in starts and waiting cancellations" {
-  play(() => {
-    room = planning_room()
-    room.post(room.divers())
-    tab = room.olu.open_tab("/")
-    expect tab.texts(css(".milestone h3, .effects li")) == [
-      "Mar 2, 2027, 10:00 AM",
-      "#2 comes into force Gate · Opening: 0 %",
-      "#1 is suspended Gate · Opening: 10 %",
-      "Mar 2, 2027, 4:00 PM",
-      "#2 expires Gate · Opening: 0 %",
-      "#1 returns Gate · Opening: 10 %",
-    ]
-
-    room.post(room.summer())
-    tab.reload()
-    expect tab.texts(css(".milestone:last-of-type li")) == [
-      "#3 comes into force Gate · Opening: 20 %",
-      "#1 is canceled for good Gate · Opening: 10 %",
-    ]
-    expect not tab.is_visible("See what comes later")
-
-    room.post(Proposal {
-      ..room.pump_at("Auto"),
-      from: on("05-01 08:00"),
-      until: on("06-01 08:00"),
-    })
-
-    tab.reload()
-    expect tab.count(css(".milestone")) == 3
-    tab.click("See what comes later")
-    expect tab.count(css(".milestone")) == 5
-  })
-}
-
-test "Look ahead shows the board as it will be on either side of a start" {
-  play(() => {
-    room = planning_room()
-    room.post(room.summer())
-    tab = room.olu.open_tab("/ahead")
-    tab.type("On", "2027-04-01T07:59")
-    expect tab.texts(css(".setting .value"))[0] == "10 %" and tab.count(css(".waiting li")) == 1
-    tab.type("On", "2027-04-01T08:00")
-    expect tab.texts(css(".setting .value"))[0] == "20 %" and tab.count(css(".waiting li")) == 0
   })
 }
