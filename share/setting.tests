@@ -1,3 +1,5 @@
+// ## Values
+
 const percent: Scale = :range(Range { low: 0, high: 100, unit: "%" })
 
 test "a value has one spelling, however it was typed" {
@@ -80,4 +82,24 @@ test "what's typed never means one value with a decimal point and another with a
   if flow.read(typed, :point) is some(value) and flow.read(typed, :comma) is some(other) {
     expect value == other
   }
+}
+
+// ## Names
+
+// Unicode's white space, and the characters that hint where a line may break and draw nothing.
+const gaps = "\t\n\u{b}\u{c}\r \u{85}\u{a0}\u{1680}\u{2000}\u{2001}\u{2002}\u{2003}\u{2004}\u{2005}"
+  + "\u{2006}\u{2007}\u{2008}\u{2009}\u{200a}\u{2028}\u{2029}\u{202f}\u{205f}\u{3000}"
+  + "\u{ad}\u{200b}\u{200e}\u{2060}\u{feff}"
+
+test "no gap of any kind, anywhere in a name, makes it another name" (start: Text, end: Text) {
+  for gap in gaps.chars {
+    expect name_key("{start}{gap}{end}") == name_key("{start}{end}")
+  }
+}
+
+test "names that differ in a digit, an accent or a sign are different names" {
+  names = [
+    "Gate 1", "Gate 2", "Gate 11", "Gate 1.1", "Gate -1", "Gate I", "Gâte 1", "闸门 1", "水泵 1",
+  ]
+  expect Set.of(names.map(name => name_key(name))).size == names.size
 }

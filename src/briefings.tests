@@ -168,6 +168,17 @@ test "an order that's in time again because the clock was set back is reported" 
   })
 }
 
+// The comment on `BriefingFile` says why.
+test "a briefing isn't sent in a shape that a page with no warnings, or nothing due, can read" {
+  play(() => {
+    room = Room()
+    reply = room.olu.post_call(Server.briefings.file(room.acknowledge()))
+    expect reply.contains(`"signing":`)
+      and not reply.contains(`"stage":`)
+      and not reply.contains(`"sign_off":`)
+  })
+}
+
 // ## Through the page
 
 test "a briefing sorts out what has changed since the last one" with test_tabs {

@@ -4,7 +4,7 @@ import test_tabs { css }
 import server/scenarios { move_clock }
 import ../share/proposal { Proposal }
 import ./browsing { column }
-import ./fixtures { Room, after, percent }
+import ./fixtures { Room, after, on, percent, planning_room }
 import ./main { play }
 import ./orders
 
@@ -54,24 +54,6 @@ test "a name that's pasted with a no-break space is the same name" {
     expect eve.send(Server.equipment.add("Gate\u{a0}1", "Opening", percent())) fails e
       and e.message == "That equipment already has this setting."
   })
-}
-
-// Unicode's white space, and the characters that hint where a line may break and draw nothing.
-const gaps = "\t\n\u{b}\u{c}\r \u{85}\u{a0}\u{1680}\u{2000}\u{2001}\u{2002}\u{2003}\u{2004}\u{2005}"
-  + "\u{2006}\u{2007}\u{2008}\u{2009}\u{200a}\u{2028}\u{2029}\u{202f}\u{205f}\u{3000}"
-  + "\u{ad}\u{200b}\u{200e}\u{2060}\u{feff}"
-
-test "no gap of any kind, anywhere in a name, makes it another name" (start: Text, end: Text) {
-  for gap in gaps.chars {
-    expect name_key("{start}{gap}{end}") == name_key("{start}{end}")
-  }
-}
-
-test "names that differ in a digit, an accent or a sign are different names" {
-  names = [
-    "Gate 1", "Gate 2", "Gate 11", "Gate 1.1", "Gate -1", "Gate I", "Gâte 1", "闸门 1", "水泵 1",
-  ]
-  expect Set.of(names.map(name => name_key(name))).size == names.size
 }
 
 test "of posting an order and removing its setting at once, just one succeeds" {
@@ -145,6 +127,15 @@ test "a setting can be removed once its orders have ended" with test_tabs {
     expect column(tab, 1) == ["Gate"]
     tab.visit("/orders/1")
     expect tab.is_visible("Pump · Mode: Off")
+  })
+}
+
+test "a Scheduled order keeps its setting listed" {
+  play(() => {
+    room = planning_room()
+    room.post(Proposal { ..room.pump_at("Manual"), from: on("04-01 08:00") })
+    expect room.eve.send(Server.equipment.remove(room.pump)) fails e
+      and e.message.contains("#2 still gives this setting")
   })
 }
 

@@ -3,7 +3,6 @@ import test_tabs { BrowserTab, css }
 import server/scenarios { kill, move_clock, wait }
 import ../share/proposal { Proposal }
 import ./account { signed_in }
-import ./briefings
 import ./browsing { acknowledge, change_count, read_briefing }
 import ./fixtures { Room, restart_on, start_briefing_at }
 import ./levels
@@ -185,16 +184,6 @@ test "an earlier release's briefings gain neither a warning nor their reading's 
     tab.click("Read my briefing")
     expect level_lines(tab) == first_level + ["Was 212.40 m"]
     expect warnings(tab) == [overdue] and change_count(tab) == "0"
-  })
-}
-
-test "a briefing isn't sent in a shape that a page with no warnings, or nothing due, can read" {
-  play(() => {
-    room = Room()
-    reply = room.olu.post_call(Server.briefings.file(room.acknowledge()))
-    expect reply.contains(`"signing":`)
-      and not reply.contains(`"stage":`)
-      and not reply.contains(`"sign_off":`)
   })
 }
 

@@ -2,7 +2,6 @@
 import test_tabs { becomes_true, css }
 import server/scenarios { kill, move_clock, wait }
 import ../share/proposal { Proposal }
-import ./equipment
 import ./fixtures { on, planning_room }
 import ./main { play }
 
@@ -77,15 +76,6 @@ test "a start has to be after the present and before the deadline, or no number 
 
     room.post(room.divers())
     expect room.present().last_order == 2
-  })
-}
-
-test "a Scheduled order keeps its setting listed" {
-  play(() => {
-    room = planning_room()
-    room.post(Proposal { ..room.pump_at("Manual"), from: on("04-01 08:00") })
-    expect room.eve.send(Server.equipment.remove(room.pump)) fails e
-      and e.message.contains("#2 still gives this setting")
   })
 }
 

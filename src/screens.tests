@@ -8,6 +8,8 @@ import ./account { signed_in }
 import ./fixtures { Room, after, percent, planning_room }
 import ./main { play }
 import ./people { invited }
+import ./equipment
+import ./briefings
 
 // Five days at a reservoir as the water rises. Returns an engineer and an operator.
 pub fn busy_week() -> (TestClient, TestClient) {
