@@ -4,8 +4,8 @@ import extra/data_table { Query }
 import server/scenarios { TestClient, kill, move_clock, wait }
 import ../share/proposal { Proposal }
 import ./account { signed_in }
-import ./browsing { read_briefing }
-import ./fixtures { Room, after, briefing_of }
+import ./browsing { log_by_form, read_briefing }
+import ./fixtures { Room, after, briefing_of, planning_room }
 import ./main { play }
 import ./people { invited }
 import ./orders
@@ -223,6 +223,30 @@ test "a briefing sorts out what has changed since the last one" with test_tabs {
     expect tab.has_text(css(".sign-off"), "I, olu, have read")
     tab.click("Acknowledge")
     expect tab.is_visible("You're up to date")
+  })
+}
+
+test "a rise in the water brings a flood order to the board, and to the next briefing"
+    with test_tabs {
+  play(() => {
+    room = planning_room()
+    room.post(Proposal { ..room.gate_at("60"), suspends: [1], above: 212.5 })
+    tab = read_briefing(room)
+    tab.click("Acknowledge")
+    log_by_form(tab, "212.60")
+    expect tab.texts(css(".setting .value")) == ["60 %", "No order in force"]
+    expect tab.is_visible("2 changes to acknowledge")
+
+    tab.click("Read my briefing")
+    expect tab.texts(css("section h2, section .order-number, .status-change")) == [
+      "Due in the next 12 hours",
+      "Came into force",
+      "#2",
+      "On standby → In force",
+      "No longer in force",
+      "#1",
+      "In force → Suspended by #2",
+    ]
   })
 }
 

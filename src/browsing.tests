@@ -7,6 +7,14 @@ pub fn column(tab: BrowserTab, number: Int) -> List<Text> {
   tab.texts(css("tbody tr > :nth-child({number})"))
 }
 
+pub fn errors(tab: BrowserTab) -> List<Text> { tab.texts(css(".field-error, .form-error")) }
+
+// The board and the level's screen both have this form.
+pub fn log_by_form(tab: BrowserTab, level: Str) {
+  tab.type("New reading", level)
+  tab.click("Log")
+}
+
 // ## Briefings
 
 // Olu opens a new briefing from the board.

@@ -1,9 +1,9 @@
 import calls { Seen }
 import tasks
-import test_tabs { css }
+import test_tabs { BrowserTab, css }
 import server/scenarios { move_clock }
 import ../share/proposal { Proposal }
-import ./browsing { column }
+import ./browsing { column, errors }
 import ./fixtures { Room, after, on, percent, planning_room }
 import ./main { play }
 import ./orders
@@ -110,6 +110,30 @@ test "a setting can gain a value, but can't lose one that an open order gives" w
     tab.click("Save")
     expect column(tab, 3) == ["0 to 100 %", "Auto, Off, Manual"]
   })
+}
+
+test "a range has to keep the value and the unit that an open order gives" with test_tabs {
+  play(() => {
+    tab = planning_room().eve.open_tab("/equipment")
+    tab.click("Change Gate · Opening")
+    tab.click("Change its values…")
+    for (high, unit) in [("5", "%"), ("100", "cm")] {
+      save_range(tab, "0", high, unit)
+      expect errors(tab) == ["Order #1 gives it 10 %, so that has to stay."]
+    }
+
+    save_range(tab, "10", "10", "%")
+    expect errors(tab) == ["The highest value has to be more than the lowest."]
+    save_range(tab, "10", "50", "%")
+    expect column(tab, 3) == ["10 to 50 %", "Auto, Manual"]
+  })
+}
+
+fn save_range(tab: BrowserTab, low: Str, high: Str, unit: Str) {
+  tab.type("Lowest", low)
+  tab.type("Highest", high)
+  tab.type("Unit", unit)
+  tab.click("Save")
 }
 
 test "a setting can be removed once its orders have ended" with test_tabs {

@@ -3,7 +3,7 @@ import test_tabs { BrowserTab, css }
 import server/scenarios { kill, move_clock, wait }
 import ../share/proposal { Proposal }
 import ./account { signed_in }
-import ./browsing { acknowledge, change_count, read_briefing }
+import ./browsing { acknowledge, change_count, log_by_form, read_briefing }
 import ./fixtures { Room, restart_on, start_briefing_at }
 import ./levels
 import ./main { play }
@@ -122,8 +122,7 @@ test "a reading that's dated in the future is shown with its date and a warning,
     expect order_badges(tab) == ["#2", "In force", "#1", "Suspended by #2"]
 
     address = acknowledge(tab)
-    tab.type("New reading", "212.4")
-    tab.click("Log")
+    log_by_form(tab, "212.4")
     expect warnings(tab) == []
     expect tab.texts(css(".setting .value")) == ["10 %", "No order in force"]
 

@@ -1,8 +1,8 @@
 import test_tabs { css, wait }
 import server/scenarios { move_clock }
 import ../share/proposal { Proposal }
-import ./browsing { column }
-import ./fixtures { Room }
+import ./browsing { column, errors, log_by_form }
+import ./fixtures { Room, planning_room }
 import ./main { play }
 
 with scenarios
@@ -67,15 +67,13 @@ test "logging a level brings an order into force, and moves the gauge" with test
     room.post(Proposal { ..room.pump_at("Auto"), above: 213 })
     tab = room.olu.open_tab("/")
     expect tab.has_text(css(".gauge"), "No level has been logged")
-    tab.type("New reading", "212.6")
-    tab.click("Log")
+    log_by_form(tab, "212.6")
     expect tab.texts(css(".level")) == ["212.60 m"] and tab.value("New reading") == ""
     expect tab.texts(css(".setting .value")) == ["80 %", "No order in force"]
     expect tab.texts(css(".staff li")) == ["213.00 m #2 0.40 m to go", "212.50 m #1 0.10 m over"]
     expect tab.texts(css(".submerged b")) == ["212.50 m"]
 
-    tab.type("New reading", "212.5")
-    tab.click("Log")
+    log_by_form(tab, "212.5")
     expect tab.count(css(".submerged")) == 0 and tab.is_visible("at this level")
     expect not room.eve.open_tab("/").is_visible("Log")
   })
@@ -86,8 +84,7 @@ test "a big jump is questioned, and can be struck out afterward" with test_tabs 
     room = Room()
     room.log(212.4)
     tab = room.olu.open_tab("/level")
-    tab.type("New reading", "221.4")
-    tab.click("Log")
+    log_by_form(tab, "221.4")
     expect tab.is_visible("That's 9.00 m from the last reading, 212.40 m.")
     tab.click("Log it")
     tab.click("Strike out 221.40 m")
@@ -95,6 +92,33 @@ test "a big jump is questioned, and can be struck out afterward" with test_tabs 
     expect column(tab, 1) == ["221.40 m struck out by olu", "212.40 m"]
     expect tab.texts(css(".level")) == ["212.40 m"] and tab.count(css(".chart circle")) == 1
     expect not room.eve.open_tab("/level").is_visible("Strike out 212.40 m")
+  })
+}
+
+test "a move of exactly a meter isn't questioned, and a greater one can be taken back"
+    with test_tabs {
+  play(() => {
+    room = planning_room()
+    tab = room.olu.open_tab("/")
+    log_by_form(tab, "213.40")
+    expect room.present().level() == 213.4
+    log_by_form(tab, "212.39")
+    expect tab.is_visible("That's 1.01 m from the last reading, 213.40 m.")
+    tab.click("Cancel")
+    expect room.present().level() == 213.4 and tab.texts(css(".level")) == ["213.40 m"]
+  })
+}
+
+test "a level is from -500 to 9,000 meters" with test_tabs {
+  play(() => {
+    room = Room()
+    tab = room.olu.open_tab("/")
+    (beyond, limit) = each(("9000.01", "9000"), ("-500.01", "-500"))
+    log_by_form(tab, beyond)
+    expect errors(tab) == ["Enter a level from -500 to 9,000 meters."]
+    expect room.present().reading is none
+    log_by_form(tab, limit)
+    expect tab.texts(css(".level")) == ["{limit}.00 m"]
   })
 }
 

@@ -114,3 +114,26 @@ test "a start is shown with an order's terms, and doesn't alter its kind" {
     expect column(tab, 1) == ["#6", "#3", "#1"]
   })
 }
+
+test "plain suspensions and cancellations have terms, and two that cancel at once are both named" {
+  play(() => {
+    room = planning_room()
+    room.post(Proposal { suspends: [1], above: 213 })
+    room.post(Proposal { suspends: [1], above: 213, until: on("03-09 09:00") })
+    for _ in 4..=5 {
+      room.post(Proposal { cancels: [1], from: on("03-05 09:00") })
+    }
+
+    tab = room.olu.open_tab("/orders")
+    expect column(tab, 4).reversed()[1..] == [
+      "Above 213.00 m",
+      "Above 213.00 m, until Mar 9, 2027, 9:00 AM",
+      "Permanent, from Mar 5, 2027, 9:00 AM",
+      "Permanent, from Mar 5, 2027, 9:00 AM",
+    ]
+
+    tab.visit("/orders/1")
+    expect tab.texts(css(".order-sheet .alert"))
+      == ["#5, #4 will cancel this order on Mar 5, 2027, 9:00 AM."]
+  })
+}

@@ -41,6 +41,28 @@ test "an engineer sees a conflict before posting, and avoids it by suspending" {
   })
 }
 
+test "another setting clears the value and the earlier orders, and keeps the rest of the form" {
+  play(() => {
+    tab = planning_room().eve.open_tab("/orders/new")
+    (from, until, reason) = ("2027-03-02T10:00", "2027-03-02T16:00", "Divers at work.")
+    fill_in(tab, setting: "Gate · Opening", value: "60", until: until, reason: reason)
+    tab.click("Suspend #1")
+    note = css("fieldset > small")
+    expect tab.texts(note)[0].ends_with("Canceling ends it now, for good.")
+    fill_in(tab, from: from)
+    expect tab.texts(note)[0].ends_with(
+      "Canceling ends it for good when this order starts, or now if it's still Scheduled."
+    )
+
+    fill_in(tab, setting: "Pump · Mode")
+    fill_in(tab, setting: "Gate · Opening")
+    expect tab.value("Value") == "" and tab.attribute("Leave #1", "aria-pressed") == "true"
+    expect tab.value("From") == from
+      and tab.value("Until") == until
+      and tab.value("Reason") == reason
+  })
+}
+
 test "a mistake in the form posts nothing, and a mistyped level isn't taken for a blank" {
   play(() => {
     room = Room()
@@ -173,6 +195,34 @@ test "a plain suspension or cancellation can be given a start" {
     tab.click("Post the {noun}")
     expect room.statuses() == [:in_force, :scheduled]
     expect room.present().entries[0].order.from == on("03-05 09:00")
+  })
+}
+
+test "a dialog is stopped once by another order, and keeps its reason" {
+  play(() => {
+    room = planning_room()
+    tab = act_on(room, 1, "Suspend…")
+    fill_in(tab, reason: "The hoist is being inspected.")
+    room.post(room.pump_at("Auto"))
+    wait(each(0s, 3s))  // Her page may or may not have heard of it.
+    tab.click("Post the suspension")
+    expect room.present().last_order == 2 and tab.value("Reason") == "The hoist is being inspected."
+    tab.click("Post the suspension")
+    expect tab.is_visible("The suspension is posted as #3.")
+    expect room.standings()[0] == (:suspended, [3])
+  })
+}
+
+test "a dialog shows its setting's new name, and isn't stopped by it" {
+  play(() => {
+    room = planning_room()
+    tab = act_on(room, 1, "Suspend…")
+    fill_in(tab, reason: "The hoist is being inspected.")
+    room.rename(room.gate, "Weir", "Lift")
+    wait(3s)
+    expect tab.texts(css("form hgroup p")) == ["Weir · Lift: 10 %"]
+    tab.click("Post the suspension")
+    expect tab.is_visible("The suspension is posted as #2.")
   })
 }
 

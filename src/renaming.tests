@@ -7,7 +7,7 @@ import ../share/proposal { Proposal }
 import ../share/setting { Range, Scale }
 import ./account { signed_in }
 import ./briefings
-import ./browsing { change_count, column, fill_in }
+import ./browsing { change_count, column, errors, fill_in }
 import ./equipment
 import ./fixtures { Room, on, percent, planning_room, restart_on, widen_range }
 import ./main { play }
@@ -289,8 +289,6 @@ fn save(tab: BrowserTab, equipment: Str, name: Str) {
   tab.type("What is set", name)
   tab.click("Save")
 }
-
-fn errors(tab: BrowserTab) -> List<Text> { tab.texts(css(".field-error, .form-error")) }
 
 fn overtaken(title: Str) -> Text {
   "Someone has since renamed this setting, or removed it and listed it again. It's now {title}. Close this, and start again."

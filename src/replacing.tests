@@ -151,6 +151,30 @@ test "a replacement is warned of the planned work that it will slip out from und
   })
 }
 
+test "a replacement's warnings come in order, and follow what's chosen for the earlier orders" {
+  play(() => {
+    room = planning_room()
+    room.post(Proposal { ..room.pump_at("Auto"), cancels: [1], from: on("03-05 09:00") })
+    room.post(Proposal { ..room.pump_at("Manual"), suspends: [2] })
+    room.post(Proposal { suspends: [3], above: 213 })
+    room.post(Proposal { cancels: [3], from: on("03-09 09:00") })
+    slips: List<Text> = [
+      "#5 is to cancel #3 on Mar 9, 2027, 9:00 AM, but won't cancel this order.",
+      "#4 suspends #3 whenever it applies, but won't suspend this order.",
+    ]
+
+    tab = act_on(room, 3, "Replace…")
+    expect tab.texts(css(".preview p"))
+      == slips
+        + ["#2 will still cancel #1 on Mar 5, 2027, 9:00 AM. To stop that, cancel or replace #2."]
+    tab.click("Leave #2")
+    expect tab.texts(css(".preview p"))
+      == slips + [
+        "From Mar 5, 2027, 9:00 AM, if the water stays at this level, #6 and #2 will conflict over Pump · Mode.",
+      ]
+  })
+}
+
 test "replacing a plain suspension warns of one that holds it, unless that's over by the new start" {
   play(() => {
     room = planning_room()

@@ -5,7 +5,7 @@ import ../share/proposal { Proposal }
 import ./account { signed_in }
 import ./briefings
 import ./browsing { column }
-import ./fixtures { Room, after, widen_range }
+import ./fixtures { Room, after, planning_room, widen_range }
 import ./main { play }
 import ./people { invited }
 
@@ -32,6 +32,20 @@ test "an engineer sees how far behind each operator is, and who has read an orde
     expect tab.texts(css(".readers .status")) == ["Acknowledged by olu", "Still to be read by pat"]
     tab.visit("/orders/4")
     expect tab.texts(css(".readers .status")) == ["Still to be read by olu and pat"]
+  })
+}
+
+test "a supervisor joins the crew by acknowledging a briefing" with test_tabs {
+  play(() => {
+    (room, sam) = (planning_room(), signed_in("admin"))
+    crew = css(".crew b, .crew .status")
+    tab = room.eve.open_tab("/shifts")
+    expect tab.texts(crew) == ["olu", "Nothing acknowledged yet"]
+    sam.send(Server.briefings.acknowledge(sam.send(Server.briefings.start())))
+    tab.reload()
+    expect tab.texts(crew) == ["Sam", "Up to date", "olu", "Nothing acknowledged yet"]
+    tab.visit("/orders/1")
+    expect tab.texts(css(".readers .status")) == ["Acknowledged by Sam", "Still to be read by olu"]
   })
 }
 
