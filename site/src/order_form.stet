@@ -4,7 +4,8 @@ import locale
 import ../../share/cancellation { first_of }
 import ../../share/changes
 import ../../share/order { Directive, Order, Signature }
-import ../../share/outlook { Milestone, Risk }
+import ../../share/outlook { Milestone }
+import ../../share/risks { Risk }
 import ../../share/proposal { Proposal }
 import ../../share/snapshot { Snapshot }
 import ./order_parts { ConflictAlert }
@@ -79,8 +80,8 @@ view Outcome(present: Snapshot, proposal: Proposal, directive: Directive?) {
   live entries = outlook.entries_with(present, @order)
   live effects = changes.since(copy present, @entries)
   live afterward = Snapshot.of(@entries, present.reading, present.at)
-  live known_risks = outlook.risks(present)
-  live new_risks = outlook.risks(@afterward).filter(risk => not @known_risks.has(risk))
+  live known_risks = risks.find(present)
+  live new_risks = risks.find(@afterward).filter(risk => not @known_risks.has(risk))
   live start = proposal.from.map(at => outlook.milestone_at(@afterward, at))
 
   <div class="stack preview">

@@ -2,13 +2,14 @@
 import locale
 import ../../share/changes { Change }
 import ../../share/conflicts { Conflict }
-import ../../share/outlook { Milestone, Risk }
+import ../../share/outlook { Milestone }
+import ../../share/risks { Risk }
 import ../../share/snapshot { Snapshot }
 import ./order_parts { OrderLink, meters }
 
 pub view ComingUp(present: Snapshot, limit: Size) {
   live milestones = outlook.milestones(present, limit + 1)
-  live risks = outlook.risks(present)
+  live risks = risks.find(present)
 
   <article class="card stack coming-up">
     <h2>"Coming up"</h2>
