@@ -1,5 +1,4 @@
 import random
-import ./risks
 import ./sample_books { Small, draw_book, draw_order, height, snapshot_at, snapshot_of }
 import ./standing { book, gate, hour }
 
@@ -16,42 +15,18 @@ test "each milestone has only what changes at that time" {
   expect milestones(present, 1).size == 1
 }
 
-// The makings of a generated order. Its targets are counted back from it.
-data Sketch { value: Small?, suspends: Small?, cancels: Small?, until: Small?, above: Small? }
-
-fn drawn(sketches: [Sketch]) -> List<Order> {
-  List.filled_by(min(sketches.size, 8), i => {
-    sketch = sketches[i]
-    value = sketch.value.map(it => "{it}") else ""
-    gate(
-      i + 1,
-      value,
-      target(i, sketch.suspends),
-      target(i, sketch.cancels),
-      sketch.until.map(it => Int(it)),
-      sketch.above.map(it => height(it)),
-    )
-  })
-}
-
-fn target(last: Int, back: Small?) -> List<Int> {
-  if back is some(steps) and steps < last { [last - steps] } else { [] }
-}
-
-test "looking ahead agrees with the whole book, and no conflict comes unforeseen" (
-  sketches: List<Sketch>,
+test "looking ahead agrees with the whole book, at any later time and level" (
+  seed: u32,
+  now: Small,
   level: Small,
-  later: Small,
-  later_level: Small,
 ) {
-  present = snapshot_of(drawn(sketches), height(level))
-  actual = book(drawn(sketches), later, height(later_level))
-  foreseen = entries_at(present, hour(later), height(later_level))
-  expect foreseen.filter(it => it.status.is_open()) == actual.filter(it => it.status.is_open())
-
-  warned = present.conflicts + risks.find(present).map(risk => risk.conflict)
-  for conflict in conflicts.find(actual) {
-    expect warned.any(it => conflict.orders.all(order => it.orders.has(order)))
+  var rng = random.new(seed)
+  drawn = draw_book(edit rng)
+  orders = drawn[..rng.below(drawn.size + 1)]
+  for at in now..20 {
+    foreseen = entries_at(snapshot_at(orders, now), hour(at), height(level))
+    expect foreseen.filter(it => it.status.is_open())
+      == book(orders, at, height(level)).filter(it => it.status.is_open())
   }
 }
 

@@ -1,6 +1,6 @@
 import random
 import ./order { Directive, Meters, Order }
-import ./sample_books { Small, height, snapshot_of }
+import ./sample_books { Small, draw_book, height, snapshot_at, snapshot_of }
 import ./standing { book, gate, hour }
 
 test "a risk says what it would take, and a present conflict isn't one" {
@@ -57,9 +57,19 @@ test "no conflict comes sooner, or with a smaller move of the water, than was wa
 ) {
   var rng = random.new(seed)
   orders = draw_tangle(edit rng, has_starts)
-  present = draw_present(edit rng, orders)
+  check_warned(orders, draw_present(edit rng, orders), from: 0, through: 7)
+}
+
+// A tangle has no order that's canceled at once or has already ended, and these books do.
+test "no conflict comes unforeseen in a book with a history" (seed: u32, now: Small) {
+  var rng = random.new(seed)
+  orders = draw_book(edit rng)
+  check_warned(orders, snapshot_at(orders, now), from: now, through: 15)
+}
+
+fn check_warned(orders: [Order], present: Snapshot, from: Int, through: Int) {
   warned = find(present)
-  for at in 0..=7 {
+  for at in from..=through {
     for centimeters in [0, 1, 100, 101, 200, 201, 300, 301, 400, 401, 500, 501] {
       level: Level = Meters.units(centimeters)
       for conflict in conflicts.find(book(orders, at, level)) {
