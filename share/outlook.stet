@@ -1,23 +1,16 @@
 // What the open orders will come to if nobody posts another. An order that has ended suspends
 // nothing, and each entry has its own cancellations, so a snapshot is enough to look ahead from.
-import ./cancellation
 import ./changes { Change }
 import ./conflicts { Conflict }
 import ./foresight {
   are_differences, foretells, statuses_at, still_stand, stays_until_turning_point,
 }
-import ./order { Level, Order }
+import ./order { Level }
 import ./snapshot { Snapshot }
 import ./standing { Conditions, Entry }
 
 pub fn entries_at(present: Snapshot, at: Moment, level: Level?) -> List<Entry> {
   standing.settle(present.plans(), Conditions { at, level })
-}
-
-// How the open orders would stand if this one were posted now.
-pub fn entries_with(present: Snapshot, order: Order) -> List<Entry> {
-  plans = cancellation.plans_with(present.plans(), order)
-  standing.settle(plans, Conditions { at: present.at, level: present.level() })
 }
 
 // A time at which statuses change, with all that changes then, and the conflicts that begin.

@@ -1,5 +1,5 @@
 import random
-import ./sample_books { Small, draw_book, draw_order, height, snapshot_at, snapshot_of }
+import ./sample_books { Small, draw_book, height, snapshot_at, snapshot_of }
 import ./standing { book, gate, hour }
 
 test "each milestone has only what changes at that time" {
@@ -46,12 +46,4 @@ test "the milestones are just what the whole book does, hour by hour" (seed: u32
   }
 
   expect milestones(snapshot_at(orders, now), 99) == expected
-}
-
-test "a preview agrees with the whole book once the order is in it" (seed: u32, now: Small) {
-  var rng = random.new(seed)
-  orders = draw_book(edit rng)
-  (present, order) = (snapshot_at(orders, now), draw_order(edit rng, orders, now))
-  previewed = Snapshot.of(entries_with(present, order), present.reading, present.at)
-  expect previewed == snapshot_at(orders + [order], now)
 }

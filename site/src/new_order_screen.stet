@@ -2,7 +2,8 @@
 import calls
 import editing { Draft }
 import router
-import ../../share/proposal { Basis, Proposal, directive_for }
+import ../../share/preview { Preview }
+import ../../share/proposal { Basis, Proposal }
 import ../../share/setting { Scale, Setting }
 import ../../share/snapshot { Snapshot }
 import ../../share/standing { Entry }
@@ -12,8 +13,9 @@ import ../../src/equipment
 import ../../src/orders
 import ./language
 import ./layout { Shell }
-import ./order_form { LimitFields, Preview, ReasonField, StartField, StillCancels, keep_targets }
+import ./order_form { LimitFields, ReasonField, StartField, keep_targets }
 import ./order_parts { status_text, terms }
+import ./preview_parts { FormPreview }
 import ./replacing
 
 view NewOrderScreen(replaces: Int? = none) at "/orders/new" in Shell {
@@ -49,6 +51,7 @@ view OrderForm(present: Snapshot, settings: List<Setting>, replaces: Int?) {
   live related = present.entries.filter(
     it => it.order.sets(@draft.setting_id.text()) or @targets.has(it.order.number)
   )
+  live preview = Preview.of_value(present, @draft.value(), @setting, language.decimal_mark)
 
   // An order that ends while the form is open leaves the list, so it mustn't stay chosen.
   task forget_ended {
@@ -90,16 +93,7 @@ view OrderForm(present: Snapshot, settings: List<Setting>, replaces: Int?) {
     </div>
     <div class="card stack">
       <h2>"What this will do"</h2>
-      if @draft.value() is some(proposal)
-          and @setting is some(setting)
-          and directive_for(setting, proposal.value, language.decimal_mark) is some(directive) {
-        <Preview present={present} proposal={proposal} directive={directive}/>
-      } else {
-        <p class="muted">"Choose a setting and a value to see the effect before you post."</p>
-        if @draft.value() is some(proposal) {
-          <StillCancels present={present} proposal={proposal}/>
-        }
-      }
+      <FormPreview present={present} preview={@preview}/>
       <button class="primary">"Post the order"</button>
     </div>
   </form>

@@ -4,10 +4,12 @@ import editing { Draft }
 import widgets/dialog
 import widgets/toasts
 import ../../share/order { Order }
+import ../../share/preview { Preview }
 import ../../share/proposal { Basis, Proposal }
 import ../../share/snapshot { Snapshot }
 import ../../src/orders
-import ./order_form { LimitFields, Preview, ReasonField, StartField, keep_targets }
+import ./order_form { LimitFields, ReasonField, StartField, keep_targets }
+import ./preview_parts { FormPreview }
 import ./replacing
 
 table Act | verb: Str | noun: Str {
@@ -72,7 +74,7 @@ view ActDialog(act: Act, order: Order, present: Snapshot, on.close) {
       <ReasonField/>
       if @draft.value() is some(proposal) {
         <h3>"What this will do"</h3>
-        <Preview present={present} proposal={proposal}/>
+        <FormPreview present={present} preview={Preview.of_act(present, proposal)}/>
       }
       <footer>
         <button type="button" on.click={on.close()}>"Close"</button>
