@@ -27,7 +27,9 @@ export query file(_user: User, db: State, now: Now, number: Int) -> OrderFile {
   }
 }
 
-// Returns the new order's number. `mark` is that of the browser in which its value was typed.
+// Returns the new order's number. `mark` is the decimal mark of the browser in which its value was
+// typed. It has a default because the dialogs give no value and send none, and so that a tab from a
+// release before it was added isn't refused.
 // allow(mass-assignment): The settings that they saw are only compared.
 export mutation post(
   edit db: State,

@@ -1,9 +1,8 @@
 // Posting an order that gives a setting, with a preview of what it will do.
-import calls
 import editing { Draft }
 import router
 import ../../share/preview { Preview }
-import ../../share/proposal { Basis, Proposal }
+import ../../share/proposal { Proposal }
 import ../../share/setting { Scale, Setting }
 import ../../share/snapshot { Snapshot }
 import ../../share/standing { Entry }
@@ -13,7 +12,7 @@ import ../../src/equipment
 import ../../src/orders
 import ./language
 import ./layout { Shell }
-import ./order_form { LimitFields, ReasonField, StartField, keep_targets }
+import ./order_form { LimitFields, ReasonField, StartField, follow_book, keep_targets }
 import ./order_parts { status_text, terms }
 import ./preview_parts { FormPreview }
 import ./replacing
@@ -44,25 +43,17 @@ fn fill(edit draft: Draft<Proposal>, present: Snapshot, settings: [Setting], rep
 view OrderForm(present: Snapshot, settings: List<Setting>, replaces: Int?) {
   var draft =
     Draft.of(Proposal {}).preset((edit new) => fill(edit new, present, settings, replaces))
-  live decision = calls.deciding_on(Basis { last_order: present.last_order, settings })
+  live book = follow_book(present, settings, on.targets: keep_targets(edit @draft, value))
   live setting = settings.first_where(it => it.id == @draft.setting_id.text())
   live targets = (@draft.suspends.value() else []) + (@draft.cancels.value() else [])
-  live open_numbers = present.entries.map(entry => entry.order.number)
   live related = present.entries.filter(
     it => it.order.sets(@draft.setting_id.text()) or @targets.has(it.order.number)
   )
   live preview = Preview.of_value(present, @draft.value(), @setting, language.decimal_mark)
 
-  // An order that ends while the form is open leaves the list, so it mustn't stay chosen.
-  task forget_ended {
-    restart on @open_numbers
-
-    keep_targets(edit @draft, number => @open_numbers.has(number))
-  }
-
   fn start_on_another_setting() {
     @draft.value.set("")
-    keep_targets(edit @draft, _ => false)
+    keep_targets(edit @draft, [])
   }
 
   <form
@@ -70,7 +61,7 @@ view OrderForm(present: Snapshot, settings: List<Setting>, replaces: Int?) {
     edits={edit @draft}
     key={1}
     on.submit={
-      number = await Server.orders.post(@decision.seen, form)
+      number = await Server.orders.post(@book.seen, form)
       router.push("/orders/{number}")
     }
   >
@@ -85,6 +76,8 @@ view OrderForm(present: Snapshot, settings: List<Setting>, replaces: Int?) {
         </label>
       </div>
       if @setting is some(setting) { <ValueField scale={setting.scale} draft={edit @draft}/> }
+      // The server reads the value again, and needs this browser's mark to read it as the preview
+      // did.
       <input type="hidden" name="mark" value={language.decimal_mark.name}/>
       <StartField draft={edit @draft}/>
       <LimitFields draft={edit @draft}/>
@@ -129,7 +122,8 @@ view EarlierOrders(entries: List<Entry>, edit draft: Draft<Proposal>) {
   }
 
   fn choose(number: Int, treatment: Treatment) {
-    keep_targets(edit @draft, other => other != number)
+    @draft.suspends.retain(it => it.value() != number)
+    @draft.cancels.retain(it => it.value() != number)
     if treatment is :suspend { @draft.suspends.add().set(number) }
     if treatment is :cancel { @draft.cancels.add().set(number) }
   }

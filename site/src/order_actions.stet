@@ -1,14 +1,13 @@
 // An engineer's buttons for an open order. Each leads to a new order, and leaves this one as it is.
-import calls
 import editing { Draft }
 import widgets/dialog
 import widgets/toasts
 import ../../share/order { Order }
 import ../../share/preview { Preview }
-import ../../share/proposal { Basis, Proposal }
+import ../../share/proposal { Proposal }
 import ../../share/snapshot { Snapshot }
 import ../../src/orders
-import ./order_form { LimitFields, ReasonField, StartField, keep_targets }
+import ./order_form { LimitFields, ReasonField, StartField, follow_book, keep_targets }
 import ./preview_parts { FormPreview }
 import ./replacing
 
@@ -46,22 +45,15 @@ pub view OrderActions(order: Order, is_scheduled: Bool, present: Snapshot) {
 
 view ActDialog(act: Act, order: Order, present: Snapshot, on.close) {
   var draft = Draft.of(Proposal {}).preset((edit new) => act.fill(edit new, present, order.number))
-  live decision = calls.deciding_on(Basis { last_order: present.last_order })
-  live open_numbers = present.entries.map(entry => entry.order.number)
-
-  // A replacement has its original's targets, and nothing here could take off one that has ended.
-  task forget_ended {
-    restart on @open_numbers
-
-    keep_targets(edit @draft, number => number == order.number or @open_numbers.has(number))
-  }
+  live book =
+    follow_book(present, subject: order.number, on.targets: keep_targets(edit @draft, value))
 
   <dialog.Dialog aria-label="{act.verb} order #{order.number}" on.close={on.close()}>
     <form
       edits={edit @draft}
       key={order.number}
       on.submit={
-        number = await Server.orders.post(@decision.seen, form)
+        number = await Server.orders.post(@book.seen, form)
         toasts.show("The {act.noun} is posted as #{number}.", kind: :success)
         on.close()
       }

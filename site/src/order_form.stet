@@ -1,10 +1,38 @@
 // What the forms that post an order have in common.
+import calls
 import editing { Draft }
-import ../../share/proposal { Proposal }
+import ../../share/proposal { Basis, Proposal }
+import ../../share/setting { Setting }
+import ../../share/snapshot { Snapshot }
 
-pub fn keep_targets(edit draft: Draft<Proposal>, is_kept: fn(Int) -> Bool) {
-  draft.suspends.retain(target => target.value() is some(number) and is_kept(number))
-  draft.cancels.retain(target => target.value() is some(number) and is_kept(number))
+// Keeps a form in step with the book. A posting that passes `seen` is stopped once if another order
+// has been posted, or if `settings` have changed.
+//
+// An order that ends while the form is open can no longer be taken off it by hand, so `on.targets`
+// gets those that it may still act on. A dialog's `subject` is always among them, so that its
+// posting is refused if that has ended, and doesn't go ahead without it.
+pub helper follow_book(
+  present: Snapshot,
+  settings: List<Setting> = [],
+  subject: Int? = none,
+  on.targets: List<Int>,
+) {
+  live decision = calls.deciding_on(Basis { last_order: present.last_order, settings })
+  pub live seen = @decision.seen
+  live open_numbers = present.entries.map(entry => entry.order.number)
+
+  task forget_ended {
+    restart on @open_numbers
+
+    var allowed = copy @open_numbers
+    if subject is some(number) { allowed.push(number) }
+    on.targets(allowed)
+  }
+}
+
+pub fn keep_targets(edit draft: Draft<Proposal>, kept: [Int]) {
+  draft.suspends.retain(target => target.value() is some(number) and kept.has(number))
+  draft.cancels.retain(target => target.value() is some(number) and kept.has(number))
 }
 
 pub view StartField(edit draft: Draft<Proposal>) {
