@@ -33,16 +33,9 @@ view NewOrderScreen(replaces: Int? = none) at "/orders/new" in Shell {
   }
 }
 
-// A replacement's value is written as the engineer would type it, so that it reads back the same.
-fn fill(edit draft: Draft<Proposal>, present: Snapshot, settings: [Setting], replaces: Int?) {
-  replacing.fill(edit draft, present, replaces)
-  setting = settings.first_where(it => it.id == draft.setting_id.text()) else return
-  draft.value.set(setting.scale.as_typed(draft.value.text(), language.decimal_mark))
-}
-
 view OrderForm(present: Snapshot, settings: List<Setting>, replaces: Int?) {
-  var draft =
-    Draft.of(Proposal {}).preset((edit new) => fill(edit new, present, settings, replaces))
+  var draft = Draft.of(Proposal {})
+    .preset((edit new) => replacing.prefill(edit new, present, replaces, settings))
   live book = follow_book(present, settings, on.targets: keep_targets(edit @draft, value))
   live setting = settings.first_where(it => it.id == @draft.setting_id.text())
   live targets = (@draft.suspends.value() else []) + (@draft.cancels.value() else [])

@@ -17,9 +17,9 @@ table Act | verb: Str | noun: Str {
   cancel  | "Cancel"  | "cancellation"
 }
 
-fn Act.fill(self, edit draft: Draft<Proposal>, present: Snapshot, number: Int) {
+fn Act.prefill(self, edit draft: Draft<Proposal>, present: Snapshot, number: Int) {
   match self {
-    :replace => replacing.fill(edit draft, present, number)
+    :replace => replacing.prefill(edit draft, present, number)
     :suspend => draft.set(Proposal { suspends: [number] })
     :cancel => draft.set(Proposal { cancels: [number] })
   }
@@ -44,7 +44,8 @@ pub view OrderActions(order: Order, is_scheduled: Bool, present: Snapshot) {
 }
 
 view ActDialog(act: Act, order: Order, present: Snapshot, on.close) {
-  var draft = Draft.of(Proposal {}).preset((edit new) => act.fill(edit new, present, order.number))
+  var draft =
+    Draft.of(Proposal {}).preset((edit new) => act.prefill(edit new, present, order.number))
   live book =
     follow_book(present, subject: order.number, on.targets: keep_targets(edit @draft, value))
 

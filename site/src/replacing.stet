@@ -1,10 +1,26 @@
 // What a form starts with when it replaces an order.
 import editing { Draft }
 import ../../share/proposal { Proposal }
+import ../../share/setting { Setting }
 import ../../share/snapshot { Snapshot }
+import ./language
 
-pub fn fill(edit draft: Draft<Proposal>, present: Snapshot, replaces: Int?) {
-  draft.set(starting_point(present, replaces))
+// Leaves the form blank if `replaces` isn't an open order. One that gives no value needs no
+// settings.
+pub fn prefill(
+  edit draft: Draft<Proposal>,
+  present: Snapshot,
+  replaces: Int?,
+  settings: [Setting] = [],
+) {
+  var proposal = starting_point(present, replaces)
+
+  // The value is written as the engineer would type it, so that it reads back the same.
+  if settings.first_where(it => it.id == proposal.setting_id) is some(setting) {
+    proposal.value = setting.scale.as_typed(proposal.value, language.decimal_mark)
+  }
+
+  draft.set(proposal)
 
   // With the original, these may be more than a Proposal can hold, and the form then says so.
   for number in waiting_cancellations(present, replaces) { draft.cancels.add().set(number) }
