@@ -10,33 +10,20 @@ pub fn meters(level: Level) -> Text { "{level} m" }
 
 pub fn signed(signature: Signature) -> Text { "{signature.name}, {locale.date_time(signature.at)}" }
 
-// When an order applies.
+// When an order applies, as in "Above 213.00 m, until Mar 9, 2027, 9:00 AM".
 pub fn terms(order: Order) -> Text {
-  if order.from is some(start) { return terms_from(order, locale.date_time(start)) }
-  match (order.above, order.until) {
-    (none, none) => if order.directive is none and not order.only_cancels() {
-      "Until further notice"
-    } else {
-      "Permanent"
-    }
-    (none, some(until)) => "Until {locale.date_time(until)}"
-    (some(level), none) => "Above {meters(level)}"
-    (some(level), some(until)) => "Above {meters(level)}, until {locale.date_time(until)}"
+  var parts = List<Text>(), period = List<Text>()
+  if order.above is some(level) { parts.push("above {meters(level)}") }
+  if order.from is some(start) { period.push("from {locale.date_time(start)}") }
+  if order.until is some(until) { period.push("until {locale.date_time(until)}") }
+  if order.above is none and order.until is none {
+    is_plain_suspension = order.directive is none and not order.only_cancels()
+    if is_plain_suspension { period.push("until further notice") } else { parts.push("permanent") }
   }
-}
 
-fn terms_from(order: Order, start: Str) -> Text {
-  match (order.above, order.until) {
-    (none, none) => if order.directive is none and not order.only_cancels() {
-      "From {start} until further notice"
-    } else {
-      "Permanent, from {start}"
-    }
-    (none, some(until)) => "From {start} until {locale.date_time(until)}"
-    (some(level), none) => "Above {meters(level)}, from {start}"
-    (some(level), some(until)) =>
-      "Above {meters(level)}, from {start} until {locale.date_time(until)}"
-  }
+  if not period.is_empty() { parts.push(period.join(" ")) }
+  words = parts.join(", ")
+  words[..1].upper_ascii() + words[1..]
 }
 
 pub fn status_text(entry: Entry) -> Text {
