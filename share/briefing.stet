@@ -34,14 +34,6 @@ pub fn draw_up(
   reading: Reading?,
   now: Moment,
 ) -> Briefing {
-  // No order that's in force at just one of the two moments goes unreported.
-  claim every entry in whole_book {
-    if (entry.status == :in_force)
-        != (changes.status_in(seen, entry.order.number) == some(:in_force)) {
-      any change in result.changes { change.entry == entry }
-    }
-  }
-
   claim are_changes_since(result.changes, seen, whole_book)
 
   // The next briefing starts from this snapshot. It has the conflicts too, so each is shown at

@@ -54,15 +54,12 @@ pub spec fn has_ended(entry: Entry) -> Bool { entry.status is :expired | :cancel
 
 // Someone who has seen nothing yet gets the open orders, and is spared the book's history.
 pub fn since(seen: Snapshot?, entries: [Entry]) -> List<Change> {
-  // No order that's in force at just one of the two moments goes unreported.
+  // No order that's in force at just one of the two moments goes unreported. The next claim implies
+  // this, but this would still catch a mistake that `is_owed` and the code had in common.
   claim every entry in entries {
     if (entry.status == :in_force) != (status_in(seen, entry.order.number) == some(:in_force)) {
       any change in result { change.entry == entry }
     }
-  }
-
-  claim every change in result {
-    entries.has(change.entry) and change.was != some(change.entry.status)
   }
 
   claim are_changes_since(result, seen, entries)

@@ -170,12 +170,6 @@ fn check_limits(proposal: Proposal, now: Moment) {
 }
 
 fn check_targets(proposal: Proposal, entries: [Entry]) {
-  claim if succeeds {
-    every number in proposal.suspends + proposal.cancels {
-      any entry in entries { entry.order.number == number and entry.status.is_open() }
-    }
-  }
-
   claim succeeds == are_open_and_distinct(proposal.suspends + proposal.cancels, entries)
 
   var named = Set<Int>()
