@@ -8,7 +8,7 @@ fn flagged(orders: [Order], at: Int = 0, level: Level? = none) -> List<List<Int>
 fn pump(number: Int, value: Str) -> Order {
   Order {
     ..gate(number),
-    directive: Directive { setting_id: "pump", equipment: "Pump", setting: "Mode", value },
+    directive: Directive { setting_id: "pump", equipment: "Pump", name: "Mode", value },
   }
 }
 

@@ -1,6 +1,8 @@
 // An order, as an engineer posts it. Suspensions and cancellations are orders too, so the book only
 // ever grows, and standing.stet works out what it all comes to.
+import bytes
 import json { Json }
+import ./setting { FullName }
 
 // A height in meters. The limits take in any reservoir's height above the sea.
 pub type Meters = Decimal(2)
@@ -13,7 +15,11 @@ pub type Wording = Text
 pub data Signature { user_id: Text, name: Text, at: Moment }
 
 // A value for a setting. Each value has only one spelling, which `Scale.read` gives.
-pub data Directive { setting_id: Text, equipment: Text, setting: Text, value: Text }
+pub data Directive { setting_id: Text, equipment: Text, name: Text, value: Text }
+
+// `name` was once `setting`, and saved orders and open tabs still know it by that.
+pub Directive is Json { name as "setting" }
+pub Directive is bytes.Bytes<bytes.InStore> { name as "setting" }
 
 // An order suspends others only while it's in force, but cancels them for good. `from` is its
 // start.
@@ -32,7 +38,8 @@ pub data Order {
 // Everyone in the control room may see all of it.
 pub Order is Json
 
-pub fn Directive.title(self) -> Text { "{@equipment} · {@setting}" }
+pub fn Directive.full_name(self) -> FullName { FullName { equipment: @equipment, name: @name } }
+pub fn Directive.title(self) -> Text { @full_name().title() }
 
 pub fn Order.sets(self, setting_id: Str) -> Bool {
   claim result == (@directive?.setting_id == setting_id)

@@ -20,7 +20,7 @@ pub data Basis { last_order: Int, settings: List<Setting> = [] }
 // Returns none if the setting can't take the value that was typed.
 pub fn directive_for(setting: Setting, typed: Str, mark: DecimalMark) -> Directive? {
   value = try setting.scale.read(typed, mark)
-  Directive { setting_id: setting.id, equipment: setting.equipment, setting: setting.name, value }
+  Directive { setting_id: setting.id, equipment: setting.equipment, name: setting.name, value }
 }
 
 pub fn Proposal.to_order(

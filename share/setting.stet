@@ -21,12 +21,20 @@ pub data Setting { key id: Text, equipment: Label, name: Label, scale: Scale }
 // Everyone in the control room may see all of it.
 pub Setting is Json
 
-pub fn Setting.title(self) -> Text { "{@equipment} · {@name}" }
+pub fn Setting.full_name(self) -> FullName { FullName { equipment: @equipment, name: @name } }
+pub fn Setting.title(self) -> Text { @full_name().title() }
 
-// What a setting is called.
+// What the dialog that renames a setting was opened on.
+pub data Naming { id: Text, equipment: Text, name: Text, revision: Text? }
+
+pub fn Naming.full_name(self) -> FullName { FullName { equipment: @equipment, name: @name } }
+
+// What a setting is called. Only this makes a title of the two parts, or compares them. A Setting,
+// a Directive and a Naming have the same two fields, since saved data and open tabs depend on that
+// shape, and each gives them as its `full_name()`.
 pub data FullName { equipment: Label, name: Label }
 
-pub fn Setting.full_name(self) -> FullName { FullName { equipment: @equipment, name: @name } }
+pub fn FullName.title(self) -> Text { "{@equipment} · {@name}" }
 
 // Names count as the same if they differ only in case, spacing or characters that can't be seen.
 pub fn name_key(name: Str) -> Text {
@@ -34,8 +42,17 @@ pub fn name_key(name: Str) -> Text {
   unicode.name_key(parts.join(""))
 }
 
-pub fn Setting.is_called(self, equipment: Str, name: Str) -> Bool {
-  name_key(@equipment) == name_key(equipment) and name_key(@name) == name_key(name)
+pub fn FullName.is_same_as(self, other: FullName) -> Bool {
+  // The rules about names and the code that keeps them both call this.
+  claim result
+    == (name_key(@equipment) == name_key(other.equipment)
+      and name_key(@name) == name_key(other.name))
+
+  @has_equipment_of(other) and name_key(@name) == name_key(other.name)
+}
+
+pub fn FullName.has_equipment_of(self, other: FullName) -> Bool {
+  name_key(@equipment) == name_key(other.equipment)
 }
 
 pub fn Scale.describe(self) -> Text {

@@ -13,7 +13,7 @@ pub fn gate(
   from: Int? = none,
   posted: Int = 0,
 ) -> Order {
-  directive = Directive { setting_id: "gate", equipment: "Gate", setting: "Opening", value }
+  directive = Directive { setting_id: "gate", equipment: "Gate", name: "Opening", value }
   Order {
     number,
     directive: if value.is_empty() { none } else { directive },

@@ -51,13 +51,13 @@ pub fn entries(db: State, now: Moment) -> List<Entry> {
 pub fn under_last_name(db: State, take order: Order) -> Order {
   claim result.is_alike(old order)
   claim if result.directive is some(given) and db.last_names.row(given.setting_id) is some(last) {
-    given.equipment == last.equipment and given.setting == last.name
+    given.equipment == last.equipment and given.name == last.name
   } else {
     result == old order
   }
 
   if edit order.directive is some(given) and db.last_names.get(given.setting_id) is some(last) {
-    (given.equipment, given.setting) = (last.equipment, last.name)
+    (given.equipment, given.name) = (last.equipment, last.name)
   }
 
   order

@@ -2,7 +2,7 @@
 // can't hide a conflict.
 import calls { Edit, Seen }
 import server/backend { Tx, User }
-import ../share/setting { FullName, Label, Scale, Setting, name_key }
+import ../share/setting { FullName, Label, Naming, Scale, Setting, name_key }
 import ./access
 import ./book
 import ./renaming { names_change_no_order, stand_alike }
@@ -31,9 +31,6 @@ export mutation add(
   id
 }
 
-// A setting's names when its dialog is opened. One that an earlier release listed has no revision.
-pub data Naming { id: Text, equipment: Text, name: Text, revision: Text? }
-
 export query naming(user: User, db: State, id: Text) -> Naming {
   access.permit(user.role, :give_orders)
   setting = listed(db, id)
@@ -53,7 +50,7 @@ export mutation rename(
       and original is some(was)
       and seen.value.revision == (old db).revisions.row(seen.value.id)
       and (every other in (old db).settings.all().values() {
-        other.id == was.id or not other.is_called(equipment, name)
+        other.id == was.id or not other.full_name().is_same_as(FullName { equipment, name })
       }))
 
   // That one setting has the new name, and keeps its values.
@@ -104,8 +101,8 @@ fn listed(db: State, id: Str) -> Setting {
 
 // Returns the name as it's to be listed, and fails if one of the others has it.
 fn spell_among(others: [Setting], wanted: FullName) -> FullName {
-  siblings = others.filter(it => name_key(it.equipment) == name_key(wanted.equipment))
-  if siblings.any(it => name_key(it.name) == name_key(wanted.name)) {
+  siblings = others.map(it => it.full_name()).filter(it => it.has_equipment_of(wanted))
+  if siblings.any(it => it.is_same_as(wanted)) {
     fail calls.invalid("That equipment already has this setting.", field: "name")
   }
 
@@ -116,13 +113,12 @@ fn spell_among(others: [Setting], wanted: FullName) -> FullName {
 // A setting that's listed again takes back its id. Its old orders reopen if the clock is set back,
 // and then have to be compared with its new ones.
 fn former_ids(db: State, name: FullName) -> List<Text> {
-  wanted = (name_key(name.equipment), name_key(name.name))
   var found = List<Text>()
   for row in db.orders.all().reversed() {
     given = book.under_last_name(db, row.value()).directive else continue
     id = given.setting_id
     if db.settings.has(id) or db.successors.has(id) or found.has(id) { continue }
-    if (name_key(given.equipment), name_key(given.setting)) == wanted { found.push(id) }
+    if given.full_name().is_same_as(name) { found.push(id) }
   }
 
   found

@@ -111,7 +111,7 @@ spec fn gives_as_proposed(order: Order, proposal: Proposal, mark: DecimalMark, d
   id = proposal.setting_id else return order.directive is none
   db.settings.row(id) is some(setting)
     and order.directive is some(directive)
-    and (directive.setting_id, directive.equipment, directive.setting)
+    and (directive.setting_id, directive.equipment, directive.name)
       == (setting.id, setting.equipment, setting.name)
     and setting.scale.read(proposal.value, mark) == directive.value
 }

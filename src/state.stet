@@ -30,14 +30,21 @@ pub type State {
   pub orders: store.Table<Int, Order> = store.Table(),       // by number, from 1
   pub readings: store.Table<Int, Reading> = store.Table(),   // by number, from 1
 
-  // What each setting that has ever been renamed is now called, by its id. A row outlives its
-  // setting, for the sake of its orders.
+  // The next three tables let a setting be renamed, though its orders are never edited. Each is
+  // keyed by a setting's id, and a row outlives its setting.
+  //
+  // `last_names` has the name of each one that has ever been renamed. `book.entries` puts that in
+  // place of the name that each of its orders was posted under. Listing a removed setting's name
+  // again brings that setting back, and it's found by those orders.
+  //
+  // `successors` stops that once another setting has been renamed to the name, or away from it. It
+  // has that other one's id, and the removed one is then never brought back.
+  //
+  // `revisions` has a new value each time that a setting is listed or renamed, so a rename dialog
+  // is stopped even by a name that was changed and put back. One that an earlier release listed has
+  // none until then.
   pub last_names: store.Table<Text, FullName> = store.Table(),
-
-  // By a setting's id. Listing or renaming it gives it a new one, even if it had that name before.
   pub revisions: store.Table<Text, Text> = store.Table(),
-
-  // The removed settings whose names another has had since, with that one's id.
   pub successors: store.Table<Text, Text> = store.Table(),
 
   // The briefing that each operator has yet to acknowledge, by their id.
@@ -114,7 +121,7 @@ pub State is saved_state.Stored {
         or settings.all()
           .values()
           .all(
-            other => other.id == setting.id or not other.is_called(setting.equipment, setting.name)
+            other => other.id == setting.id or not other.full_name().is_same_as(setting.full_name())
           )
     })
 

@@ -1,11 +1,11 @@
 // A card for each setting, with the value that the orders in force give it.
-import ../../share/setting { Setting }
+import ../../share/setting { FullName, Setting }
 import ../../share/snapshot { Snapshot }
 import ../../share/standing { Entry }
 import ./order_parts { ConflictAlert, OrderLink, status_text, terms }
 
 // A setting has a namesake if it was removed, and a listed one has been given its name.
-data Card { key setting_id: Text, equipment: Text, name: Text, has_namesake: Bool = false }
+data Card { key setting_id: Text, full_name: FullName, has_namesake: Bool = false }
 
 // If the clock is set back, an order can reopen after its setting has been removed.
 fn cards_for(settings: [Setting], entries: [Entry]) -> List<Card> {
@@ -20,7 +20,7 @@ fn cards_for(settings: [Setting], entries: [Entry]) -> List<Card> {
     }
   }
 
-  var cards = settings.map(it => Card { setting_id: it.id, equipment: it.equipment, name: it.name })
+  var cards = settings.map(it => Card { setting_id: it.id, full_name: it.full_name() })
   for done, entry in entries {
     invariant every setting in settings {
       any card in cards { card.setting_id == setting.id }
@@ -34,12 +34,9 @@ fn cards_for(settings: [Setting], entries: [Entry]) -> List<Card> {
 
     given = entry.order.directive else continue
     if cards.any(card => card.setting_id == given.setting_id) { continue }
-    cards.push(Card {
-      setting_id: given.setting_id,
-      equipment: given.equipment,
-      name: given.setting,
-      has_namesake: settings.any(it => it.is_called(given.equipment, given.setting)),
-    })
+    full_name = given.full_name()
+    has_namesake = settings.any(it => it.full_name().is_same_as(full_name))
+    cards.push(Card { setting_id: given.setting_id, full_name, has_namesake })
   }
 
   cards
@@ -75,7 +72,7 @@ view SettingCard(card: Card, snapshot: Snapshot) {
     class.in-conflict={@is_in_conflict}
     class.idle={@in_force.is_empty()}
   >
-    <h2>"{card.equipment} "<small>{card.name}</small></h2>
+    <h2>"{card.full_name.equipment} "<small>{card.full_name.name}</small></h2>
     if card.has_namesake {
       <p class="alert warning">"This setting was removed, and another now has its name."</p>
     }

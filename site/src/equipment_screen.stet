@@ -4,9 +4,9 @@ import icons { Icon }
 import extra/data_table { DataTable }
 import widgets/dialog
 import widgets/menus
-import ../../share/setting { Setting }
+import ../../share/setting { Naming, Setting }
 import ../../src/account
-import ../../src/equipment { Naming }
+import ../../src/equipment
 import ./layout { Shell }
 import ./setting_form { NewSettingDialog, RenameDialog, ScaleDialog }
 

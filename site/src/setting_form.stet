@@ -4,8 +4,8 @@ import editing { Draft }
 import text_search
 import widgets/combobox
 import widgets/dialog
-import ../../share/setting { Scale, Setting }
-import ../../src/equipment { Naming }
+import ../../share/setting { Naming, Scale, Setting }
+import ../../src/equipment
 import ./layout { Field }
 
 pub view NewSettingDialog(listed: List<Setting>, on.close) {
@@ -35,6 +35,8 @@ pub view NewSettingDialog(listed: List<Setting>, on.close) {
 
 // `opened` doesn't follow the list, so the dialog is still there to say why a save was stopped.
 pub view RenameDialog(opened: Naming, listed: List<Setting>, on.close) {
+  live full_name = opened.full_name()
+
   <dialog.Dialog aria-label="Rename a setting" on.close={on.close()}>
     <form
       key={opened.id}
@@ -45,11 +47,11 @@ pub view RenameDialog(opened: Naming, listed: List<Setting>, on.close) {
       }
     >
       <hgroup>
-        <h2>"Rename {opened.equipment} · {opened.name}"</h2>
+        <h2>"Rename {@full_name.title()}"</h2>
         <p>"It keeps its values and its orders. No other setting is renamed."</p>
       </hgroup>
-      <EquipmentField name="equipment" listed={listed} initial={opened.equipment}/>
-      <Field label="What is set" name="name" value={opened.name} required/>
+      <EquipmentField name="equipment" listed={listed} initial={@full_name.equipment}/>
+      <Field label="What is set" name="name" value={@full_name.name} required/>
       <footer>
         <button type="button" on.click={on.close()}>"Close"</button>
         <button class="primary">"Save"</button>
