@@ -101,8 +101,8 @@ fn listed(db: State, id: Str) -> Setting {
 
 // Returns the name as it's to be listed, and fails if one of the others has it.
 fn spell_among(others: [Setting], wanted: FullName) -> FullName {
-  siblings = others.map(it => it.full_name()).filter(it => it.has_equipment_of(wanted))
-  if siblings.any(it => it.is_same_as(wanted)) {
+  siblings = others.filter(it => it.full_name().has_equipment_of(wanted))
+  if siblings.any(it => it.full_name().is_same_as(wanted)) {
     fail calls.invalid("That equipment already has this setting.", field: "name")
   }
 

@@ -8,8 +8,8 @@ import ../share/briefing { Briefing }
 import ../share/order { Order, Signature }
 import ../share/setting { FullName, Setting }
 import ../share/snapshot { Reading }
-import ./book
 import ./roles { Role }
+import ./state_rules
 
 // A form shows the message that follows each `where`.
 pub type UserName = Text
@@ -74,166 +74,49 @@ pub State is saved_state.Stored {
   keeps_jobs = true
   staff_role = Role.supervisor.rank()  // The lowest rank for an export that takes `Staff`.
 
-  // This runs after every change, and if a rule is broken, nothing is saved. `proved require` shows
-  // that no mutation can break it.
+  // This runs after every change. Each rule is also proved, apart from the two that are marked.
   fn rules(before: State, after: State, edit tx: saved_state.Tx) {
+    // A new table won't compile until it's listed here, as a reminder to give it a rule.
     State {
-      names,
-      settings,
-      orders,
-      readings,
-      last_names,
-      revisions,
-      successors,
-      open_briefings,
-      acknowledgments,
+      names: _,
+      settings: _,
+      orders: _,
+      readings: _,
+      last_names: _,
+      revisions: _,
+      successors: _,
+      open_briefings: _,
+      acknowledgments: _,
     } = after
 
-    role = roles.with_rank(tx.role)
+    state_rules.supervisors_set_names(before, after, edit tx)  // only checked
 
-    only_own_name = names.all_changes(before.names, (member_id, _, _) => member_id == tx.user_id)
-    tx.guard_rule(
-      "only a supervisor sets someone else's name",
-      only_own_name or role.may(:manage_people),
-    )
+    state_rules.order_givers_list_equipment(before, after, edit tx)
+    state_rules.settings_in_use_stay(before, after, edit tx)
+    state_rules.new_names_are_free(before, after, edit tx)
+    state_rules.orders_follow_renames(before, after, edit tx)
 
-    kept_equipment = tx.keeps_rule(
-      "only those who give orders list equipment",
-      settings.all_changes(before.settings, (_, _, _) => role.may(:give_orders))
-        and last_names.all_changes(before.last_names, (_, _, _) => role.may(:give_orders))
-        and revisions.all_changes(before.revisions, (_, _, _) => role.may(:give_orders))
-        and successors.all_changes(before.successors, (_, _, _) => role.may(:give_orders)),
-    )
-    proved require kept_equipment
+    state_rules.orders_stay(before, after, edit tx)
+    state_rules.orders_are_signed(before, after, edit tx)
+    state_rules.orders_start_in_time(before, after, edit tx)
+    acts_on_earlier = state_rules.orders_act_on_earlier_ones(before, after, edit tx)
+    gives_listed = state_rules.orders_give_listed_settings(before, after, edit tx)
+    state_rules.orders_are_numbered_in_turn(before, after, edit tx)
 
-    // Otherwise its orders couldn't be replaced, and it could be listed again without their values.
-    unused_if_removed = settings.all_changes(before.settings, (id, _, setting) => {
-      setting is not none or book.open_orders_for(after, id, tx.now).is_empty()
-    })
-
-    kept_settings = tx.keeps_rule("a setting stays while an open order gives it", unused_if_removed)
-    proved require kept_settings
-
-    // This isn't an invariant, since an earlier release may have listed a name twice.
-    names_are_free = settings.all_changes(before.settings, (_, old_setting, new_setting) => {
-      setting = new_setting else return true
-      old_setting?.full_name() == setting.full_name()
-        or settings.all()
-          .values()
-          .all(
-            other => other.id == setting.id or not other.full_name().is_same_as(setting.full_name())
-          )
-    })
-
-    kept_names = tx.keeps_rule("no setting is given a name that another has", names_are_free)
-    proved require kept_names
-
-    renamed_together = settings.all_changes(before.settings, (id, old_setting, new_setting) => {
-      name = new_setting?.full_name() else return true
-      old_setting?.full_name() == name
-        or last_names.get(id) == name
-        or (old_setting is none and not last_names.has(id))
-    })
-
-    last_as_listed = last_names.all_changes(before.last_names, (id, _, name) => {
-      name is not none and settings.get(id)?.full_name() == name
-    })
-
-    kept_last_names = tx.keeps_rule(
-      "a setting and its orders are renamed together",
-      renamed_together and last_as_listed,
-    )
-    proved require kept_last_names
-
-    kept_orders = tx.keeps_rule(
-      "an order is never edited or removed",
-      orders.all_old_rows(before.orders, _ => false),
-    )
-    proved require kept_orders
-
-    posted_in_person = orders.all_new_values(
-      before.orders,
-      order => order.posted,
-      posted => role.may(:give_orders) and is_genuine(posted, before, tx),
-    )
-    kept_posting = tx.keeps_rule("an order is signed by someone who gives orders", posted_in_person)
-    proved require kept_posting
-
-    starts_in_time = orders.all_changes(before.orders, (_, _, order) => {
-      start = order?.from else return true
-      tx.now < start and (if order?.until is some(until) { start < until } else { true })
-    })
-
-    kept_starts =
-      tx.keeps_rule("an order starts after it's posted, and before its deadline", starts_in_time)
-    proved require kept_starts
-
-    acts_on_earlier = orders.all_new_values(
-      before.orders,
-      order => order.suspends + order.cancels,
-      targets => targets.all(number => before.orders.has(number)),
-    )
-    tx.guard_rule("an order suspends or cancels only earlier orders", acts_on_earlier)
-
-    // Otherwise a caller could make up an id, and so keep an order out of a conflict.
-    gives_listed = orders.all_new_values(
-      before.orders,
-      order => order.directive?.setting_id,
-      setting_id => if setting_id is some(id) { settings.has(id) } else { true },
-    )
-    tx.guard_rule("an order gives a setting that's listed", gives_listed)
+    // These two proofs need to know that each row is saved under its own number or id, which
+    // `invariants` makes sure of and `keeps_rule` can't assume. The `if` lets off the tests that
+    // break a rule on purpose, as `keeps_rule` does. Without a `proved require` of its own, this
+    // function wouldn't pass the other rules' on to the mutations.
     if not tx.skips_proof {
       proved require if before.is_valid() { acts_on_earlier and gives_listed }
     }
 
-    // Working out the book relies on this, since it takes the numbers for the order of posting.
-    numbered_in_turn = orders.all_changes(before.orders, (number, _, order) => {
-      order?.number == number and before.orders.size() < number <= orders.size()
-    })
-
-    kept_numbers = tx.keeps_rule("orders are numbered in turn", numbered_in_turn)
-    proved require kept_numbers
-
-    only_struck_out = readings.all_changes(
-      before.readings,
-      (_, old_reading, new_reading) => role.may(:work_shifts)
-        and is_logged_or_struck(old_reading, new_reading, before, tx),
-    )
-    kept_readings = tx.keeps_rule(
-      "a reading is only logged or struck out, by someone who works shifts",
-      only_struck_out,
-    )
-    proved require kept_readings
+    state_rules.readings_are_logged_or_struck_out(before, after, edit tx)
 
     own = private_rows.read_as(tx.user_id)
-    only_replaced = open_briefings.all_changes(
-      before.open_briefings,
-      (operator_id, old_row, new_row) => {
-        operator_id == tx.user_id and old_row?.read(own)?.id != new_row?.read(own)?.id
-      },
-    )
-    tx.guard_rule("a briefing is never edited, and only its reader replaces it", only_replaced)
-
-    kept_acknowledgments = tx.keeps_rule(
-      "an acknowledgment is never changed or removed",
-      acknowledgments.all_old_rows(before.acknowledgments, _ => false),
-    )
-    proved require kept_acknowledgments
-
-    signs_what_was_open = acknowledgments.all_changes(before.acknowledgments, (id, _, new_row) => {
-      shown = before.open_briefings.get(tx.user_id) else return false
-      record = new_row?.read(own) else return false
-      role.may(:work_shifts)
-        and is_genuine(record.signed, before, tx)
-        and shown.read(own) == record.briefing
-        and id == record.briefing.id
-    })
-
-    kept_signing = tx.keeps_rule(
-      "an operator signs exactly the briefing that they had open, under its id",
-      signs_what_was_open,
-    )
-    proved require kept_signing
+    state_rules.briefings_are_only_replaced(before, after, edit tx, own)  // only checked
+    state_rules.acknowledgments_stay(before, after, edit tx)
+    state_rules.operators_sign_what_was_open(before, after, edit tx, own)
   }
 
   // A start tests these on rows that another release saved, so a proof can rely on `is_valid`.
@@ -307,19 +190,4 @@ pub proof fn new_state_is_valid() { claim State {}.is_valid() }
 // A row keeps its number, or else is given its key, which is from 1 to the size of its table.
 fn is_in_place(key: Int, old_number: Int?, number: Int?, size: Int) -> Bool {
   number == old_number or (number == key and 1 <= key <= size)
-}
-
-// A signature has to be the caller's own, in the name that they had before this change, and can't
-// be backdated.
-fn is_genuine(signature: Signature, before: State, tx: saved_state.Tx) -> Bool {
-  signature.user_id == tx.user_id
-    and signature.name == (before.names.get(tx.user_id) else "")
-    and signature.at == tx.now
-}
-
-fn is_logged_or_struck(was: Reading?, is_now: Reading?, before: State, tx: saved_state.Tx) -> Bool {
-  reading = is_now else return false
-  original = was else return is_genuine(reading.logged, before, tx) and reading.struck is none
-  struck = reading.struck else return false
-  is_genuine(struck, before, tx) and original == Reading { ..reading, struck: none }
 }
