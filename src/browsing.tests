@@ -15,6 +15,14 @@ pub fn log_by_form(tab: BrowserTab, level: Str) {
   tab.click("Log")
 }
 
+// In a dialog that lists a setting or changes its values.
+pub fn fill_in_range(tab: BrowserTab, low: Str, high: Str, unit: Str) {
+  tab.click("Numbers")
+  tab.type("Lowest", low)
+  tab.type("Highest", high)
+  tab.type("Unit", unit)
+}
+
 // ## Briefings
 
 // Olu opens a new briefing from the board.

@@ -1,9 +1,9 @@
 import calls { Seen }
 import tasks
-import test_tabs { BrowserTab, css }
+import test_tabs { css }
 import server/scenarios { move_clock }
 import ../share/proposal { Proposal }
-import ./browsing { column, errors }
+import ./browsing { column, errors, fill_in_range }
 import ./fixtures { Room, after, on, percent, planning_room }
 import ./main { play }
 import ./orders
@@ -16,10 +16,7 @@ test "an engineer lists a setting of each kind" with test_tabs {
     tab.click("Add a setting")
     tab.type("Name of equipment", "Valve")
     tab.type("What is set", "Flow")
-    tab.click("Numbers")
-    tab.type("Lowest", "0")
-    tab.type("Highest", "2.5")
-    tab.type("Unit", "m³/s")
+    fill_in_range(tab, "0", "2.5", "m³/s")
     tab.click("Add")
 
     tab.click("Add a setting")
@@ -118,22 +115,18 @@ test "a range has to keep the value and the unit that an open order gives" with 
     tab.click("Change Gate · Opening")
     tab.click("Change its values…")
     for (high, unit) in [("5", "%"), ("100", "cm")] {
-      save_range(tab, "0", high, unit)
+      fill_in_range(tab, "0", high, unit)
+      tab.click("Save")
       expect errors(tab) == ["Order #1 gives it 10 %, so that has to stay."]
     }
 
-    save_range(tab, "10", "10", "%")
+    fill_in_range(tab, "10", "10", "%")
+    tab.click("Save")
     expect errors(tab) == ["The highest value has to be more than the lowest."]
-    save_range(tab, "10", "50", "%")
+    fill_in_range(tab, "10", "50", "%")
+    tab.click("Save")
     expect column(tab, 3) == ["10 to 50 %", "Auto, Manual"]
   })
-}
-
-fn save_range(tab: BrowserTab, low: Str, high: Str, unit: Str) {
-  tab.type("Lowest", low)
-  tab.type("Highest", high)
-  tab.type("Unit", unit)
-  tab.click("Save")
 }
 
 test "a setting can be removed once its orders have ended" with test_tabs {
