@@ -6,7 +6,7 @@ None.
 ## Rules that must always hold
 An order is *open* until it has *ended*, by expiring, being canceled or being carried out.
 
-1. An order is in force exactly when it isn't canceled, Scheduled, expired or suspended, and the water is above its level if it has one. Nothing else has a say, such as a warning or a setting's name. So when a suspension ends, the original order returns, unless one of the others holds it back.
+1. An order is in force exactly when it isn't canceled, Scheduled, expired or suspended, and the water is above its level if it has one. So no warning and no rename changes which orders are in force. And when a suspension ends, the original order returns unless it has ended, though it still waits for its start, its level and any other suspension.
 2. An order suspends or cancels only earlier orders, and suspends them only while it's in force.
 3. A canceled order never returns, whatever happens to the order that canceled it. The one exception is under "When the clock is wrong".
 4. Two orders in force that give different values for one setting are always flagged, and the app never picks between them.
