@@ -2,7 +2,7 @@
 // ever grows, and standing.stet works out what it all comes to.
 import bytes
 import json { Json }
-import ./setting { FullName }
+import ./setting { FullName, title_of }
 
 // A height in meters. The limits take in any reservoir's height above the sea.
 pub type Meters = Decimal(2)
@@ -39,7 +39,7 @@ pub data Order {
 pub Order is Json
 
 pub fn Directive.full_name(self) -> FullName { FullName { equipment: @equipment, name: @name } }
-pub fn Directive.title(self) -> Text { @full_name().title() }
+pub fn Directive.title(self) -> Text { title_of(@equipment, @name) }
 
 pub fn Order.sets(self, setting_id: Str) -> Bool {
   claim result == (@directive?.setting_id == setting_id)

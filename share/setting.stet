@@ -29,12 +29,14 @@ pub data Naming { id: Text, equipment: Text, name: Text, revision: Text? }
 
 pub fn Naming.full_name(self) -> FullName { FullName { equipment: @equipment, name: @name } }
 
-// What a setting is called. Only this makes a title of the two parts, or compares them. A Setting,
-// a Directive and a Naming have the same two fields, since saved data and open tabs depend on that
-// shape, and each gives them as its `full_name()`.
+// What a setting is called. A Setting, a Directive and a Naming have the same two fields, since
+// saved data and open tabs depend on that shape, and each gives them as its `full_name()`.
 pub data FullName { equipment: Label, name: Label }
 
-pub fn FullName.title(self) -> Text { "{@equipment} · {@name}" }
+pub fn FullName.title(self) -> Text { title_of(@equipment, @name) }
+
+// A Directive calls this itself, since making a FullName tests its names against `Label` again.
+pub fn title_of(equipment: Str, name: Str) -> Text { "{equipment} · {name}" }
 
 // Names count as the same if they differ only in case, spacing or characters that can't be seen.
 pub fn name_key(name: Str) -> Text {
